@@ -1,0 +1,35 @@
+// The tables. Every statement in the program is checked against them.
+import server/db
+import server/idempotency_sql
+
+pub type Migrations {}
+
+// At startup the server runs any of these that it hasn't run before. To change a table, add a step
+// at the end, and never edit one that has run.
+pub Migrations is db.Schema {
+  steps = [
+    db.app_id("311dd2144f4984b7"),
+    idempotency_sql.create_table,
+    db.step(
+      "create_account",
+      """
+        create table account (
+          id bigserial primary key,
+          name text not null,
+          role text not null,
+          token_hash bytea unique);
+        insert into account (name, role) values ('admin', 'admin')
+        """,
+    ),
+    db.step(
+      "create_maneuver",
+      """
+        create table maneuver (
+          id bigserial primary key,
+          name text not null unique,
+          passing_grade int not null check (passing_grade between 0 and 100),
+          required_run int not null check (required_run between 1 and 100))
+        """,
+    ),
+  ]
+}

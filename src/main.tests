@@ -1,0 +1,63 @@
+// These tests run the real server beside an empty database, on a simulated network and clock.
+import json
+import keys { FakeKeys }
+import server/db { Schema }
+import server/scenarios { Reply, TestClient, anonymous, as_user }
+import server/test_db
+
+with scenarios
+
+const admin_token: Str = "the admin's token for tests"
+
+// The test database accepts any client, so its password is empty.
+with Keys, KeyChecks =
+  FakeKeys.with_keys([("DATABASE_URL", "".bytes), ("ADMIN_TOKEN", admin_token.bytes)])
+
+fn with_server(scene: fn()) { test_db.run(main, database.Migrations.steps, scene) }
+
+fn with_token(name: Str, token: Str) -> TestClient {
+  as_user(name).with_header("authorization", "Bearer {token}")
+}
+
+fn admin() -> TestClient { with_token("admin", admin_token) }
+
+fn add_account(name: Str, role: Role) -> TestClient {
+  body = json.object().put("name", name).put("role", role).finish()
+  id = admin().post("/accounts", body).int_at("id")
+  with_token(name, admin().post("/accounts/{id}/token", "").text_at("token"))
+}
+
+// ## Accounts
+
+test "only an admin hands out tokens, and a new token ends the last one" {
+  with_server(() => {
+    ann = add_account("ann", :instructor)
+    expect anonymous().post("/accounts/2/token", "").status() == 401
+    expect ann.post("/accounts/2/token", "").status() == 403
+    expect admin().post("/accounts/2/token", "").status() == 201
+    expect ann.post("/accounts/2/token", "").status() == 401
+  })
+}
+
+// ## Maneuvers
+
+fn post_maneuver(client: TestClient, name: Str, passing_grade: Int, required_run: Int) -> Reply {
+  body = json.object()
+    .put("name", name)
+    .put("passing_grade", passing_grade)
+    .put("required_run", required_run)
+  client.post("/maneuvers", body.finish())
+}
+
+test "an admin adds a maneuver with its standard" {
+  with_server(() => {
+    added = post_maneuver(admin(), "Stall", 3, 2)
+    expect added.status() == 201
+    expect added.body == `{"id":1,"name":"Stall","passing_grade":3,"required_run":2}`
+    expect post_maneuver(admin(), "Stall", 4, 1).status() == 409
+    expect post_maneuver(admin(), "Spin", 3, 0).status() == 400
+    expect post_maneuver(admin(), "Spin", 101, 2).status() == 400
+    expect post_maneuver(admin(), " ", 3, 2).status() == 400
+    expect post_maneuver(add_account("ann", :instructor), "Spin", 3, 2).status() == 403
+  })
+}

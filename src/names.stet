@@ -1,0 +1,4 @@
+// The name of an account, a student, a maneuver or a simulator version.
+pub type Name = Text
+  where not it.is_blank() and it.char_count() <= 200,
+    "must have 1 to 200 characters, and not be blank"
