@@ -1,6 +1,141 @@
-// What it takes to be proficient at a maneuver.
+// Finds when a student became proficient at a maneuver, and what it took them to get there.
+import json { Json }
 
 // Higher is better. The range fits a scale of 1 to 5 as well as a percentage.
 pub type Grade = Int where 0 <= it <= 100
 
 pub type RunLength = Int where 1 <= it <= 100
+pub type Minutes = Int where 1 <= it <= 24 * 60
+
+pub data Standard { passing_grade: Grade, required_run: RunLength }
+
+// One graded go at a maneuver. It has no simulator version if it was flown in an aircraft.
+pub data Attempt is Json {
+  started_at: Moment,
+  simulator_version_id: Int?,
+  minutes: Minutes,
+  grade: Grade,
+}
+
+fn Attempt.is_in_aircraft(self) -> Bool { @simulator_version_id is none }
+
+pub data Progress {
+  proficient_at: Moment?,  // When the attempt that completed the run started.
+  aircraft_minutes: Int,
+  simulator_minutes: Int,
+  simulator_version_ids: Set<Int>,
+}
+
+// The definition of proficiency: the latest aircraft attempts are a full run of passing grades.
+spec fn ends_with_run(attempts: [Attempt], standard: Standard) -> Bool {
+  flights = attempts.filter(attempt => attempt.simulator_version_id is none)
+  flights.size >= standard.required_run
+    and every i in flights.size - standard.required_run..flights.size {
+      flights[i].grade >= standard.passing_grade
+    }
+}
+
+// Returns how many attempts it took to complete the first run, or none if there's no run yet.
+fn attempts_to_proficiency(attempts: [Attempt], standard: Standard) -> Size? {
+  claim if result is some(n) {
+    1 <= n <= attempts.size and ends_with_run(attempts[..n], standard)
+  }
+
+  claim every n in 0..=attempts.size {
+    if ends_with_run(attempts[..n], standard) { result is some(first) and first <= n }
+  }
+
+  var run = 0
+  for at, attempt in attempts {
+    spec flights = attempts[..at].filter(each => each.simulator_version_id is none)
+
+    invariant 0 <= run < standard.required_run and run <= flights.size
+    invariant every i in flights.size - run..flights.size {
+      flights[i].grade >= standard.passing_grade
+    }
+
+    invariant run == flights.size or flights[flights.size - run - 1].grade < standard.passing_grade
+    invariant every n in 0..=at { not ends_with_run(attempts[..n], standard) }
+
+    if not attempt.is_in_aircraft() { continue }
+    run = if attempt.grade >= standard.passing_grade { run + 1 } else { 0 }
+    if run == standard.required_run { return at + 1 }
+  }
+
+  none
+}
+
+// Whether `progress` has the minutes and the simulator versions of just these attempts.
+spec fn adds_up(progress: Progress, counted: [Attempt]) -> Bool {
+  progress.aircraft_minutes
+      == counted.sum(each => if each.simulator_version_id is none { each.minutes } else { 0 })
+    and progress.simulator_minutes
+      == counted.sum(each => if each.simulator_version_id is none { 0 } else { each.minutes })
+    and every id: Int {
+      progress.simulator_version_ids.has(id)
+        == counted.any(each => each.simulator_version_id == some(id))
+    }
+}
+
+// Takes all of one student's attempts at one maneuver, oldest first.
+pub fn assess(attempts: [Attempt], standard: Standard) -> Progress {
+  require every i in 1..attempts.size { attempts[i - 1].started_at < attempts[i].started_at }
+
+  // With no run, the student is still learning, and everything so far counts.
+  claim if every n in 0..=attempts.size { not ends_with_run(attempts[..n], standard) } {
+    result.proficient_at is none and adds_up(result, attempts)
+  }
+
+  // Otherwise the first run decides, and the attempts after it count for nothing.
+  claim every n in 1..=attempts.size {
+    if ends_with_run(attempts[..n], standard)
+        and every earlier in 0..n { not ends_with_run(attempts[..earlier], standard) } {
+      result.proficient_at == some(attempts[n - 1].started_at) and adds_up(result, attempts[..n])
+    }
+  }
+
+  // Nobody is called proficient on the strength of a simulator.
+  claim if result.proficient_at is not none {
+    attempts.count(
+      each => each.simulator_version_id is none and each.grade >= standard.passing_grade
+    ) >= standard.required_run
+  }
+
+  needed = attempts_to_proficiency(attempts, standard)
+  counted = attempts[..needed else attempts.size]
+  proof run_has_passes(attempts, counted.size, standard)
+  Progress {
+    proficient_at: needed.map(n => attempts[n - 1].started_at),
+    aircraft_minutes: counted.sum(each => if each.is_in_aircraft() { each.minutes } else { 0 }),
+    simulator_minutes: counted.sum(each => if each.is_in_aircraft() { 0 } else { each.minutes }),
+    simulator_version_ids: Set.of(counted.filter_map(each => each.simulator_version_id)),
+  }
+}
+
+proof fn run_has_passes(attempts: [Attempt], n: Size, standard: Standard) {
+  require n <= attempts.size
+  claim if ends_with_run(attempts[..n], standard) {
+    attempts.count(each => {
+      each.simulator_version_id is none and each.grade >= standard.passing_grade
+    }) >= standard.required_run
+  }
+
+  if not ends_with_run(attempts[..n], standard) { return }
+  flights = attempts[..n].filter(each => each.simulator_version_id is none)
+  start = flights.size - standard.required_run
+  prove flights[start..].count(each => each.grade >= standard.passing_grade)
+    == standard.required_run
+  prove flights == flights[..start] + flights[start..]
+  prove flights.count(each => each.grade >= standard.passing_grade) >= standard.required_run
+  prove attempts == attempts[..n] + attempts[n..]
+}
+
+// Nothing that a student does once they're proficient can change their figures.
+pub proof fn later_attempts_never_count(attempts: [Attempt], so_far: Size, standard: Standard) {
+  require so_far <= attempts.size
+  require every i in 1..attempts.size { attempts[i - 1].started_at < attempts[i].started_at }
+
+  claim if assess(attempts[..so_far], standard).proficient_at is not none {
+    assess(attempts, standard) == assess(attempts[..so_far], standard)
+  }
+}
