@@ -1,0 +1,110 @@
+// Sorts the students of one maneuver into comparison groups, by their prior experience and their
+// simulator practice. Nothing here says who a student is.
+import json { Json }
+import ./proficiency { Progress }
+
+// Whole hours of flight before the student enrolled.
+pub type PriorHours = Int where 0 <= it <= 100_000
+
+// Students count as similar if they're in the same band.
+pub type Experience = hours_0_to_9 | hours_10_to_49 | hours_50_to_249 | hours_250_and_up
+pub Experience is Json
+
+pub table experience_of(hours: PriorHours) -> Experience {
+  0..=9    => :hours_0_to_9
+  10..=49  => :hours_10_to_49
+  50..=249 => :hours_50_to_249
+  else     => :hours_250_and_up
+}
+
+// What a student used before they were proficient. If that was several versions, there's no telling
+// which one helped.
+pub type Practice = no_simulator | one_version(Int) | several_versions
+
+fn practice_of(version_ids: Set<Int>) -> Practice {
+  claim (result is :no_simulator) == version_ids.is_empty()
+  claim (result is :several_versions) == (version_ids.size > 1)
+  claim if result is :one_version(id) { version_ids.has(id) }
+
+  match version_ids.keys() {
+    [] => :no_simulator
+    [id] => :one_version(id)
+    else => :several_versions
+  }
+}
+
+// How one student did at the maneuver.
+pub data Outcome {
+  experience: Experience,
+  practice: Practice,
+  is_proficient: Bool,
+  aircraft_minutes: Int,
+  simulator_minutes: Int,
+}
+
+pub fn Outcome.new(prior_hours: PriorHours, progress: Progress) -> Outcome {
+  Outcome {
+    experience: experience_of(prior_hours),
+    practice: practice_of(progress.simulator_version_ids),
+    is_proficient: progress.proficient_at is not none,
+    aircraft_minutes: progress.aircraft_minutes,
+    simulator_minutes: progress.simulator_minutes,
+  }
+}
+
+// The minutes are totals for the proficient students alone.
+pub data Group {
+  proficient: Int = 0,
+  still_learning: Int = 0,
+  aircraft_minutes: Int = 0,
+  simulator_minutes: Int = 0,
+}
+
+pub type Groups { by_kind: Map<(Practice, Experience), Group> }
+
+pub fn Groups.get(self, practice: Practice, experience: Experience) -> Group {
+  @by_kind.get((practice, experience)) else Group {}
+}
+
+// Whether `group` describes exactly the students who had this practice and this experience.
+spec fn describes(
+  group: Group,
+  outcomes: [Outcome],
+  practice: Practice,
+  experience: Experience,
+) -> Bool {
+  members = outcomes.filter(each => each.practice == practice and each.experience == experience)
+  finished = members.filter(each => each.is_proficient)
+  group.proficient == finished.size
+    and group.still_learning == members.size - finished.size
+    and group.aircraft_minutes == finished.sum(each => each.aircraft_minutes)
+    and group.simulator_minutes == finished.sum(each => each.simulator_minutes)
+}
+
+pub fn tally(outcomes: [Outcome]) -> Groups {
+  claim every practice: Practice {
+    every experience: Experience {
+      describes(result.get(practice, experience), outcomes, practice, experience)
+    }
+  }
+
+  var groups = Groups { by_kind: Map() }
+  for at, outcome in outcomes {
+    invariant every practice: Practice {
+      every experience: Experience {
+        describes(groups.get(practice, experience), outcomes[..at], practice, experience)
+      }
+    }
+
+    edit group = groups.by_kind.get_or_insert((outcome.practice, outcome.experience), Group {})
+    if outcome.is_proficient {
+      group.proficient += 1
+      group.aircraft_minutes += outcome.aircraft_minutes
+      group.simulator_minutes += outcome.simulator_minutes
+    } else {
+      group.still_learning += 1
+    }
+  }
+
+  groups
+}
