@@ -73,10 +73,14 @@ spec fn describes(
   practice: Practice,
   experience: Experience,
 ) -> Bool {
-  members = outcomes.filter(each => each.practice == practice and each.experience == experience)
-  finished = members.filter(each => each.is_proficient)
+  finished = outcomes
+    .filter(each => each.is_proficient)
+    .filter(each => each.practice == practice and each.experience == experience)
+  learning = outcomes
+    .filter(each => not each.is_proficient)
+    .filter(each => each.practice == practice and each.experience == experience)
   group.proficient == finished.size
-    and group.still_learning == members.size - finished.size
+    and group.still_learning == learning.size
     and group.aircraft_minutes == finished.sum(each => each.aircraft_minutes)
     and group.simulator_minutes == finished.sum(each => each.simulator_minutes)
 }
@@ -107,4 +111,17 @@ pub fn tally(outcomes: [Outcome]) -> Groups {
   }
 
   groups
+}
+
+// Students who are still learning make no difference to a group, apart from their own count.
+pub proof fn learners_are_only_counted(
+  ours: [Outcome],
+  theirs: [Outcome],
+  practice: Practice,
+  experience: Experience,
+) {
+  require ours.filter(each => each.is_proficient) == theirs.filter(each => each.is_proficient)
+
+  claim Group { ..tally(ours).get(practice, experience), still_learning: 0 }
+    == Group { ..tally(theirs).get(practice, experience), still_learning: 0 }
 }

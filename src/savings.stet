@@ -1,0 +1,131 @@
+// Works out how much aircraft time a simulator version saved on one maneuver.
+import json { Json }
+import ./groups { Experience, Group, Groups }
+
+// A group of one would give away that student's minutes.
+pub type GroupSize = Int where it >= 2
+
+pub type Figure = Decimal(3)
+
+// The minutes are totals for the proficient students who practiced on the version. A saving is
+// negative if they needed more aircraft time than similar students who didn't practice.
+pub data Saving is Json {
+  students: Int,
+  simulator_minutes: Int,
+  aircraft_minutes: Int,
+  aircraft_minutes_saved: Figure,
+  saved_per_simulator_minute: Figure,
+}
+
+// Whether `figure` is `numerator / denominator`, to the nearest thousandth.
+spec fn is_nearest(figure: Figure, numerator: Int, denominator: Int) -> Bool {
+  -denominator <= 2 * (figure.units * denominator - 1000 * numerator) <= denominator
+}
+
+fn per_simulator_minute(saved: Figure, simulator_minutes: Int) -> Figure {
+  // Everyone who practiced has a simulator attempt, and that lasted at least a minute.
+  require simulator_minutes >= 1
+
+  saved.div(simulator_minutes, :half_even)
+}
+
+spec fn has_right_ratio(saving: Saving) -> Bool {
+  is_nearest(
+    saving.saved_per_simulator_minute,
+    saving.aircraft_minutes_saved.units,
+    1000 * saving.simulator_minutes,
+  )
+}
+
+// Without the simulator, each of its students would be expected to fly the control group's mean.
+// The saving is that, less what they really flew.
+spec fn is_saving_of(saving: Saving, practiced: Group, control: Group) -> Bool {
+  saving.students == practiced.proficient
+    and saving.simulator_minutes == practiced.simulator_minutes
+    and saving.aircraft_minutes == practiced.aircraft_minutes
+    and is_nearest(
+      saving.aircraft_minutes_saved,
+      control.aircraft_minutes * practiced.proficient
+        - practiced.aircraft_minutes * control.proficient,
+      control.proficient,
+    )
+    and has_right_ratio(saving)
+}
+
+fn compare(practiced: Group, control: Group, minimum: GroupSize) -> Saving? {
+  if practiced.proficient < minimum or control.proficient < minimum { return none }
+
+  // Each group's minutes are scaled by the other's size, so that this is exact until it's divided.
+  difference = control.aircraft_minutes * practiced.proficient
+    - practiced.aircraft_minutes * control.proficient
+  saved = Figure.units(difference * 1000).div(control.proficient, :half_even)
+  Saving {
+    students: practiced.proficient,
+    simulator_minutes: practiced.simulator_minutes,
+    aircraft_minutes: practiced.aircraft_minutes,
+    aircraft_minutes_saved: saved,
+    saved_per_simulator_minute: per_simulator_minute(saved, practiced.simulator_minutes),
+  }
+}
+
+// The saving for students with this experience, or none if either group is too small.
+pub fn in_band(
+  all: Groups,
+  version_id: Int,
+  experience: Experience,
+  minimum: GroupSize,
+) -> Saving? {
+  spec practiced = all.get(:one_version(version_id), experience)
+  spec control = all.get(:no_simulator, experience)
+  claim (result is not none) == (practiced.proficient >= minimum and control.proficient >= minimum)
+  claim if result is some(saving) { is_saving_of(saving, practiced, control) }
+
+  compare(
+    all.get(:one_version(version_id), experience),
+    all.get(:no_simulator, experience),
+    minimum,
+  )
+}
+
+// Adds up the bands that have a saving. Pooling their students instead would credit the simulator
+// with its users' experience.
+pub fn combine(bands: [Saving]) -> Saving? {
+  claim (result is none) == bands.is_empty()
+  claim if result is some(total) {
+    total.students == bands.sum(band => band.students)
+      and total.simulator_minutes == bands.sum(band => band.simulator_minutes)
+      and total.aircraft_minutes == bands.sum(band => band.aircraft_minutes)
+      and total.aircraft_minutes_saved == bands.sum(band => band.aircraft_minutes_saved)
+      and has_right_ratio(total)
+  }
+
+  if bands.is_empty() { return none }
+  saved = bands.sum(band => band.aircraft_minutes_saved)
+  simulator_minutes = bands.sum(band => band.simulator_minutes)
+  Saving {
+    students: bands.sum(band => band.students),
+    simulator_minutes,
+    aircraft_minutes: bands.sum(band => band.aircraft_minutes),
+    aircraft_minutes_saved: saved,
+    saved_per_simulator_minute: per_simulator_minute(saved, simulator_minutes),
+  }
+}
+
+// A simulator is never credited with a saving if its students flew as long as the others on
+// average.
+pub proof fn saving_is_never_invented(practiced: Group, control: Group, minimum: GroupSize) {
+  claim if compare(practiced, control, minimum) is some(saving)
+      and practiced.aircraft_minutes * control.proficient
+        >= control.aircraft_minutes * practiced.proficient {
+    saving.aircraft_minutes_saved <= 0 and saving.saved_per_simulator_minute <= 0
+  }
+}
+
+// Students who are still learning never move a saving, or decide whether there is one.
+pub proof fn learners_are_ignored(practiced: Group, control: Group, minimum: GroupSize) {
+  claim compare(practiced, control, minimum) == compare(
+    Group { ..practiced, still_learning: 0 },
+    Group { ..control, still_learning: 0 },
+    minimum,
+  )
+}

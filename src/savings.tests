@@ -1,0 +1,44 @@
+fn group(proficient: Int, aircraft_minutes: Int, simulator_minutes: Int = 0) -> Group {
+  Group { proficient, aircraft_minutes, simulator_minutes }
+}
+
+fn saving_of(practiced: Group, control: Group) -> Saving {
+  compare(practiced, control, 2) else panic("both groups are large enough")
+}
+
+test "flying 70 minutes in place of 100, after 60 in a simulator, saves half a minute for each" {
+  expect saving_of(group(2, 140, 120), group(3, 300)) == Saving {
+    students: 2,
+    simulator_minutes: 120,
+    aircraft_minutes: 140,
+    aircraft_minutes_saved: 60,
+    saved_per_simulator_minute: 0.5,
+  }
+}
+
+test "a simulator that slows students down has a negative saving" {
+  saving = saving_of(group(2, 220, 30), group(3, 301))
+  expect saving.aircraft_minutes_saved == -19.333 and saving.saved_per_simulator_minute == -0.644
+}
+
+test "both groups have to reach the minimum, and those still learning don't help" {
+  expect compare(group(5, 50, 50), group(5, 90), 5) is not none
+  expect compare(Group { ..group(4, 40, 40), still_learning: 9 }, group(50, 900), 5) is none
+  expect compare(group(50, 500, 500), Group { ..group(4, 90), still_learning: 9 }, 5) is none
+}
+
+test "a simulator gets no credit for attracting experienced students" {
+  // In each band both groups fly the same, though the simulator's students fly far less overall.
+  beginners = saving_of(group(2, 400, 60), group(20, 4000))
+  veterans = saving_of(group(20, 1000, 600), group(2, 100))
+  expect combine([beginners, veterans])?.saved_per_simulator_minute == 0
+}
+
+test "bands are combined in proportion to their simulator minutes" {
+  bands = [
+    saving_of(group(2, 100, 100), group(2, 200)),
+    saving_of(group(2, 200, 300), group(2, 200)),
+  ]
+  expect combine(bands)?.saved_per_simulator_minute == 0.25
+  expect combine([]) is none
+}
