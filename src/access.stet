@@ -60,4 +60,19 @@ pub Maneuvers is row_ids.Table {
   fn column() -> row_ids.Column { Maneuvers.whole().ids_in("id") }
 }
 
+pub fn maneuvers() -> sql.Rows<Maneuvers> { Maneuvers.rows().read_only() }
 pub fn editable_maneuvers(_: Admin) -> sql.Writable<Maneuvers, sql.Everyone> { Maneuvers.rows() }
+
+pub type SimulatorVersions {}
+SimulatorVersions is tables.Shared { name = "simulator_version" }
+
+pub SimulatorVersions is row_ids.Table {
+  Key = Int
+  fn column() -> row_ids.Column { SimulatorVersions.whole().ids_in("id") }
+}
+
+pub fn simulator_versions() -> sql.Rows<SimulatorVersions> { SimulatorVersions.rows().read_only() }
+
+pub fn editable_simulator_versions(_: Admin) -> sql.Writable<SimulatorVersions, sql.Everyone> {
+  SimulatorVersions.rows()
+}

@@ -31,5 +31,11 @@ pub Migrations is db.Schema {
           required_run int not null check (required_run between 1 and 100))
         """,
     ),
+    db.step(
+      "create_simulator_version",
+      """
+        create table simulator_version (id bigserial primary key, name text not null unique)
+        """,
+    ),
   ]
 }

@@ -12,10 +12,12 @@ import ./access { Role }
 import ./accounts
 import ./database
 import ./maneuvers
+import ./simulators
 
 fn add_routes(edit router: http.Router<Text>) {
   accounts.add_routes(edit router)
   maneuvers.add_routes(edit router)
+  simulators.add_routes(edit router)
   router.health("/healthz", () => true)
 }
 

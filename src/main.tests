@@ -61,3 +61,35 @@ test "an admin adds a maneuver with its standard" {
     expect post_maneuver(add_account("ann", :instructor), "Spin", 3, 2).status() == 403
   })
 }
+
+test "an admin corrects a maneuver, and everyone can list them" {
+  with_server(() => {
+    bo = add_account("bo", :builder)
+    for name in ["Stall", "Spin"] { _ = post_maneuver(admin(), name, 3, 2) }
+    expect admin().patch("/maneuvers/1", `{"required_run":4}`).status() == 200
+    expect admin().patch("/maneuvers/1", `{"required_run":0}`).status() == 400
+    expect admin().patch("/maneuvers/1", `{"name":"Spin"}`).status() == 409
+    expect admin().patch("/maneuvers/3", `{"name":"Loop"}`).status() == 404
+    expect bo.patch("/maneuvers/1", `{"required_run":1}`).status() == 403
+
+    first = bo.get("/maneuvers?limit=1")
+    expect first.json_at("items") == `[{"id":1,"name":"Stall","passing_grade":3,"required_run":4}]`
+    expect bo.get("/maneuvers?after={first.text_at("next")}").text_at("items.0.name") == "Spin"
+  })
+}
+
+// ## Simulator versions
+
+fn post_version(client: TestClient, name: Str) -> Reply {
+  client.post("/simulator-versions", json.object().put("name", name).finish())
+}
+
+test "an admin adds simulator versions, and everyone can list them" {
+  with_server(() => {
+    bo = add_account("bo", :builder)
+    expect post_version(admin(), "C172 2.0").status() == 201
+    expect post_version(admin(), "C172 2.0").status() == 409
+    expect post_version(bo, "C172 2.1").status() == 403
+    expect bo.get("/simulator-versions").json_at("items") == `[{"id":1,"name":"C172 2.0"}]`
+  })
+}

@@ -2,15 +2,20 @@
 import error
 import json { Json }
 import sql { Row }
-import server/db { Tx }
-import server/http { Created }
+import server/db { Page, Tx }
+import server/http { Created, SignedIn }
+import server/owned
 import server/row_ids { Id }
 import server/verbs { Verbs }
 import ./access { Admin, Maneuvers }
 import ./names { Name }
 import ./proficiency { Grade, RunLength }
 
-pub fn add_routes(edit router: http.Router<Text>) { router.change("POST /maneuvers", add_maneuver) }
+pub fn add_routes(edit router: http.Router<Text>) {
+  router.read("GET /maneuvers", list_maneuvers)
+  router.change("POST /maneuvers", add_maneuver)
+  router.change("PATCH /maneuvers/:id", correct_maneuver)
+}
 
 pub data Maneuver is Json, Row {
   id: Id<Maneuvers>,
@@ -21,6 +26,10 @@ pub data Maneuver is Json, Row {
 
 data Details is Json { name: Name, passing_grade: Grade, required_run: RunLength }
 
+fn list_maneuvers(_: SignedIn<Text>, paging: owned.Wanted<100>) -> Page<Maneuver> {
+  db.page<Maneuver>(access.maneuvers(), "id", paging.page())
+}
+
 fn add_maneuver(admin: Admin, edit tx: Tx, new: Details) -> Created<Maneuver> {
   added = tx.execute_one<Maneuver>("""
     insert into {access.editable_maneuvers(admin)} (name, passing_grade, required_run)
@@ -29,4 +38,19 @@ fn add_maneuver(admin: Admin, edit tx: Tx, new: Details) -> Created<Maneuver> {
     """)
 
   Created(added else fail error.conflict("A maneuver has that name already.", code: "name_taken"))
+}
+
+// Proficiency is never stored, so a new standard applies to every student, past and present.
+fn correct_maneuver(admin: Admin, edit tx: Tx, id: Int, patch: http.Patch<Details>) -> Maneuver {
+  rows = access.editable_maneuvers(admin)
+  before = error.found(tx.find<Maneuver>(rows, id))
+  Details { name, passing_grade, required_run } = patch.applied_to(Details {
+    name: before.name,
+    passing_grade: before.passing_grade,
+    required_run: before.required_run,
+  })
+
+  after = Maneuver { id: before.id, name, passing_grade, required_run }
+  tx.save(rows, before, after)
+  after
 }

@@ -1,0 +1,32 @@
+// The versions of the school's simulators, which the savings are credited to.
+import error
+import json { Json }
+import sql { Row }
+import server/db { Page, Tx }
+import server/http { Created, SignedIn }
+import server/owned
+import server/row_ids { Id }
+import server/verbs { Verbs }
+import ./access { Admin, SimulatorVersions }
+import ./names { Name }
+
+pub fn add_routes(edit router: http.Router<Text>) {
+  router.read("GET /simulator-versions", list_versions)
+  router.change("POST /simulator-versions", add_version)
+}
+
+pub data SimulatorVersion is Json, Row { id: Id<SimulatorVersions>, name: Name }
+data NewVersion is Json { name: Name }
+
+fn list_versions(_: SignedIn<Text>, paging: owned.Wanted<100>) -> Page<SimulatorVersion> {
+  db.page<SimulatorVersion>(access.simulator_versions(), "id", paging.page())
+}
+
+fn add_version(admin: Admin, edit tx: Tx, new: NewVersion) -> Created<SimulatorVersion> {
+  added = tx.execute_one<SimulatorVersion>("""
+    insert into {access.editable_simulator_versions(admin)} (name) values ({new.name})
+    on conflict (name) do nothing returning *
+    """)
+
+  Created(added else fail error.conflict("A version has that name already.", code: "name_taken"))
+}
