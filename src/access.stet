@@ -5,9 +5,10 @@ import json { Json }
 import keys
 import sql { Row }
 import server/auth
-import server/http { Staff }
+import server/http { SignedIn, Staff }
 import server/row_ids
 import server/tables
+import server/verbs
 
 // ## Callers
 
@@ -17,6 +18,18 @@ pub Role is Json
 pub Role is Row
 
 pub type Admin = Staff<Text>
+
+// An admin may do all that an instructor may.
+pub check Instructor { pub readonly account_id: Int }
+
+pub Instructor is verbs.Caller<Text> {
+  checks = ["instructor"]
+  role = Int(Role.instructor)
+
+  fn admit(take by: SignedIn<Text>, _given: (), edit _tx: verbs.NoDatabase) -> Instructor {
+    Instructor { account_id: by.id.to_int() else panic("sign_in only returns accounts' ids") }
+  }
+}
 
 // The migration that creates the accounts adds this one, which is an admin.
 const admin_id: Str = "1"
@@ -76,3 +89,14 @@ pub fn simulator_versions() -> sql.Rows<SimulatorVersions> { SimulatorVersions.r
 pub fn editable_simulator_versions(_: Admin) -> sql.Writable<SimulatorVersions, sql.Everyone> {
   SimulatorVersions.rows()
 }
+
+pub type Students {}
+Students is tables.Shared { name = "student" }
+
+pub Students is row_ids.Table {
+  Key = Int
+  fn column() -> row_ids.Column { Students.whole().ids_in("id") }
+}
+
+// Instructors stand in for each other, so each of them reaches every student.
+pub fn students(_: Instructor) -> sql.Writable<Students, sql.Everyone> { Students.rows() }

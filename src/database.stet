@@ -37,5 +37,14 @@ pub Migrations is db.Schema {
         create table simulator_version (id bigserial primary key, name text not null unique)
         """,
     ),
+    db.step(
+      "create_student",
+      """
+        create table student (
+          id bigserial primary key,
+          name text not null,
+          prior_hours int not null check (prior_hours between 0 and 100000))
+        """,
+    ),
   ]
 }

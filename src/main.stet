@@ -13,11 +13,13 @@ import ./accounts
 import ./database
 import ./maneuvers
 import ./simulators
+import ./students
 
 fn add_routes(edit router: http.Router<Text>) {
   accounts.add_routes(edit router)
   maneuvers.add_routes(edit router)
   simulators.add_routes(edit router)
+  students.add_routes(edit router)
   router.health("/healthz", () => true)
 }
 

@@ -93,3 +93,31 @@ test "an admin adds simulator versions, and everyone can list them" {
     expect bo.get("/simulator-versions").json_at("items") == `[{"id":1,"name":"C172 2.0"}]`
   })
 }
+
+// ## Students
+
+fn post_student(client: TestClient, name: Str, prior_hours: Int) -> Reply {
+  client.post("/students", json.object().put("name", name).put("prior_hours", prior_hours).finish())
+}
+
+test "an instructor enrolls a student, and corrects their details" {
+  with_server(() => {
+    ann = add_account("ann", :instructor)
+    expect post_student(ann, "Amelia", 12).status() == 201
+    expect post_student(ann, "Bessie", -1).status() == 400
+    expect ann.patch("/students/1", `{"prior_hours":120}`).status() == 200
+    expect ann.get("/students/1").body == `{"id":1,"name":"Amelia","prior_hours":120}`
+    expect ann.get("/students/2").status() == 404
+    expect admin().get("/students").int_at("items.size") == 1
+  })
+}
+
+test "a builder can't reach students" {
+  with_server(() => {
+    bo = add_account("bo", :builder)
+    _ = post_student(admin(), "Amelia", 0)
+    for path in ["/students", "/students/1", "/students/2"] { expect bo.get(path).status() == 403 }
+    expect bo.patch("/students/1", `{"prior_hours":1}`).status() == 403
+    expect post_student(bo, "Bessie", 0).status() == 403
+  })
+}
