@@ -100,3 +100,16 @@ pub Students is row_ids.Table {
 
 // Instructors stand in for each other, so each of them reaches every student.
 pub fn students(_: Instructor) -> sql.Writable<Students, sql.Everyone> { Students.rows() }
+
+pub type Attempts {}
+
+// An attempt can be voided, but never rewritten.
+Attempts is tables.Shared {
+  name = "attempt"
+  fixed = [
+    "student_id", "maneuver_id", "device", "simulator_version_id", "started_at", "minutes", "grade",
+    "logged_by",
+  ]
+}
+
+pub fn attempts(_: Instructor) -> sql.Writable<Attempts, sql.Everyone> { Attempts.rows() }

@@ -46,5 +46,27 @@ pub Migrations is db.Schema {
           prior_hours int not null check (prior_hours between 0 and 100000))
         """,
     ),
+    db.step(
+      "create_attempt",
+      """
+        create table attempt (
+          id bigserial primary key,
+          student_id bigint not null references student,
+          maneuver_id bigint not null references maneuver,
+          device text not null check (device in ('aircraft', 'simulator')),
+          simulator_version_id bigint references simulator_version,
+          started_at timestamptz not null,
+          minutes int not null check (minutes between 1 and 1440),
+          grade int not null check (grade between 0 and 100),
+          logged_by bigint not null references account,
+          voided_by bigint references account,
+          check ((device = 'simulator') = (simulator_version_id is not null)));
+        create index attempt_by_student on attempt (student_id, started_at, id);
+
+        -- Nothing is logged twice, and no tie leaves the order of a run in doubt.
+        create unique index attempt_logged_once on attempt (maneuver_id, student_id, started_at)
+          where voided_by is null
+        """,
+    ),
   ]
 }

@@ -14,12 +14,14 @@ import ./database
 import ./maneuvers
 import ./simulators
 import ./students
+import ./attempts
 
 fn add_routes(edit router: http.Router<Text>) {
   accounts.add_routes(edit router)
   maneuvers.add_routes(edit router)
   simulators.add_routes(edit router)
   students.add_routes(edit router)
+  attempts.add_routes(edit router)
   router.health("/healthz", () => true)
 }
 

@@ -1,8 +1,10 @@
 // These tests run the real server beside an empty database, on a simulated network and clock.
 import json
 import keys { FakeKeys }
+import tasks
+import time
 import server/db { Schema }
-import server/scenarios { Reply, TestClient, anonymous, as_user }
+import server/scenarios { Reply, TestClient, anonymous, as_user, kill, start }
 import server/test_db
 
 with scenarios
@@ -119,5 +121,126 @@ test "a builder can't reach students" {
     for path in ["/students", "/students/1", "/students/2"] { expect bo.get(path).status() == 403 }
     expect bo.patch("/students/1", `{"prior_hours":1}`).status() == 403
     expect post_student(bo, "Bessie", 0).status() == 403
+  })
+}
+
+// ## Attempts
+
+// Adds the maneuver 1, which takes two grades of 3 in a row, and the simulator versions 1 and 2.
+// Returns an instructor.
+fn open_school() -> TestClient {
+  _ = post_maneuver(admin(), "Stall", 3, 2)
+  for name in ["v1", "v2"] { _ = post_version(admin(), name) }
+  add_account("ann", :instructor)
+}
+
+// `day` counts from 2027-01-01. The scene's clock starts on day 59.
+data Flight { day: Int, minutes: Int = 10, grade: Int = 3, version: Int? = none, maneuver: Int = 1 }
+
+fn Flight.started_at(self) -> Moment {
+  (time.parse("2027-01-01T08:00:00Z") else panic("that's a time")) + 24h * @day
+}
+
+fn Flight.body(self) -> Text {
+  json.object()
+    .put("maneuver_id", @maneuver)
+    .put("device", if @version is none { "aircraft" } else { "simulator" })
+    .put("simulator_version_id", @version)
+    .put("started_at", @started_at())
+    .put("minutes", @minutes)
+    .put("grade", @grade)
+    .finish()
+}
+
+fn post_attempt(client: TestClient, student: Int, flight: Flight) -> Reply {
+  client.post("/students/{student}/attempts", flight.body())
+}
+
+// Returns the student's id.
+fn enroll(instructor: TestClient, prior_hours: Int, flights: [Flight] = []) -> Int {
+  id = post_student(instructor, "Amelia Earhart", prior_hours).int_at("id")
+  for flight in flights { expect post_attempt(instructor, id, flight).status() == 201 }
+  id
+}
+
+test "attempts are listed in the order that they were flown, with who logged them" {
+  with_server(() => {
+    ann = open_school()
+    _ = post_maneuver(admin(), "Spin", 3, 2)
+    id = enroll(ann, 0, [Flight { day: 2, maneuver: 2 }, Flight { day: 1, version: 2, grade: 5 }])
+    _ = enroll(ann, 0, [Flight { day: 0 }])
+
+    listed = ann.get("/students/{id}/attempts")
+    expect listed.int_at("items.size") == 2
+    expect listed.json_at("items.0")
+      == `{"id":2,"student_id":1,"maneuver_id":1,"device":"simulator",`
+        + `"simulator_version_id":2,"started_at":"2027-01-02T08:00:00.000Z","minutes":10,"grade":5,`
+        + `"logged_by":2,"voided_by":null}`
+    expect ann.get("/students/{id}/attempts?maneuver_id=2").int_at("items.size") == 1
+    expect ann.get("/students/9/attempts").status() == 404
+  })
+}
+
+test "an attempt that makes no sense is refused" {
+  with_server(() => {
+    ann = open_school()
+    id = enroll(ann, 0)
+    bodies = [
+      Flight { day: 60 }.body(),
+      Flight { day: 1, minutes: 0 }.body(),
+      Flight { day: 1, minutes: 1441 }.body(),
+      Flight { day: 1, grade: 101 }.body(),
+      Flight { day: 1, maneuver: 9 }.body(),
+      Flight { day: 1, version: 9 }.body(),
+      Flight { day: 1 }.body().replace("aircraft", "simulator"),
+      Flight { day: 1, version: 1 }.body().replace(`"simulator"`, `"aircraft"`),
+    ]
+
+    for body in bodies {
+      expect ann.post("/students/{id}/attempts", body).status() == 400
+    }
+
+    expect post_attempt(ann, id, Flight { day: 60 }).contains("started_at is in the future")
+    expect post_attempt(ann, 9, Flight { day: 1 }).status() == 404
+    expect ann.get("/students/{id}/attempts").int_at("items.size") == 0
+  })
+}
+
+test "a voided attempt stays in the logbook, and makes room for its correction" {
+  with_server(() => {
+    ann = open_school()
+    id = enroll(ann, 0, [Flight { day: 1, grade: 1 }])
+    expect post_attempt(ann, id, Flight { day: 1, grade: 4 }).status() == 409
+    expect ann.post("/attempts/1/void", "").int_at("voided_by") == 2
+    expect admin().post("/attempts/1/void", "").int_at("voided_by") == 2
+    expect ann.post("/attempts/9/void", "").status() == 404
+    expect post_attempt(ann, id, Flight { day: 1, grade: 4 }).status() == 201
+    expect ann.get("/students/{id}/attempts").int_at("items.size") == 2
+  })
+}
+
+test "when instructors log at once, the same attempt is kept once and the others all are" {
+  with_server(() => {
+    instructors = [open_school(), add_account("cy", :instructor)]
+    id = enroll(admin(), 0)
+    days = [1, 1, 2, 3]
+    statuses = tasks.map_index(
+      4,
+      i => post_attempt(instructors[i % 2], id, Flight { day: days[i] }).status(),
+    )
+    expect statuses.sorted() == [201, 201, 201, 409]
+    expect admin().get("/students/{id}/attempts").int_at("items.size") == 3
+  })
+}
+
+test "a retry after a lost reply logs the attempt once, and it outlasts a crash" {
+  with_server(() => {
+    ann = open_school().with_header("idempotency-key", "k")
+    id = enroll(admin(), 0)
+    _ = simulate(only: [:lost_reply], () => post_attempt(ann, id, Flight { day: 1 }))
+    expect post_attempt(ann, id, Flight { day: 1 }).status() == 201
+    kill()
+    start([])
+    expect ann.get("/students/{id}/attempts").int_at("items.size") == 1
   })
 }

@@ -1,0 +1,114 @@
+// The logbook, where instructors record each attempt at a maneuver with its minutes and its grade.
+import error
+import json { Json }
+import sql { Row }
+import server/db { Page, Tx }
+import server/http { Created }
+import server/owned
+import server/verbs { Verbs }
+import ./access { Instructor }
+import ./maneuvers { Maneuver }
+import ./proficiency { Grade, Minutes }
+import ./simulators { SimulatorVersion }
+import ./students
+
+pub fn add_routes(edit router: http.Router<Text>) {
+  router.query("GET /students/:student_id/attempts", list_attempts)
+  router.change("POST /students/:student_id/attempts", log_attempt)
+  router.change("POST /attempts/:id/void", void_attempt)
+}
+
+// A client has to name the device, so that a forgotten version can't pass for aircraft time.
+type Device = aircraft | simulator
+Device is Json
+Device is Row
+
+data NewAttempt is Json {
+  maneuver_id: Int,
+  device: Device,
+  simulator_version_id: Int? = none,
+  started_at: Moment,
+  minutes: Minutes,
+  grade: Grade,
+}
+
+data Entry is Row {
+  id: Int,
+  student_id: Int,
+  maneuver_id: Int,
+  device: Device,
+  simulator_version_id: Int?,
+  started_at: Moment,
+  minutes: Minutes,
+  grade: Grade,
+  logged_by: Int,
+  voided_by: Int?,
+}
+
+Entry is Json { writes_null = true }
+
+data Filter is http.Query { maneuver_id: Int? = none }
+
+fn list_attempts(
+  instructor: Instructor,
+  edit tx: Tx,
+  student_id: Int,
+  filter: Filter,
+  paging: owned.Wanted<100>,
+) -> Page<Entry> {
+  if not students.exists(edit tx, instructor, student_id) { fail error.not_found() }
+  var rows = access.attempts(instructor).where("student_id = {student_id}")
+  if filter.maneuver_id is some(id) { rows = rows.where("maneuver_id = {id}") }
+  tx.page<Entry>(rows, "started_at, id", paging.page())
+}
+
+fn log_attempt(
+  instructor: Instructor,
+  edit tx: Tx,
+  student_id: Int,
+  new: NewAttempt,
+) -> Created<Entry> {
+  if not students.exists(edit tx, instructor, student_id) { fail error.not_found() }
+  check_attempt(edit tx, new)
+
+  logged = tx.execute_one<Entry>("""
+    insert into {access.attempts(instructor)}
+      (student_id, maneuver_id, device, simulator_version_id, started_at, minutes, grade, logged_by)
+    values ({student_id}, {new.maneuver_id}, {new.device}, {new.simulator_version_id},
+      {new.started_at}, {new.minutes}, {new.grade}, {instructor.account_id})
+    on conflict do nothing returning *
+    """)
+    else fail error.conflict(
+      "The student already has an attempt at this maneuver that started then.",
+      code: "already_logged",
+    )
+
+  Created(logged)
+}
+
+fn check_attempt(edit tx: Tx, new: NewAttempt) {
+  if new.started_at > Clock.now() { fail invalid("started_at", "is in the future") }
+  if tx.find<Maneuver>(access.maneuvers(), new.maneuver_id) is none {
+    fail invalid("maneuver_id", "isn't a maneuver")
+  }
+
+  match (new.device, new.simulator_version_id) {
+    (:aircraft, none) => {}
+    (:aircraft, some(_)) => fail invalid("simulator_version_id", "isn't allowed for an aircraft")
+    (:simulator, none) => fail invalid("simulator_version_id", "is needed for a simulator")
+    (:simulator, some(id)) => if tx.find<SimulatorVersion>(access.simulator_versions(), id)
+        is none {
+      fail invalid("simulator_version_id", "isn't a simulator version")
+    }
+  }
+}
+
+fn invalid(field: Literal, reason: Literal) -> error.Error { error.bad_request("{field} {reason}") }
+
+// A mistake stays in the logbook, and stops counting. Voiding it again changes nothing.
+fn void_attempt(instructor: Instructor, edit tx: Tx, id: Int) -> Entry {
+  error.found(tx.execute_one<Entry>("""
+    update {access.attempts(instructor)} set voided_by = coalesce(voided_by, {instructor.account_id})
+    where id = {id} returning *
+    """))
+}
