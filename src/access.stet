@@ -113,3 +113,22 @@ Attempts is tables.Shared {
 }
 
 pub fn attempts(_: Instructor) -> sql.Writable<Attempts, sql.Everyone> { Attempts.rows() }
+
+pub data NamelessAttempt is Row {
+  student_id: Int,
+  prior_hours: Int,
+  maneuver_id: Int,
+  simulator_version_id: Int?,
+  started_at: Moment,
+  minutes: Int,
+  grade: Int,
+}
+
+// The attempts that count. A builder's report is made from these, so they must never have a name.
+pub fn nameless_attempts() -> sql.Rows<NamelessAttempt> {
+  """
+    select student_id, prior_hours, maneuver_id, simulator_version_id, started_at, minutes, grade
+    from {Attempts.rows()} join {Students.rows()} on student.id = attempt.student_id
+    where voided_by is null
+    """
+}

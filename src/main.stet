@@ -15,6 +15,7 @@ import ./maneuvers
 import ./simulators
 import ./students
 import ./attempts
+import ./progress
 
 fn add_routes(edit router: http.Router<Text>) {
   accounts.add_routes(edit router)
@@ -22,6 +23,7 @@ fn add_routes(edit router: http.Router<Text>) {
   simulators.add_routes(edit router)
   students.add_routes(edit router)
   attempts.add_routes(edit router)
+  progress.add_routes(edit router)
   router.health("/healthz", () => true)
 }
 

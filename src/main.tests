@@ -244,3 +244,66 @@ test "a retry after a lost reply logs the attempt once, and it outlasts a crash"
     expect ann.get("/students/{id}/attempts").int_at("items.size") == 1
   })
 }
+
+// ## Progress
+
+fn standing_of(student: Int, field: Str) -> Text {
+  admin().get("/students/{student}/progress").json_at("maneuvers.0.{field}")
+}
+
+test "progress shows when each maneuver was mastered, and the minutes until then" {
+  with_server(() => {
+    ann = open_school()
+    _ = post_maneuver(admin(), "Spin", 3, 2)
+    id = enroll(ann, 0, [
+      Flight { day: 0, version: 2, minutes: 45 },
+      Flight { day: 1, minutes: 20 },
+      Flight { day: 2, maneuver: 2, grade: 1 },
+      Flight { day: 3, minutes: 15 },
+      Flight { day: 4, minutes: 99, grade: 1 },
+      Flight { day: 5, minutes: 99, version: 1 },
+    ])
+
+    shown = ann.get("/students/{id}/progress")
+    expect shown.json_at("maneuvers.0")
+      == `{"maneuver":{"id":1,"name":"Stall","passing_grade":3,"required_run":2},`
+        + `"status":"proficient","proficient_at":"2027-01-04T08:00:00.000Z",`
+        + `"aircraft_minutes":35,"simulator_minutes":45,"simulator_version_ids":[2]}`
+    expect shown.text_at("maneuvers.1.status") == "still_learning"
+    expect ann.get("/students/{enroll(ann, 0)}/progress").body == `{"maneuvers":[]}`
+    expect ann.get("/students/9/progress").status() == 404
+  })
+}
+
+test "progress follows a late entry, a voided one and a new standard" {
+  with_server(() => {
+    ann = open_school()
+    id = enroll(ann, 0, [Flight { day: 1 }, Flight { day: 3 }])
+    expect standing_of(id, "status") == `"proficient"`
+
+    late = post_attempt(ann, id, Flight { day: 2, grade: 2 }).int_at("id")
+    expect standing_of(id, "status") == `"still_learning"`
+    _ = ann.post("/attempts/{late}/void", "")
+    expect standing_of(id, "aircraft_minutes") == "20"
+    _ = admin().patch("/maneuvers/1", `{"required_run":1}`)
+    expect standing_of(id, "aircraft_minutes") == "10"
+  })
+}
+
+test "attempts are ordered by the instant, whatever its offset, fraction or century" {
+  with_server(() => {
+    ann = open_school()
+    id = enroll(ann, 0)
+    times = [
+      "2027-01-01T23:00:00.000002Z", "2027-01-02T01:00:00.000001+02:00", "0001-01-01T00:00:00Z",
+      "0000-01-01T00:00:00+23:00",
+    ]
+
+    for i, at in times {
+      body = Flight { day: 0, grade: 5 - i }.body().replace("2027-01-01T08:00:00.000Z", at)
+      expect ann.post("/students/{id}/attempts", body).status() == 201
+    }
+
+    expect standing_of(id, "aircraft_minutes") == "30"
+  })
+}

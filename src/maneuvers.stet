@@ -9,7 +9,7 @@ import server/row_ids { Id }
 import server/verbs { Verbs }
 import ./access { Admin, Maneuvers }
 import ./names { Name }
-import ./proficiency { Grade, RunLength }
+import ./proficiency { Grade, RunLength, Standard }
 
 pub fn add_routes(edit router: http.Router<Text>) {
   router.read("GET /maneuvers", list_maneuvers)
@@ -22,6 +22,10 @@ pub data Maneuver is Json, Row {
   name: Name,
   passing_grade: Grade,
   required_run: RunLength,
+}
+
+pub fn Maneuver.standard(self) -> Standard {
+  Standard { passing_grade: @passing_grade, required_run: @required_run }
 }
 
 data Details is Json { name: Name, passing_grade: Grade, required_run: RunLength }

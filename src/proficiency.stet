@@ -1,5 +1,4 @@
 // Finds when a student became proficient at a maneuver, and what it took them to get there.
-import json { Json }
 
 // Higher is better. The range fits a scale of 1 to 5 as well as a percentage.
 pub type Grade = Int where 0 <= it <= 100
@@ -10,12 +9,7 @@ pub type Minutes = Int where 1 <= it <= 24 * 60
 pub data Standard { passing_grade: Grade, required_run: RunLength }
 
 // One graded go at a maneuver. It has no simulator version if it was flown in an aircraft.
-pub data Attempt is Json {
-  started_at: Moment,
-  simulator_version_id: Int?,
-  minutes: Minutes,
-  grade: Grade,
-}
+pub data Attempt { started_at: Moment, simulator_version_id: Int?, minutes: Minutes, grade: Grade }
 
 fn Attempt.is_in_aircraft(self) -> Bool { @simulator_version_id is none }
 

@@ -1,0 +1,37 @@
+// Reads the logbook as one history for each student and maneuver, without the students' names.
+import sql { Row }
+import ./groups { PriorHours }
+import ./proficiency { Attempt, Grade, Minutes }
+import ./access
+
+// The lists have one item for each attempt that isn't void, oldest first.
+pub data History is Row {
+  student_id: Int,
+  maneuver_id: Int,
+  prior_hours: PriorHours,
+  started_at: List<Moment>,
+  simulator_version_ids: List<Int?>,
+  minutes: List<Minutes>,
+  grades: List<Grade>,
+}
+
+pub fn all() -> sql.Rows<History> {
+  """
+    select student_id, maneuver_id, prior_hours,
+      array_agg(started_at order by started_at) as started_at,
+      array_agg(simulator_version_id order by started_at) as simulator_version_ids,
+      array_agg(minutes order by started_at) as minutes,
+      array_agg(grade order by started_at) as grades
+    from {access.nameless_attempts()} as logged
+    group by maneuver_id, student_id, prior_hours
+    """
+}
+
+pub fn History.attempts(self) -> List<Attempt> {
+  List.filled_by(@started_at.size, i => Attempt {
+    started_at: @started_at[i],
+    simulator_version_id: @simulator_version_ids[i],
+    minutes: @minutes[i],
+    grade: @grades[i],
+  })
+}

@@ -1,0 +1,56 @@
+// Shows instructors where a student stands on each maneuver that they've attempted.
+import error
+import json { Json }
+import sql
+import server/db { Tx }
+import server/http
+import server/verbs { Verbs }
+import ./access { Instructor }
+import ./histories { History }
+import ./maneuvers { Maneuver }
+import ./proficiency
+import ./students
+
+pub fn add_routes(edit router: http.Router<Text>) {
+  router.query("GET /students/:student_id/progress", show_progress)
+}
+
+type Status = still_learning | proficient
+
+data Standing {
+  maneuver: Maneuver,
+  status: Status,
+  proficient_at: Moment?,
+  aircraft_minutes: Int,
+  simulator_minutes: Int,
+  simulator_version_ids: List<Int>,
+}
+
+Standing is Json { writes_null = true }
+
+data Standings is Json { maneuvers: List<Standing> }
+
+fn show_progress(instructor: Instructor, edit tx: Tx, student_id: Int) -> Standings {
+  if not students.exists(edit tx, instructor, student_id) { fail error.not_found() }
+  attempted = tx.all<Attempted>("""
+    select maneuver.*, history.* from {histories.all()} as history
+    join {access.maneuvers()} on maneuver.id = history.maneuver_id
+    where history.student_id = {student_id} order by maneuver.id
+    """)
+
+  Standings { maneuvers: attempted.map(each => standing(each.maneuver, each.history)) }
+}
+
+data Attempted is sql.Row { maneuver: Maneuver, history: History }
+
+fn standing(maneuver: Maneuver, history: History) -> Standing {
+  progress = proficiency.assess(history.attempts(), maneuver.standard())
+  Standing {
+    maneuver,
+    status: if progress.proficient_at is none { :still_learning } else { :proficient },
+    proficient_at: progress.proficient_at,
+    aircraft_minutes: progress.aircraft_minutes,
+    simulator_minutes: progress.simulator_minutes,
+    simulator_version_ids: progress.simulator_version_ids.keys().sorted(),
+  }
+}
