@@ -16,6 +16,7 @@ import ./simulators
 import ./students
 import ./attempts
 import ./progress
+import ./report
 
 fn add_routes(edit router: http.Router<Text>) {
   accounts.add_routes(edit router)
@@ -24,6 +25,7 @@ fn add_routes(edit router: http.Router<Text>) {
   students.add_routes(edit router)
   attempts.add_routes(edit router)
   progress.add_routes(edit router)
+  report.add_routes(edit router)
   router.health("/healthz", () => true)
 }
 
@@ -37,6 +39,7 @@ fn main() {
     fail config.invalid("ADMIN_TOKEN", "it's under 16 bytes, so it could be guessed")
   }
 
+  policy = report.Policy { minimum_group_size: settings.int("MIN_GROUP_SIZE", min: 2) else 5 }
   http_config = http.Config { max_body: 65_536, staff_role: Int(Role.admin) }
 
   // Check the settings first, since a migration can't be undone.
@@ -50,7 +53,7 @@ fn main() {
   // Up to four cores serve requests. They share what's created above, and the database's
   // connections. Each has its own copy of anything that's created inside this call.
   cores.each(config.core_count(port), _ => {
-    with Db = opened {
+    with Db = opened, settings.Given = settings.give(policy) {
       http.serve(
         host,
         port,

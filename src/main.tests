@@ -15,7 +15,10 @@ const admin_token: Str = "the admin's token for tests"
 with Keys, KeyChecks =
   FakeKeys.with_keys([("DATABASE_URL", "".bytes), ("ADMIN_TOKEN", admin_token.bytes)])
 
-fn with_server(scene: fn()) { test_db.run(main, database.Migrations.steps, scene) }
+// The smallest minimum keeps the scenes short.
+fn with_server(scene: fn()) {
+  test_db.run(main, database.Migrations.steps, settings: ["MIN_GROUP_SIZE=2"], scene)
+}
 
 fn with_token(name: Str, token: Str) -> TestClient {
   as_user(name).with_header("authorization", "Bearer {token}")
@@ -305,5 +308,91 @@ test "attempts are ordered by the instant, whatever its offset, fraction or cent
     }
 
     expect standing_of(id, "aircraft_minutes") == "30"
+    first = ann.get("/students/{id}/attempts?limit=1")
+    expect ann.get("/students/{id}/attempts?after={first.text_at("next")}").int_at("items.size")
+      == 3
+  })
+}
+
+// ## Savings
+
+// Enrolls a student who practices for 30 minutes on each version, and is then proficient after
+// these minutes in an aircraft.
+fn graduate(prior_hours: Int, versions: [Int], aircraft_minutes: Int) -> Int {
+  practice = versions.map(version => Flight { day: version, version, minutes: 30 })
+  run = [Flight { day: 10, minutes: aircraft_minutes - 10 }, Flight { day: 11, minutes: 10 }]
+  enroll(admin(), prior_hours, practice + run)
+}
+
+fn savings() -> Reply { admin().get("/maneuvers/1/savings") }
+
+test "a builder gets the aircraft minutes saved per simulator minute, for each version" {
+  with_server(() => {
+    _ = open_school()
+    for minutes in [90, 110] { _ = graduate(0, [], minutes) }
+    for minutes in [80, 90] { _ = graduate(9, [1], minutes) }
+    for minutes in [100, 120] { _ = graduate(5, [2], minutes) }
+
+    bo = add_account("bo", :builder)
+    report = bo.get("/maneuvers/1/savings")
+    expect report.json_at("versions.0.version") == `{"id":1,"name":"v1"}`
+    expect report.json_at("versions.0.saving")
+      == `{"students":2,"simulator_minutes":60,"aircraft_minutes":170,`
+        + `"aircraft_minutes_saved":30.000,"saved_per_simulator_minute":0.500}`
+    expect report.json_at("versions.1.saving.saved_per_simulator_minute") == "-0.333"
+    expect bo.get("/maneuvers/2/savings").status() == 404
+    expect anonymous().get("/maneuvers/1/savings").status() == 401
+  })
+}
+
+test "learners, students of several versions and other bands don't fill a group" {
+  with_server(() => {
+    ann = open_school()
+    for minutes in [90, 110] { _ = graduate(0, [], minutes) }
+    _ = graduate(0, [1], 70)
+    _ = graduate(0, [1, 2], 70)
+    _ = graduate(10, [1], 70)
+    learner = enroll(ann, 0, [Flight { day: 0, version: 1, minutes: 30 }, Flight { day: 1 }])
+
+    report = savings()
+    expect report.json_at("versions.0.saving") == "null" and not report.contains("minutes")
+    expect report.json_at("several_versions") == `{"proficient":1,"still_learning":0}`
+    expect report.json_at("versions.0.by_experience.0")
+      == `{"experience":"hours_0_to_9","with_simulator":{"proficient":1,"still_learning":1},`
+        + `"without_simulator":{"proficient":2,"still_learning":0},"saving":null}`
+
+    _ = post_attempt(ann, learner, Flight { day: 2 })
+    expect savings().json_at("versions.0.saving.aircraft_minutes_saved") == "110.000"
+  })
+}
+
+test "what students do once they're proficient, or on another maneuver, leaves the report alone" {
+  with_server(() => {
+    ann = open_school()
+    _ = post_maneuver(admin(), "Spin", 3, 2)
+    ids = [graduate(0, [], 90), graduate(0, [], 99), graduate(0, [1], 70), graduate(0, [1], 75)]
+    before = savings().body
+    for id in ids {
+      for flight in [
+        Flight { day: 20, grade: 0 },
+        Flight { day: 21, version: 2 },
+        Flight { day: 0, version: 2, maneuver: 2 },
+      ] {
+        expect post_attempt(ann, id, flight).status() == 201
+      }
+    }
+
+    expect savings().body == before
+  })
+}
+
+test "the minimum is five unless it's set" {
+  test_db.run(main, database.Migrations.steps, () => {
+    _ = open_school()
+    for _ in 0..5 { _ = graduate(0, [1], 70) }
+    for _ in 0..4 { _ = graduate(0, [], 100) }
+    expect savings().json_at("versions.0.saving") == "null"
+    _ = graduate(0, [], 100)
+    expect savings().json_at("versions.0.saving.saved_per_simulator_minute") == "1.000"
   })
 }

@@ -1,0 +1,108 @@
+// The builders' report: what each simulator version saves on a maneuver. It's worked out afresh
+// from the logbook, and has only counts and totals.
+import error
+import json { Json }
+import settings
+import server/db
+import server/http { SignedIn }
+import server/verbs { Verbs }
+import ./access
+import ./groups { Experience, Groups, Outcome, Practice }
+import ./histories { History }
+import ./maneuvers { Maneuver }
+import ./proficiency
+import ./savings { GroupSize, Saving }
+import ./simulators { SimulatorVersion }
+
+pub data Policy { minimum_group_size: GroupSize }
+
+pub fn add_routes(edit router: http.Router<Text>) {
+  router.read("GET /maneuvers/:id/savings", show_savings)
+}
+
+data Report is Json {
+  maneuver: Maneuver,
+  minimum_group_size: Int,
+  without_simulator: Headcount,
+  several_versions: Headcount,
+  versions: List<VersionReport>,
+}
+
+data VersionReport {
+  version: SimulatorVersion,
+  with_simulator: Headcount,
+  saving: Saving?,
+  by_experience: List<BandReport>,
+}
+
+data BandReport {
+  experience: Experience,
+  with_simulator: Headcount,
+  without_simulator: Headcount,
+  saving: Saving?,
+}
+
+VersionReport is Json { writes_null = true }
+BandReport is Json { writes_null = true }
+
+// A group's minutes are only shown in a Saving, so those of a small group never are.
+data Headcount { proficient: Int, still_learning: Int }
+
+fn show_savings(_: SignedIn<Text>, id: Int) -> Report {
+  minimum = settings.Given<Policy>.get().minimum_group_size
+  maneuver = error.found(db.find<Maneuver>(access.maneuvers(), id))
+  all = groups.tally(read_outcomes(id, maneuver.standard()))
+
+  // Versions are never deleted, so reading them last finds each one that the outcomes mention.
+  versions = db.all<SimulatorVersion>("select * from {access.simulator_versions()} order by id")
+  Report {
+    maneuver,
+    minimum_group_size: minimum,
+    without_simulator: headcount(all, :no_simulator, Experience.all),
+    several_versions: headcount(all, :several_versions, Experience.all),
+    versions: versions.map(version => report_version(all, version, minimum)),
+  }
+}
+
+// The logbook is read in batches from one snapshot, so it never has to fit in memory.
+fn read_outcomes(maneuver_id: Int, standard: proficiency.Standard) -> List<Outcome> {
+  var outcomes = List<Outcome>()
+  db.each_batch<History>(
+    "select * from {histories.all()} as history where maneuver_id = {maneuver_id}",
+    batch => for history in batch {
+      outcomes.push(Outcome(history.prior_hours, proficiency.assess(history.attempts(), standard)))
+    },
+  )
+
+  outcomes
+}
+
+fn report_version(all: Groups, version: SimulatorVersion, minimum: GroupSize) -> VersionReport {
+  // The version has a saving just when some band has enough students in both of its groups.
+  claim (result.saving is not none) == Experience.all.any(band => {
+    all.get(:one_version(version.id.value), band).proficient >= minimum
+      and all.get(:no_simulator, band).proficient >= minimum
+  })
+
+  id = version.id.value
+  bands = Experience.all.map(experience => BandReport {
+    experience,
+    with_simulator: headcount(all, :one_version(id), [experience]),
+    without_simulator: headcount(all, :no_simulator, [experience]),
+    saving: savings.in_band(all, id, experience, minimum),
+  })
+
+  VersionReport {
+    version,
+    with_simulator: headcount(all, :one_version(id), Experience.all),
+    saving: savings.combine(bands.filter_map(band => band.saving)),
+    by_experience: bands,
+  }
+}
+
+fn headcount(all: Groups, practice: Practice, bands: [Experience]) -> Headcount {
+  Headcount {
+    proficient: bands.sum(band => all.get(practice, band).proficient),
+    still_learning: bands.sum(band => all.get(practice, band).still_learning),
+  }
+}
