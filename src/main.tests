@@ -44,6 +44,18 @@ test "only an admin hands out tokens, and a new token ends the last one" {
   })
 }
 
+test "an admin finds an account, and revokes its token" {
+  with_server(() => {
+    ann = add_account("ann", :instructor)
+    expect admin().get("/accounts").json_at("items.1")
+      == `{"id":2,"name":"ann","role":"instructor"}`
+    expect ann.get("/students").status() == 200
+    expect admin().delete("/accounts/2/token").status() == 204
+    expect ann.get("/students").status() == 401
+    expect admin().delete("/accounts/9/token").status() == 404
+  })
+}
+
 // ## Maneuvers
 
 fn post_maneuver(client: TestClient, name: Str, passing_grade: Int, required_run: Int) -> Reply {
