@@ -3,9 +3,11 @@ import json
 import keys { FakeKeys }
 import tasks
 import time
+import server/access_test { Customer }
 import server/db { Schema }
 import server/scenarios { Reply, TestClient, anonymous, as_user, kill, start }
 import server/test_db
+import server/two_worlds
 
 with scenarios
 
@@ -407,4 +409,48 @@ test "the minimum is five unless it's set" {
     _ = graduate(0, [], 100)
     expect savings().json_at("versions.0.saving.saved_per_simulator_minute") == "1.000"
   })
+}
+
+// ## Who may see and do what
+
+// The scene is played with each name, and the builder then tries every route in both worlds.
+test "nothing that a builder is sent depends on a student's name" {
+  set_time_limit(5m)
+  two_worlds.run(with_server, worlds => {
+    (ann, bo) = (open_school(), add_account("bo", :builder))
+    ids = [graduate(0, [], 90), graduate(0, [], 99), graduate(0, [1], 70), graduate(0, [1], 75)]
+    _ = worlds.secretly_either(
+      owner: ann,
+      outsiders: [bo, anonymous()],
+      () => ann.patch("/students/{ids[2]}", `{"name":"Bessie Coleman"}`),
+      () => ann.patch("/students/{ids[2]}", `{"name":"Jean Batten"}`),
+    )
+  })
+}
+
+fn set_up_roles(name: Str) -> Customer {
+  instructor = add_account("{name} the instructor", :instructor)
+  builder = add_account("{name} the builder", :builder)
+  maneuver = post_maneuver(admin(), "{name}'s stall", 3, 1).int_at("id")
+  version = post_version(admin(), "{name}'s simulator").int_at("id")
+  student = post_student(instructor, "{name} the student", 0).int_at("id")
+  _ = post_attempt(instructor, student, Flight { day: 0, maneuver, version })
+  _ = post_attempt(instructor, student, Flight { day: 1, maneuver })
+  Customer {
+    people: [admin(), instructor, builder],
+    refused: [
+      (builder, "GET /* except /healthz /maneuvers/* /simulator-versions"),
+      (builder, "POST PUT PATCH DELETE /*"),
+      (instructor, "/accounts/*"),
+      (instructor, "POST PUT PATCH DELETE /* except /students/* /attempts/*"),
+    ],
+    never_sees: [([builder], "select name from student")],
+  }
+}
+
+// This finds each route by itself, including any that are added later. There's one school, so only
+// the roles keep anything apart.
+test "each route holds builders and instructors to their roles" {
+  set_time_limit(5m)
+  access_test.run(with_server, set_up_roles, [:shared("/*")], read_rows: test_db.rows)
 }
