@@ -1,6 +1,7 @@
 // These tests run the real server beside an empty database, on a simulated network and clock.
 import json
 import keys { FakeKeys }
+import random
 import tasks
 import time
 import server/access_test { Customer }
@@ -408,6 +409,117 @@ test "the minimum is five unless it's set" {
     expect savings().json_at("versions.0.saving") == "null"
     _ = graduate(0, [], 100)
     expect savings().json_at("versions.0.saving.saved_per_simulator_minute") == "1.000"
+  })
+}
+
+// ## The report against a plain model
+// The model is written from the spec's words, and calls none of the program's code.
+
+// `flights` has only those that count: oldest first, and none after the run.
+data ModelStudent { prior_hours: Int, flights: List<Flight>, is_proficient: Bool }
+
+fn model_student(prior_hours: Int, logged: [Flight]) -> ModelStudent {
+  var flights = List<Flight>(), marks = ""
+  for flight in logged.sorted_by(each => each.day) {
+    flights.push(flight)
+    if flight.version is none {
+      marks += if flight.grade >= 3 { "P" } else { "F" }
+    }
+
+    if marks.ends_with("PP") { break }
+  }
+
+  ModelStudent { prior_hours, flights, is_proficient: marks.ends_with("PP") }
+}
+
+fn ModelStudent.used_only(self, version: Int?) -> Bool {
+  practice = @flights.filter(each => each.version is not none)
+  if version is none { return practice.is_empty() }
+  not practice.is_empty() and practice.all(each => each.version == version)
+}
+
+fn minutes_on(students: [ModelStudent], version: Int?) -> F64 {
+  flights = students.flat_map(student => student.flights.filter(each => each.version == version))
+  F64(flights.sum(each => each.minutes))
+}
+
+// Logs a student's flights in a random order, and voids some.
+fn enroll_at_random(edit rng: random.Rng) -> ModelStudent {
+  prior_hours = [9, 250][rng.below(2)]
+  usual_version = [none, some(1), some(1), none, some(2)][rng.below(5)]
+  var days = List.filled_by(6, day => day), kept = List<Flight>()
+  rng.shuffle(edit days)
+  id = enroll(admin(), prior_hours)
+  for day in days {
+    version = if rng.below(12) == 0 { some(2) } else if day == 0 { usual_version } else { none }
+    flight = Flight { day, version, minutes: 1 + rng.below(90), grade: 2 + rng.below(4) }
+    attempt = post_attempt(admin(), id, flight).int_at("id")
+    if rng.below(10) == 0 {
+      _ = admin().post("/attempts/{attempt}/void", "")
+    } else {
+      kept.push(flight)
+    }
+  }
+
+  model_student(prior_hours, kept)
+}
+
+fn expect_headcount(report: Reply, path: Str, students: [ModelStudent]) {
+  expect report.int_at("{path}.proficient") == students.count(each => each.is_proficient)
+  expect report.int_at("{path}.still_learning") == students.count(each => not each.is_proficient)
+}
+
+fn expect_saving(report: Reply, path: Str, saved: F64, simulator_minutes: F64) {
+  if simulator_minutes == 0.0 {
+    expect report.json_at(path) == "null"
+    return
+  }
+
+  // Half a thousandth, and a little more because the minutes saved are rounded first.
+  shown = report.json_at("{path}.saved_per_simulator_minute").to_float() else panic("it's a number")
+  expect (shown - saved / simulator_minutes).abs() <= 0.0005 + 0.001 / simulator_minutes
+}
+
+test "the report agrees with a plain model of a random school" (seed: u64) {
+  set_time_limit(5m)
+  with_server(() => {
+    _ = open_school()
+    var rng = random.new(seed), students = List<ModelStudent>()
+    for _ in 0..24 { students.push(enroll_at_random(edit rng)) }
+    students.retain(student => not student.flights.is_empty())
+
+    report = savings()
+    expect_headcount(report, "without_simulator", students.filter(each => each.used_only(none)))
+    expect_headcount(report, "several_versions", students.filter(each => {
+      not (each.used_only(none) or each.used_only(1) or each.used_only(2))
+    }))
+
+    for version in 1..=2 {
+      var total_saved = 0.0, total_practice = 0.0
+      for (band, prior_hours) in [(0, 9), (3, 250)] {
+        path = "versions.{version - 1}.by_experience.{band}"
+        similar = students.filter(each => each.prior_hours == prior_hours)
+        var practiced = similar.filter(each => each.used_only(version))
+        var control = similar.filter(each => each.used_only(none))
+        expect_headcount(report, "{path}.with_simulator", practiced)
+        expect_headcount(report, "{path}.without_simulator", control)
+
+        practiced.retain(each => each.is_proficient)
+        control.retain(each => each.is_proficient)
+        if practiced.size < 2 or control.size < 2 {
+          expect report.json_at("{path}.saving") == "null"
+          continue
+        }
+
+        usual = minutes_on(control, none) / F64(control.size)
+        saved = usual * F64(practiced.size) - minutes_on(practiced, none)
+        expect_saving(report, "{path}.saving", saved, minutes_on(practiced, version))
+        total_saved += saved
+        total_practice += minutes_on(practiced, version)
+      }
+
+      expect_saving(report, "versions.{version - 1}.saving", total_saved, total_practice)
+    }
   })
 }
 
