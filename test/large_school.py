@@ -1,0 +1,108 @@
+#!/usr/bin/env python3
+"""Runs the built program on a school far larger than a real one, while instructors log at once."""
+import json
+import os
+import secrets
+import subprocess
+import time
+import urllib.error
+import urllib.request
+from concurrent.futures import ThreadPoolExecutor
+
+TOKEN = secrets.token_hex(16)
+ENV = {**os.environ, "ADMIN_TOKEN": TOKEN}
+
+# 20,000 students have 50 attempts each at one maneuver. The odd ones begin with 2 x 10 minutes in a
+# simulator, which spares them 1 x 10 in an aircraft. One more student has 50,000 attempts.
+LOGBOOK = """
+insert into student (name, prior_hours)
+  select 'Student ' || n, (array[0, 10, 50, 250])[n / 2 % 4 + 1] from generate_series(1, 20001) n;
+insert into simulator_version (name) select 'v' || n from generate_series(1, 500) n;
+insert into attempt
+    (student_id, maneuver_id, device, simulator_version_id, started_at, minutes, grade, logged_by)
+  select s, 1, case when in_simulator then 'simulator' else 'aircraft' end,
+    case when in_simulator then 1 end, timestamptz '2020-01-01Z' + n * interval '1 hour', 10,
+    case when n > 40 + s % 2 then 4 else 1 end, 1
+  from generate_series(1, 50) n, generate_series(1, 20000) s,
+    lateral (select s % 2 = 1 and n <= 2 as in_simulator) device;
+insert into attempt (student_id, maneuver_id, device, started_at, minutes, grade, logged_by)
+  select 20001, 1, 'aircraft', timestamptz '2000-01-01Z' + n * interval '1 hour', 1440, 1, 1
+  from generate_series(1, 50000) n;
+analyze;
+"""
+
+
+def call(method, path, body=None):
+    request = urllib.request.Request(
+        os.environ["URL"] + path,
+        method=method,
+        data=None if body is None else json.dumps(body).encode(),
+        headers={"Authorization": f"Bearer {TOKEN}", "Content-Type": "application/json"},
+    )
+    with urllib.request.urlopen(request, timeout=60) as reply:
+        return json.load(reply)
+
+
+def timed_get(path):
+    began = time.monotonic()
+    reply = call("GET", path)
+    print(f"GET {path} took {time.monotonic() - began:.2f} s")
+    return reply
+
+
+def wait_until_up():
+    for _ in range(300):
+        try:
+            return call("GET", "/maneuvers")
+        except (urllib.error.URLError, ConnectionError):
+            time.sleep(0.1)
+    raise SystemExit("the server didn't start")
+
+
+def log_attempts(student):
+    for day in range(1, 26):
+        call("POST", f"/students/{student}/attempts", {
+            "maneuver_id": 2, "device": "aircraft", "started_at": f"2021-01-{day:02}T08:00:00Z",
+            "minutes": 10, "grade": 1,
+        })
+
+
+def check_school():
+    for name in ["Landing", "Stall"]:
+        call("POST", "/maneuvers", {"name": name, "passing_grade": 3, "required_run": 3})
+    subprocess.run(
+        ["psql", "-q", "-v", "ON_ERROR_STOP=1", os.environ["DATABASE_URL"]],
+        input=LOGBOOK, text=True, check=True,
+    )
+
+    with ThreadPoolExecutor(8) as pool:
+        logging = pool.map(log_attempts, range(1, 9))
+        report = timed_get("/maneuvers/1/savings")
+        list(logging)
+
+    assert report["without_simulator"] == {"proficient": 10000, "still_learning": 1}
+    assert len(report["versions"]) == 500
+    assert report["versions"][0]["saving"] == {
+        "students": 10000, "simulator_minutes": 200000, "aircraft_minutes": 4200000,
+        "aircraft_minutes_saved": 100000, "saved_per_simulator_minute": 0.5,
+    }
+
+    for student in range(1, 9):
+        standings = call("GET", f"/students/{student}/progress")["maneuvers"]
+        assert standings[1]["aircraft_minutes"] == 250
+
+    assert timed_get("/students/20001/progress")["maneuvers"][0]["aircraft_minutes"] == 1440 * 50000
+    assert len(timed_get("/students/20001/attempts")["items"]) == 100
+    assert len(timed_get("/students")["items"]) == 100
+
+
+refused = subprocess.run([os.environ["PROGRAM"]], env={**ENV, "MIN_GROUP_SIZE": "1"}, timeout=30)
+assert refused.returncode == 2, "a minimum of one student has to be refused"
+
+server = subprocess.Popen([os.environ["PROGRAM"]], env=ENV)
+try:
+    wait_until_up()
+    check_school()
+finally:
+    server.terminate()
+    server.wait()
