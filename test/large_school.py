@@ -28,7 +28,7 @@ insert into attempt
 insert into attempt (student_id, maneuver_id, device, started_at, minutes, grade, logged_by)
   select 20001, 1, 'aircraft', timestamptz '2000-01-01Z' + n * interval '1 hour', 1440, 1, 1
   from generate_series(1, 50000) n;
-analyze;
+analyze student, attempt;
 """
 
 
