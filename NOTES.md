@@ -13,6 +13,9 @@ SPEC.md is silent on these. Each says what the service does until you decide oth
 - **What's a passing grade, and how long is the run?** The school sets both for each maneuver.
 - **What's a simulator exercise?** One maneuver on one simulator version. Practice of one maneuver
   gets no credit for helping with another.
+- **Is it enough that builders get no names?** The report is live, so a builder who reads it before
+  and after one student finishes can work out that unnamed student's minutes. Stopping that would
+  mean publishing only now and then.
 
 ## Rules that must always hold
 
@@ -24,3 +27,17 @@ SPEC.md is silent on these. Each says what the service does until you decide oth
 5. A saving compares only students with similar experience, on one maneuver and one version.
 6. A builder never sees a student's name.
 7. A logged attempt counts once, and isn't lost.
+
+## Other rules
+
+- Attempts count in the order of `started_at`, whenever they were logged. So a late entry, a voided
+  one, or a change to a standard or to prior hours can move a student's proficiency or group.
+- An attempt can't start in the future. A second one for the same student, maneuver and instant gets
+  409, so several attempts in one lesson each need their own start time.
+- An attempt is never edited or deleted. Any instructor may void it, and log the right one.
+- A failing grade after the run doesn't take proficiency away.
+- A student with no attempt at a maneuver isn't in its report, even as still learning.
+- The report lists every simulator version, including those that nobody has used.
+- A name has 1 to 200 characters. Maneuvers' and versions' names are unique, and students' needn't be.
+- Every instructor reaches every student, since the service holds one school.
+- `ADMIN_TOKEN` signs in as account 1, and only changing that setting ends it.
