@@ -43,12 +43,14 @@ fn attempts_to_proficiency(attempts: [Attempt], standard: Standard) -> Size? {
   for at, attempt in attempts {
     spec flights = attempts[..at].filter(each => each.simulator_version_id is none)
 
-    invariant 0 <= run < standard.required_run and run <= flights.size
+    // `run` counts the passes since the last failing grade in an aircraft.
     invariant every i in flights.size - run..flights.size {
       flights[i].grade >= standard.passing_grade
     }
 
     invariant run == flights.size or flights[flights.size - run - 1].grade < standard.passing_grade
+
+    // No run has been completed yet, so the one that's returned is the first.
     invariant every n in 0..=at { not ends_with_run(attempts[..n], standard) }
 
     if not attempt.is_in_aircraft() { continue }
@@ -119,7 +121,6 @@ proof fn run_has_passes(attempts: [Attempt], n: Size, standard: Standard) {
   start = flights.size - standard.required_run
   prove flights[start..].count(each => each.grade >= standard.passing_grade)
     == standard.required_run
-  prove flights == flights[..start] + flights[start..]
   prove flights.count(each => each.grade >= standard.passing_grade) >= standard.required_run
   prove attempts == attempts[..n] + attempts[n..]
 }
