@@ -34,13 +34,14 @@ fn practice_of(version_ids: Set<Int>) -> Practice {
 }
 
 // How one student did at the maneuver.
-pub data Outcome {
-  experience: Experience,
-  practice: Practice,
-  is_proficient: Bool,
-  aircraft_minutes: Int,
-  simulator_minutes: Int,
+pub type Outcome {
+  pub readonly experience: Experience,
+  pub readonly practice: Practice,
+  pub readonly is_proficient: Bool,
+  pub readonly aircraft_minutes: Int,
+  pub readonly simulator_minutes: Int,
 }
+  claim @practice is :no_simulator or @simulator_minutes >= 1
 
 pub fn Outcome.new(prior_hours: PriorHours, progress: Progress) -> Outcome {
   Outcome {
@@ -61,8 +62,14 @@ pub data Group {
 }
 
 pub type Groups { by_kind: Map<(Practice, Experience), Group> }
+  // Everyone who practiced did so for at least a minute, so a saving never divides by zero.
+  claim every kind, group in @by_kind {
+    kind.0 is :no_simulator or group.simulator_minutes >= group.proficient
+  }
 
 pub fn Groups.get(self, practice: Practice, experience: Experience) -> Group {
+  claim practice is :no_simulator or result.simulator_minutes >= result.proficient
+
   @by_kind.get((practice, experience)) else Group {}
 }
 
@@ -73,16 +80,26 @@ spec fn describes(
   practice: Practice,
   experience: Experience,
 ) -> Bool {
-  finished = outcomes
-    .filter(each => each.is_proficient)
-    .filter(each => each.practice == practice and each.experience == experience)
-  learning = outcomes
-    .filter(each => not each.is_proficient)
-    .filter(each => each.practice == practice and each.experience == experience)
-  group.proficient == finished.size
-    and group.still_learning == learning.size
-    and group.aircraft_minutes == finished.sum(each => each.aircraft_minutes)
-    and group.simulator_minutes == finished.sum(each => each.simulator_minutes)
+  group.proficient
+      == outcomes.count(each => each.is_in(practice, experience) and each.is_proficient)
+    and group.still_learning
+      == outcomes.count(each => each.is_in(practice, experience) and not each.is_proficient)
+    and group.aircraft_minutes
+      == outcomes.sum(each => if each.is_in(practice, experience) and each.is_proficient {
+        each.aircraft_minutes
+      } else {
+        0
+      })
+    and group.simulator_minutes
+      == outcomes.sum(each => if each.is_in(practice, experience) and each.is_proficient {
+        each.simulator_minutes
+      } else {
+        0
+      })
+}
+
+spec fn Outcome.is_in(self, practice: Practice, experience: Experience) -> Bool {
+  @practice == practice and @experience == experience
 }
 
 pub fn tally(outcomes: [Outcome]) -> Groups {
@@ -124,4 +141,23 @@ pub proof fn learners_are_only_counted(
 
   claim Group { ..tally(ours).get(practice, experience), still_learning: 0 }
     == Group { ..tally(theirs).get(practice, experience), still_learning: 0 }
+
+  without_learners(tally(ours).get(practice, experience), ours, practice, experience)
+  without_learners(tally(theirs).get(practice, experience), theirs, practice, experience)
+}
+
+proof fn without_learners(
+  group: Group,
+  outcomes: [Outcome],
+  practice: Practice,
+  experience: Experience,
+) {
+  require describes(group, outcomes, practice, experience)
+
+  claim describes(
+    Group { ..group, still_learning: 0 },
+    outcomes.filter(each => each.is_proficient),
+    practice,
+    experience,
+  )
 }

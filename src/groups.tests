@@ -1,3 +1,5 @@
+import ./proficiency { Attempt, Grade, Minutes, Standard }
+
 test experience_of {
   0       => :hours_0_to_9
   9       => :hours_0_to_9
@@ -9,15 +11,27 @@ test experience_of {
   100_000 => :hours_250_and_up
 }
 
-fn finished(prior_hours: PriorHours, version_ids: [Int], aircraft_minutes: Int) -> Outcome {
-  progress = Progress {
-    proficient_at: Moment.epoch(),
-    aircraft_minutes,
-    simulator_minutes: 30 * version_ids.size,
-    simulator_version_ids: Set.of(version_ids),
-  }
+// The student practices for 30 minutes on each version, and then flies once. A grade of 3 passes.
+fn flew(prior_hours: PriorHours, version_ids: [Int], minutes: Minutes, grade: Grade) -> Outcome {
+  var attempts = version_ids.map(id => Attempt {
+    started_at: Moment.epoch() + 1h * id,
+    simulator_version_id: id,
+    minutes: 30,
+    grade,
+  })
 
-  Outcome(prior_hours, progress)
+  attempts.push(Attempt {
+    started_at: Moment.epoch() + 24h,
+    simulator_version_id: none,
+    minutes,
+    grade,
+  })
+
+  Outcome(prior_hours, proficiency.assess(attempts, Standard { passing_grade: 3, required_run: 1 }))
+}
+
+fn finished(prior_hours: PriorHours, version_ids: [Int], aircraft_minutes: Minutes) -> Outcome {
+  flew(prior_hours, version_ids, aircraft_minutes, 3)
 }
 
 test "students are grouped by their experience and the version that they used" {
@@ -39,6 +53,6 @@ test "students are grouped by their experience and the version that they used" {
 }
 
 test "a student who is still learning is counted, but their minutes aren't" {
-  groups = tally([Outcome { ..finished(0, [1], 500), is_proficient: false }])
+  groups = tally([flew(0, [1], 500, 2)])
   expect groups.get(:one_version(1), :hours_0_to_9) == Group { still_learning: 1 }
 }

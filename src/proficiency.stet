@@ -13,12 +13,13 @@ pub data Attempt { started_at: Moment, simulator_version_id: Int?, minutes: Minu
 
 fn Attempt.is_in_aircraft(self) -> Bool { @simulator_version_id is none }
 
-pub data Progress {
-  proficient_at: Moment?,  // When the attempt that completed the run started.
-  aircraft_minutes: Int,
-  simulator_minutes: Int,
-  simulator_version_ids: Set<Int>,
+pub type Progress {
+  pub readonly proficient_at: Moment?,  // When the attempt that completed the run started.
+  pub readonly aircraft_minutes: Int,
+  pub readonly simulator_minutes: Int,
+  pub readonly simulator_version_ids: Set<Int>,
 }
+  claim @simulator_version_ids.is_empty() or @simulator_minutes >= 1
 
 // The definition of proficiency: the latest aircraft attempts are a full run of passing grades.
 spec fn ends_with_run(attempts: [Attempt], standard: Standard) -> Bool {

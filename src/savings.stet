@@ -23,8 +23,7 @@ spec fn is_nearest(figure: Figure, numerator: Int, denominator: Int) -> Bool {
 }
 
 fn per_simulator_minute(saved: Figure, simulator_minutes: Int) -> Figure {
-  // Everyone who practiced has a simulator attempt, and that lasted at least a minute.
-  require simulator_minutes >= 1
+  proved require simulator_minutes >= 1
 
   saved.div(simulator_minutes, :half_even)
 }
@@ -53,6 +52,8 @@ spec fn is_saving_of(saving: Saving, practiced: Group, control: Group) -> Bool {
 }
 
 fn compare(practiced: Group, control: Group, minimum: GroupSize) -> Saving? {
+  proved require practiced.simulator_minutes >= practiced.proficient
+
   if practiced.proficient < minimum or control.proficient < minimum { return none }
 
   // Each group's minutes are scaled by the other's size, so that this is exact until it's divided.
@@ -79,6 +80,7 @@ pub fn in_band(
   spec control = all.get(:no_simulator, experience)
   claim (result is not none) == (practiced.proficient >= minimum and control.proficient >= minimum)
   claim if result is some(saving) { is_saving_of(saving, practiced, control) }
+  claim if result is some(saving) { saving.simulator_minutes >= 1 }
 
   compare(
     all.get(:one_version(version_id), experience),
@@ -90,6 +92,8 @@ pub fn in_band(
 // Adds up the bands that have a saving. Pooling their students instead would credit the simulator
 // with its users' experience.
 pub fn combine(bands: [Saving]) -> Saving? {
+  proved require every band in bands { band.simulator_minutes >= 1 }
+
   claim (result is none) == bands.is_empty()
   claim if result is some(total) {
     total.students == bands.sum(band => band.students)
@@ -113,8 +117,15 @@ pub fn combine(bands: [Saving]) -> Saving? {
 
 // A simulator is never credited with a saving if its students flew as long as the others on
 // average.
-pub proof fn saving_is_never_invented(practiced: Group, control: Group, minimum: GroupSize) {
-  claim if compare(practiced, control, minimum) is some(saving)
+pub proof fn saving_is_never_invented(
+  all: Groups,
+  version_id: Int,
+  experience: Experience,
+  minimum: GroupSize,
+) {
+  spec practiced = all.get(:one_version(version_id), experience)
+  spec control = all.get(:no_simulator, experience)
+  claim if in_band(all, version_id, experience, minimum) is some(saving)
       and practiced.aircraft_minutes * control.proficient
         >= control.aircraft_minutes * practiced.proficient {
     saving.aircraft_minutes_saved <= 0 and saving.saved_per_simulator_minute <= 0
@@ -122,10 +133,15 @@ pub proof fn saving_is_never_invented(practiced: Group, control: Group, minimum:
 }
 
 // Students who are still learning never move a saving, or decide whether there is one.
-pub proof fn learners_are_ignored(practiced: Group, control: Group, minimum: GroupSize) {
-  claim compare(practiced, control, minimum) == compare(
-    Group { ..practiced, still_learning: 0 },
-    Group { ..control, still_learning: 0 },
+pub proof fn learners_are_ignored(
+  all: Groups,
+  version_id: Int,
+  experience: Experience,
+  minimum: GroupSize,
+) {
+  claim in_band(all, version_id, experience, minimum) == compare(
+    Group { ..all.get(:one_version(version_id), experience), still_learning: 0 },
+    Group { ..all.get(:no_simulator, experience), still_learning: 0 },
     minimum,
   )
 }
