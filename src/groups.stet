@@ -17,6 +17,15 @@ pub table experience_of(hours: PriorHours) -> Experience {
   else     => :hours_250_and_up
 }
 
+spec fn Experience.covers(self, hours: Int) -> Bool {
+  match self {
+    :hours_0_to_9 => hours < 10
+    :hours_10_to_49 => 10 <= hours < 50
+    :hours_50_to_249 => 50 <= hours < 250
+    :hours_250_and_up => 250 <= hours
+  }
+}
+
 // What a student used before they were proficient. If that was several versions, there's no telling
 // which one helped.
 pub type Practice = no_simulator | one_version(Int) | several_versions
@@ -44,6 +53,21 @@ pub type Outcome {
   claim @practice is :no_simulator or @simulator_minutes >= 1
 
 pub fn Outcome.new(prior_hours: PriorHours, progress: Progress) -> Outcome {
+  claim every band: Experience { (result.experience == band) == band.covers(prior_hours) }
+  claim result.is_proficient == (progress.proficient_at is not none)
+  claim result.aircraft_minutes == progress.aircraft_minutes
+  claim result.simulator_minutes == progress.simulator_minutes
+
+  // A version gets the credit just when the student used it and no other.
+  spec used = progress.simulator_version_ids
+  claim match result.practice {
+    :no_simulator => every id: Int { not used.has(id) }
+    :one_version(only) => every id: Int { used.has(id) == (id == only) }
+    :several_versions => any one in used {
+      any other in used { one != other }
+    }
+  }
+
   Outcome {
     experience: experience_of(prior_hours),
     practice: practice_of(progress.simulator_version_ids),

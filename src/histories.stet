@@ -28,6 +28,14 @@ pub fn all() -> sql.Rows<History> {
 }
 
 pub fn History.attempts(self) -> List<Attempt> {
+  claim result.size == @started_at.size
+  claim every i, attempt in result {
+    attempt.started_at == @started_at[i]
+      and attempt.simulator_version_id == @simulator_version_ids[i]
+      and attempt.minutes == @minutes[i]
+      and attempt.grade == @grades[i]
+  }
+
   List.filled_by(@started_at.size, i => Attempt {
     started_at: @started_at[i],
     simulator_version_id: @simulator_version_ids[i],

@@ -25,6 +25,8 @@ pub data Maneuver is Json, Row {
 }
 
 pub fn Maneuver.standard(self) -> Standard {
+  claim result.passing_grade == @passing_grade and result.required_run == @required_run
+
   Standard { passing_grade: @passing_grade, required_run: @required_run }
 }
 

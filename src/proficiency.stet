@@ -22,12 +22,25 @@ pub type Progress {
   claim @simulator_version_ids.is_empty() or @simulator_minutes >= 1
 
 // The definition of proficiency: the latest aircraft attempts are a full run of passing grades.
-spec fn ends_with_run(attempts: [Attempt], standard: Standard) -> Bool {
+pub spec fn ends_with_run(attempts: [Attempt], standard: Standard) -> Bool {
   flights = attempts.filter(attempt => attempt.simulator_version_id is none)
   flights.size >= standard.required_run
     and every i in flights.size - standard.required_run..flights.size {
       flights[i].grade >= standard.passing_grade
     }
+}
+
+// The attempts that count. An attempt doesn't if a run was completed before it.
+pub spec fn until_proficient(attempts: [Attempt], standard: Standard) -> [Attempt] {
+  claim result.size <= attempts.size and result == attempts[..result.size]
+  claim every n in 0..result.size { not ends_with_run(attempts[..n], standard) }
+  claim result.size == attempts.size or ends_with_run(result, standard)
+
+  if any n in 0..attempts.size { ends_with_run(attempts[..n], standard) } {
+    until_proficient(attempts[..attempts.size - 1], standard)
+  } else {
+    attempts
+  }
 }
 
 // Returns how many attempts it took to complete the first run, or none if there's no run yet.
@@ -62,12 +75,18 @@ fn attempts_to_proficiency(attempts: [Attempt], standard: Standard) -> Size? {
   none
 }
 
+pub spec fn minutes_in_aircraft(attempts: [Attempt]) -> Int {
+  attempts.sum(each => if each.simulator_version_id is none { each.minutes } else { 0 })
+}
+
+pub spec fn minutes_in_simulators(attempts: [Attempt]) -> Int {
+  attempts.sum(each => if each.simulator_version_id is none { 0 } else { each.minutes })
+}
+
 // Whether `progress` has the minutes and the simulator versions of just these attempts.
 spec fn adds_up(progress: Progress, counted: [Attempt]) -> Bool {
-  progress.aircraft_minutes
-      == counted.sum(each => if each.simulator_version_id is none { each.minutes } else { 0 })
-    and progress.simulator_minutes
-      == counted.sum(each => if each.simulator_version_id is none { 0 } else { each.minutes })
+  progress.aircraft_minutes == minutes_in_aircraft(counted)
+    and progress.simulator_minutes == minutes_in_simulators(counted)
     and every id: Int {
       progress.simulator_version_ids.has(id)
         == counted.any(each => each.simulator_version_id == some(id))
@@ -90,6 +109,12 @@ pub fn assess(attempts: [Attempt], standard: Standard) -> Progress {
       result.proficient_at == some(attempts[n - 1].started_at) and adds_up(result, attempts[..n])
     }
   }
+
+  // Both cases at once, for the proofs that build on this one.
+  spec counting = until_proficient(attempts, standard)
+  claim adds_up(result, counting)
+  claim result.proficient_at
+    == if ends_with_run(counting, standard) { counting.last()?.started_at } else { none }
 
   // Nobody is called proficient on the strength of a simulator.
   claim if result.proficient_at is not none {

@@ -8,7 +8,7 @@ import server/verbs { Verbs }
 import ./access { Instructor }
 import ./histories { History }
 import ./maneuvers { Maneuver }
-import ./proficiency
+import ./proficiency { ends_with_run, minutes_in_aircraft, minutes_in_simulators, until_proficient }
 import ./students
 
 pub fn add_routes(edit router: http.Router<Text>) {
@@ -44,6 +44,18 @@ fn show_progress(instructor: Instructor, edit tx: Tx, student_id: Int) -> Standi
 data Attempted is sql.Row { maneuver: Maneuver, history: History }
 
 fn standing(maneuver: Maneuver, history: History) -> Standing {
+  spec counted = until_proficient(history.attempts(), maneuver.standard())
+  spec is_proficient = ends_with_run(counted, maneuver.standard())
+  claim result.maneuver == maneuver
+  claim (result.status is :proficient) == is_proficient
+  claim result.proficient_at == if is_proficient { counted.last()?.started_at } else { none }
+  claim result.aircraft_minutes == minutes_in_aircraft(counted)
+  claim result.simulator_minutes == minutes_in_simulators(counted)
+  claim every id: Int {
+    result.simulator_version_ids.has(id)
+      == counted.any(each => each.simulator_version_id == some(id))
+  }
+
   progress = proficiency.assess(history.attempts(), maneuver.standard())
   Standing {
     maneuver,
