@@ -17,7 +17,7 @@ pub table experience_of(hours: PriorHours) -> Experience {
   else     => :hours_250_and_up
 }
 
-spec fn Experience.covers(self, hours: Int) -> Bool {
+pub spec fn Experience.covers(self, hours: Int) -> Bool {
   match self {
     :hours_0_to_9 => hours < 10
     :hours_10_to_49 => 10 <= hours < 50
@@ -122,7 +122,7 @@ spec fn describes(
       })
 }
 
-spec fn Outcome.is_in(self, practice: Practice, experience: Experience) -> Bool {
+pub spec fn Outcome.is_in(self, practice: Practice, experience: Experience) -> Bool {
   @practice == practice and @experience == experience
 }
 

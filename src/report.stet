@@ -7,7 +7,8 @@ import server/db
 import server/http { SignedIn }
 import server/verbs { Verbs }
 import ./access
-import ./groups { Experience, Groups, Outcome, Practice }
+import ./cohorts { Cohort }
+import ./groups { Experience, Groups, Practice }
 import ./histories { History }
 import ./maneuvers { Maneuver }
 import ./proficiency
@@ -51,7 +52,7 @@ data Headcount { proficient: Int, still_learning: Int }
 fn show_savings(_: SignedIn<Text>, id: Int) -> Report {
   minimum = settings.Given<Policy>.get().minimum_group_size
   maneuver = error.found(db.find<Maneuver>(access.maneuvers(), id))
-  all = groups.tally(read_outcomes(id, maneuver.standard()))
+  all = read_cohort(id, maneuver.standard()).groups()
 
   // Versions are never deleted, so reading them last finds each one that the outcomes mention.
   versions = db.all<SimulatorVersion>("select * from {access.simulator_versions()} order by id")
@@ -65,16 +66,14 @@ fn show_savings(_: SignedIn<Text>, id: Int) -> Report {
 }
 
 // The logbook is read in batches from one snapshot, so it never has to fit in memory.
-fn read_outcomes(maneuver_id: Int, standard: proficiency.Standard) -> List<Outcome> {
-  var outcomes = List<Outcome>()
+fn read_cohort(maneuver_id: Int, standard: proficiency.Standard) -> Cohort {
+  var cohort = Cohort(standard)
   db.each_batch<History>(
     "select * from {histories.all()} as history where maneuver_id = {maneuver_id}",
-    batch => for history in batch {
-      outcomes.push(Outcome(history.prior_hours, proficiency.assess(history.attempts(), standard)))
-    },
+    batch => for history in batch { cohort.add(history) },
   )
 
-  outcomes
+  cohort
 }
 
 fn report_version(all: Groups, version: SimulatorVersion, minimum: GroupSize) -> VersionReport {

@@ -1,0 +1,141 @@
+// All the students of one maneuver. The claims here tie each comparison group to the attempts that
+// its students logged, though the program only keeps an Outcome for each of them.
+import ./groups { Experience, Group, Groups, Outcome, Practice, PriorHours }
+import ./histories { History }
+import ./proficiency {
+  Attempt, Standard, ends_with_run, minutes_in_aircraft, minutes_in_simulators, until_proficient,
+}
+
+// One student's attempts at the maneuver, oldest first.
+pub spec data Training { prior_hours: PriorHours, attempts: List<Attempt> }
+
+pub type Cohort {
+  pub readonly standard: Standard,
+  outcomes: List<Outcome> = [],
+  logged: ProofOnly<List<Training>> = proof_only([]),
+}
+  claim @outcomes.size == @logged.size
+  claim every i, outcome in @outcomes {
+    is_outcome_of(outcome, @logged[i].counted(@standard), @standard)
+  }
+
+pub fn Cohort.new(standard: Standard) -> Cohort {
+  claim result.standard == standard and result.logged.is_empty()
+
+  Cohort { standard }
+}
+
+pub fn Cohort.add(edit self, history: History) {
+  claim @standard == old @standard
+  claim @logged
+    == old @logged + [Training { prior_hours: history.prior_hours, attempts: history.attempts() }]
+
+  attempts = history.attempts()
+  @outcomes.push(Outcome(history.prior_hours, proficiency.assess(attempts, @standard)))
+  @logged = proof_only(@logged + [Training { prior_hours: history.prior_hours, attempts }])
+}
+
+pub fn Cohort.groups(self) -> Groups {
+  claim every practice: Practice {
+    every band: Experience {
+      is_group_of(
+        result.get(practice, band),
+        @counted().filter(each => each.is_in(practice, band)),
+        @standard,
+      )
+    }
+  }
+
+  all = groups.tally(@outcomes)
+  prove every practice: Practice {
+    every band: Experience {
+      is_group_of(
+        all.get(practice, band),
+        @counted().filter(each => each.is_in(practice, band)),
+        @standard,
+      )
+    }
+  } by {
+    outcomes_stand_for_attempts(@outcomes, @counted(), @standard, practice, band)
+  }
+
+  all
+}
+
+// ## The terms of the claims
+
+spec fn Training.counted(self, standard: Standard) -> Training {
+  Training { ..self, attempts: until_proficient(@attempts, standard) }
+}
+
+// Everyone's training, without what they did once they were proficient.
+pub spec fn Cohort.counted(self) -> [Training] { @logged.map(each => each.counted(@standard)) }
+
+spec fn Training.practice(self) -> Practice {
+  used = @attempts.filter_map(each => each.simulator_version_id)
+  first = used.first() else return :no_simulator
+  if used.all(id => id == first) { :one_version(first) } else { :several_versions }
+}
+
+pub spec fn Training.is_in(self, practice: Practice, band: Experience) -> Bool {
+  @practice() == practice and band.covers(@prior_hours)
+}
+
+spec fn is_outcome_of(outcome: Outcome, counted: Training, standard: Standard) -> Bool {
+  outcome.experience.covers(counted.prior_hours)
+    and outcome.practice == counted.practice()
+    and outcome.is_proficient == ends_with_run(counted.attempts, standard)
+    and outcome.aircraft_minutes == minutes_in_aircraft(counted.attempts)
+    and outcome.simulator_minutes == minutes_in_simulators(counted.attempts)
+}
+
+// Leaves out the students who are still learning.
+pub spec fn graduates(counted: [Training], standard: Standard) -> [Training] {
+  counted.filter(each => ends_with_run(each.attempts, standard))
+}
+
+spec fn is_group_of(group: Group, members: [Training], standard: Standard) -> Bool {
+  finished = graduates(members, standard)
+  group.proficient == finished.size
+    and group.still_learning == members.size - finished.size
+    and group.aircraft_minutes == finished.sum(each => minutes_in_aircraft(each.attempts))
+    and group.simulator_minutes == finished.sum(each => minutes_in_simulators(each.attempts))
+}
+
+// ## Lemmas
+
+proof fn outcomes_stand_for_attempts(
+  outcomes: [Outcome],
+  counted: [Training],
+  standard: Standard,
+  practice: Practice,
+  band: Experience,
+) {
+  require outcomes.size == counted.size
+  require every i, outcome in outcomes { is_outcome_of(outcome, counted[i], standard) }
+
+  spec members = counted.filter(each => each.is_in(practice, band))
+  spec finished = graduates(members, standard)
+  claim finished.size == outcomes.count(each => each.is_in(practice, band) and each.is_proficient)
+  claim members.size - finished.size
+    == outcomes.count(each => each.is_in(practice, band) and not each.is_proficient)
+  claim finished.sum(each => minutes_in_aircraft(each.attempts))
+    == outcomes.sum(each => if each.is_in(practice, band) and each.is_proficient {
+      each.aircraft_minutes
+    } else {
+      0
+    })
+
+  claim finished.sum(each => minutes_in_simulators(each.attempts))
+    == outcomes.sum(each => if each.is_in(practice, band) and each.is_proficient {
+      each.simulator_minutes
+    } else {
+      0
+    })
+
+  if outcomes.is_empty() { return }
+  n = outcomes.size - 1
+  outcomes_stand_for_attempts(outcomes[..n], counted[..n], standard, practice, band)
+  prove outcomes[n].is_in(practice, band) == counted[n].is_in(practice, band)
+  prove counted == counted[..n] + [counted[n]]
+}
