@@ -50,19 +50,20 @@ BandReport is Json { writes_null = true }
 data Headcount { proficient: Int, still_learning: Int }
 
 fn show_savings(_: SignedIn<Text>, id: Int) -> Report {
+  // The reply is the report on the cohort that was read, under the school's minimum.
+  claim if succeeds { last Report.new returned made and result == made }
+  claim before Report.new(_, students, _, least) {
+    (last read_cohort(id, _) returned found and identical(students, found))
+      and (last settings.Given<Policy>.get returned policy and least == policy.minimum_group_size)
+  }
+
   minimum = settings.Given<Policy>.get().minimum_group_size
   maneuver = error.found(db.find<Maneuver>(access.maneuvers(), id))
-  all = read_cohort(id, maneuver.standard()).groups()
+  cohort = read_cohort(id, maneuver.standard())
 
   // Versions are never deleted, so reading them last finds each one that the outcomes mention.
   versions = db.all<SimulatorVersion>("select * from {access.simulator_versions()} order by id")
-  Report {
-    maneuver,
-    minimum_group_size: minimum,
-    without_simulator: headcount(all, :no_simulator, Experience.all),
-    several_versions: headcount(all, :several_versions, Experience.all),
-    versions: versions.map(version => report_version(all, version, minimum)),
-  }
+  Report(maneuver, cohort, versions, minimum)
 }
 
 // The logbook is read in batches from one snapshot, so it never has to fit in memory.
@@ -76,7 +77,49 @@ fn read_cohort(maneuver_id: Int, standard: proficiency.Standard) -> Cohort {
   cohort
 }
 
+fn Report.new(
+  maneuver: Maneuver,
+  cohort: Cohort,
+  versions: [SimulatorVersion],
+  minimum: GroupSize,
+) -> Report {
+  // The students were judged by the standard that the report shows.
+  proved require cohort.standard == maneuver.standard()
+
+  claim result.maneuver == maneuver and result.minimum_group_size == minimum
+  claim result.without_simulator == headcount(cohort.groups(), :no_simulator, Experience.all)
+  claim result.several_versions == headcount(cohort.groups(), :several_versions, Experience.all)
+  claim result.versions.size == versions.size
+  claim every i, version in versions {
+    result.versions[i] == report_version(cohort.groups(), version, minimum)
+  }
+
+  all = cohort.groups()
+  Report {
+    maneuver,
+    minimum_group_size: minimum,
+    without_simulator: headcount(all, :no_simulator, Experience.all),
+    several_versions: headcount(all, :several_versions, Experience.all),
+    versions: versions.map(version => report_version(all, version, minimum)),
+  }
+}
+
 fn report_version(all: Groups, version: SimulatorVersion, minimum: GroupSize) -> VersionReport {
+  spec practice = Practice.one_version(version.id.value)
+  claim result.version == version
+  claim result.with_simulator == headcount(all, practice, Experience.all)
+
+  // Each band is listed once, and compares its own two groups.
+  claim result.by_experience.size == Experience.all.size
+  claim every i, band in result.by_experience {
+    band.experience == Experience.all[i]
+      and band.with_simulator == headcount(all, practice, [band.experience])
+      and band.without_simulator == headcount(all, :no_simulator, [band.experience])
+      and band.saving == savings.in_band(all, version.id.value, band.experience, minimum)
+  }
+
+  claim result.saving == savings.combine(result.by_experience.filter_map(band => band.saving))
+
   // The version has a saving just when some band has enough students in both of its groups.
   claim (result.saving is not none) == Experience.all.any(band => {
     all.get(:one_version(version.id.value), band).proficient >= minimum
@@ -100,6 +143,9 @@ fn report_version(all: Groups, version: SimulatorVersion, minimum: GroupSize) ->
 }
 
 fn headcount(all: Groups, practice: Practice, bands: [Experience]) -> Headcount {
+  claim result.proficient == bands.sum(band => all.get(practice, band).proficient)
+  claim result.still_learning == bands.sum(band => all.get(practice, band).still_learning)
+
   Headcount {
     proficient: bands.sum(band => all.get(practice, band).proficient),
     still_learning: bands.sum(band => all.get(practice, band).still_learning),
