@@ -1,5 +1,7 @@
 // All the students of one maneuver. The claims here tie each comparison group to the attempts that
 // its students logged, though the program only keeps an Outcome for each of them.
+part proofs/cohorts
+
 import ./groups { Experience, Group, Groups, Outcome, Practice, PriorHours }
 import ./histories { History }
 import ./proficiency {
@@ -94,48 +96,14 @@ pub spec fn graduates(counted: [Training], standard: Standard) -> [Training] {
   counted.filter(each => ends_with_run(each.attempts, standard))
 }
 
+pub spec fn Cohort.proficient_in(self, practice: Practice, band: Experience) -> Int {
+  graduates(@counted().filter(each => each.is_in(practice, band)), @standard).size
+}
+
 spec fn is_group_of(group: Group, members: [Training], standard: Standard) -> Bool {
   finished = graduates(members, standard)
   group.proficient == finished.size
     and group.still_learning == members.size - finished.size
     and group.aircraft_minutes == finished.sum(each => minutes_in_aircraft(each.attempts))
     and group.simulator_minutes == finished.sum(each => minutes_in_simulators(each.attempts))
-}
-
-// ## Lemmas
-
-proof fn outcomes_stand_for_attempts(
-  outcomes: [Outcome],
-  counted: [Training],
-  standard: Standard,
-  practice: Practice,
-  band: Experience,
-) {
-  require outcomes.size == counted.size
-  require every i, outcome in outcomes { is_outcome_of(outcome, counted[i], standard) }
-
-  spec members = counted.filter(each => each.is_in(practice, band))
-  spec finished = graduates(members, standard)
-  claim finished.size == outcomes.count(each => each.is_in(practice, band) and each.is_proficient)
-  claim members.size - finished.size
-    == outcomes.count(each => each.is_in(practice, band) and not each.is_proficient)
-  claim finished.sum(each => minutes_in_aircraft(each.attempts))
-    == outcomes.sum(each => if each.is_in(practice, band) and each.is_proficient {
-      each.aircraft_minutes
-    } else {
-      0
-    })
-
-  claim finished.sum(each => minutes_in_simulators(each.attempts))
-    == outcomes.sum(each => if each.is_in(practice, band) and each.is_proficient {
-      each.simulator_minutes
-    } else {
-      0
-    })
-
-  if outcomes.is_empty() { return }
-  n = outcomes.size - 1
-  outcomes_stand_for_attempts(outcomes[..n], counted[..n], standard, practice, band)
-  prove outcomes[n].is_in(practice, band) == counted[n].is_in(practice, band)
-  prove counted == counted[..n] + [counted[n]]
 }

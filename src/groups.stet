@@ -97,6 +97,21 @@ pub fn Groups.get(self, practice: Practice, experience: Experience) -> Group {
   @by_kind.get((practice, experience)) else Group {}
 }
 
+pub spec fn Groups.same_as(self, other: Groups) -> Bool {
+  every practice: Practice {
+    every band: Experience { @get(practice, band) == other.get(practice, band) }
+  }
+}
+
+pub spec fn Groups.same_but_for_learners(self, other: Groups) -> Bool {
+  every practice: Practice {
+    every band: Experience {
+      Group { ..@get(practice, band), still_learning: 0 }
+        == Group { ..other.get(practice, band), still_learning: 0 }
+    }
+  }
+}
+
 // Whether `group` describes exactly the students who had this practice and this experience.
 spec fn describes(
   group: Group,

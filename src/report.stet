@@ -1,5 +1,7 @@
 // The builders' report: what each simulator version saves on a maneuver. It's worked out afresh
 // from the logbook, and has only counts and totals.
+part report_rules, proofs/report
+
 import error
 import json { Json }
 import settings

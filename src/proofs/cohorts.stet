@@ -1,0 +1,116 @@
+// Steps toward the claims in cohorts.stet and report_rules.stet.
+part of cohorts
+
+proof fn outcomes_stand_for_attempts(
+  outcomes: [Outcome],
+  counted: [Training],
+  standard: Standard,
+  practice: Practice,
+  band: Experience,
+) {
+  require outcomes.size == counted.size
+  require every i, outcome in outcomes { is_outcome_of(outcome, counted[i], standard) }
+
+  spec members = counted.filter(each => each.is_in(practice, band))
+  spec finished = graduates(members, standard)
+  claim finished.size == outcomes.count(each => each.is_in(practice, band) and each.is_proficient)
+  claim members.size - finished.size
+    == outcomes.count(each => each.is_in(practice, band) and not each.is_proficient)
+  claim finished.sum(each => minutes_in_aircraft(each.attempts))
+    == outcomes.sum(each => if each.is_in(practice, band) and each.is_proficient {
+      each.aircraft_minutes
+    } else {
+      0
+    })
+
+  claim finished.sum(each => minutes_in_simulators(each.attempts))
+    == outcomes.sum(each => if each.is_in(practice, band) and each.is_proficient {
+      each.simulator_minutes
+    } else {
+      0
+    })
+
+  if outcomes.is_empty() { return }
+  n = outcomes.size - 1
+  outcomes_stand_for_attempts(outcomes[..n], counted[..n], standard, practice, band)
+  prove outcomes[n].is_in(practice, band) == counted[n].is_in(practice, band)
+  prove counted == counted[..n] + [counted[n]]
+}
+
+pub proof fn only_graduates_matter(ours: Cohort, theirs: Cohort) {
+  require ours.standard == theirs.standard
+  require is_permutation(
+    graduates(ours.counted(), ours.standard),
+    graduates(theirs.counted(), theirs.standard),
+  )
+
+  claim ours.groups().same_but_for_learners(theirs.groups())
+
+  prove every practice: Practice {
+    every band: Experience {
+      Group { ..ours.groups().get(practice, band), still_learning: 0 }
+        == Group { ..theirs.groups().get(practice, band), still_learning: 0 }
+    }
+  } by {
+    same_totals(ours.counted(), theirs.counted(), ours.standard, practice, band)
+  }
+}
+
+pub proof fn only_counted_attempts_matter(ours: Cohort, theirs: Cohort) {
+  require ours.standard == theirs.standard
+  require is_permutation(ours.counted(), theirs.counted())
+
+  claim ours.groups().same_as(theirs.groups())
+
+  permutation_filter(
+    ours.counted(),
+    theirs.counted(),
+    each => ends_with_run(each.attempts, ours.standard),
+  )
+  only_graduates_matter(ours, theirs)
+  prove every practice: Practice {
+    every band: Experience {
+      ours.groups().get(practice, band) == theirs.groups().get(practice, band)
+    }
+  } by {
+    permutation_filter(ours.counted(), theirs.counted(), each => each.is_in(practice, band))
+  }
+}
+
+proof fn same_totals(
+  ours: [Training],
+  theirs: [Training],
+  standard: Standard,
+  practice: Practice,
+  band: Experience,
+) {
+  require is_permutation(graduates(ours, standard), graduates(theirs, standard))
+
+  spec a = graduates(ours.filter(each => each.is_in(practice, band)), standard)
+  spec b = graduates(theirs.filter(each => each.is_in(practice, band)), standard)
+  claim a.size == b.size
+  claim a.sum(each => minutes_in_aircraft(each.attempts))
+    == b.sum(each => minutes_in_aircraft(each.attempts))
+  claim a.sum(each => minutes_in_simulators(each.attempts))
+    == b.sum(each => minutes_in_simulators(each.attempts))
+
+  filters_commute(ours, standard, practice, band)
+  filters_commute(theirs, standard, practice, band)
+  permutation_filter(
+    graduates(ours, standard),
+    graduates(theirs, standard),
+    each => each.is_in(practice, band),
+  )
+  permutation_sum(a, b, each => minutes_in_aircraft(each.attempts))
+  permutation_sum(a, b, each => minutes_in_simulators(each.attempts))
+}
+
+proof fn filters_commute(
+  counted: [Training],
+  standard: Standard,
+  practice: Practice,
+  band: Experience,
+) {
+  claim graduates(counted.filter(each => each.is_in(practice, band)), standard)
+    == graduates(counted, standard).filter(each => each.is_in(practice, band))
+}

@@ -1,0 +1,34 @@
+// Steps toward the claims in report_rules.stet.
+part of report
+
+proof fn same_graduates_same_savings(
+  ours: Groups,
+  theirs: Groups,
+  version: SimulatorVersion,
+  minimum: GroupSize,
+) {
+  require ours.same_but_for_learners(theirs)
+
+  claim same_savings(
+    report_version(ours, version, minimum),
+    report_version(theirs, version, minimum),
+  )
+
+  our_bands = report_version(ours, version, minimum).by_experience
+  their_bands = report_version(theirs, version, minimum).by_experience
+  prove every i in 0..our_bands.size { our_bands[i].saving == their_bands[i].saving }
+  prove our_bands.filter_map(band => band.saving) == their_bands.filter_map(band => band.saving)
+}
+
+proof fn same_groups_same_report(
+  ours: Groups,
+  theirs: Groups,
+  version: SimulatorVersion,
+  minimum: GroupSize,
+) {
+  require ours.same_as(theirs)
+
+  claim report_version(ours, version, minimum) == report_version(theirs, version, minimum)
+
+  same_graduates_same_savings(ours, theirs, version, minimum)
+}
