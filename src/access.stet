@@ -1,6 +1,7 @@
 // Who is calling, and which rows they may reach. A statement can only take a table from one of
 // these functions, and each asks for the caller who may use it.
 
+import error
 import json { Json }
 import keys
 import sql { Row }
@@ -27,6 +28,8 @@ pub Instructor is verbs.Caller<Text> {
   role = Int(Role.instructor)
 
   fn admit(take by: SignedIn<Text>, _given: (), edit _tx: verbs.NoDatabase) -> Instructor {
+    // The library has refused a lower role already, but the proof in main.stet can't see that.
+    if by.role < Int(Role.instructor) { fail error.forbidden() }
     Instructor { account_id: by.id.to_int() else panic("sign_in only returns accounts' ids") }
   }
 }

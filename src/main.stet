@@ -8,6 +8,7 @@ import system
 import server/config
 import server/db { Db, Tx }
 import server/http
+import server/tables
 import ./access { Role }
 import ./accounts
 import ./database
@@ -17,6 +18,23 @@ import ./students
 import ./attempts
 import ./progress
 import ./report
+
+// A request reaches the students' names only once its own caller has been let in as an instructor
+// or an admin. This covers every route, including those that are added later.
+claim before access.students(_) inside http.run_route {
+  any access.Instructor.admit(caller, _, _) returned _ { caller.role > Int(Role.builder) }
+}
+
+// There's no other way to them. Apart from `students`, these return rows that have no such name.
+claim never uses tables.Shared.rows except [
+  access.maneuvers,
+  access.editable_maneuvers,
+  access.simulator_versions,
+  access.editable_simulator_versions,
+  access.attempts,
+  access.nameless_attempts,
+  access.students,
+]
 
 fn add_routes(edit router: http.Router<Text>) {
   accounts.add_routes(edit router)

@@ -540,6 +540,50 @@ test "nothing that a builder is sent depends on a student's name" {
   })
 }
 
+// Here every student has another name, and the names sort the other way round.
+test "a builder learns no name of any kind of student, nor their order" {
+  set_time_limit(5m)
+  two_worlds.run(with_server, worlds => {
+    (ann, bo) = (open_school(), add_account("bo", :builder))
+    ids = [
+      graduate(0, [], 90),
+      graduate(0, [], 99),
+      graduate(0, [1], 70),
+      graduate(0, [1], 75),
+      graduate(50, [1, 2], 80),
+      enroll(ann, 0, [Flight { day: 0, version: 2 }]),
+      enroll(ann, 250),
+    ]
+
+    _ = worlds.secretly_either(
+      owner: ann,
+      outsiders: [bo, anonymous()],
+      () => rename_all(ann, ids, "Bessie Coleman"),
+      () => rename_all(ann, ids.reversed(), "Jean Batten"),
+    )
+  })
+}
+
+fn rename_all(instructor: TestClient, ids: [Int], name: Str) -> Reply {
+  for n, id in ids {
+    body = json.object().put("name", "{name} {n}").finish()
+    expect instructor.patch("/students/{id}", body).status() == 200
+  }
+
+  instructor.get("/students")
+}
+
+// The library keeps that reply, so the proof about who reaches the students doesn't cover it.
+test "a builder can't get a name by repeating an instructor's request" {
+  with_server(() => {
+    ann = add_account("ann", :instructor).with_header("idempotency-key", "k")
+    bo = add_account("bo", :builder).with_header("idempotency-key", "k")
+    for _ in 0..2 { expect post_student(ann, "Amelia", 0).contains("Amelia") }
+    repeated = post_student(bo, "Amelia", 0)
+    expect repeated.status() == 403 and not repeated.contains("Amelia")
+  })
+}
+
 fn set_up_roles(name: Str) -> Customer {
   instructor = add_account("{name} the instructor", :instructor)
   builder = add_account("{name} the builder", :builder)
