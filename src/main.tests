@@ -3,12 +3,12 @@ import json
 import keys { FakeKeys }
 import random
 import tasks
-import time
 import server/access_test { Customer }
 import server/db { Schema }
 import server/scenarios { Reply, TestClient, anonymous, as_user, kill, start }
 import server/test_db
 import server/two_worlds
+import ./model { Flight, School }
 
 with scenarios
 
@@ -150,24 +150,6 @@ fn open_school() -> TestClient {
   _ = post_maneuver(admin(), "Stall", 3, 2)
   for name in ["v1", "v2"] { _ = post_version(admin(), name) }
   add_account("ann", :instructor)
-}
-
-// `day` counts from 2027-01-01. The scene's clock starts on day 59.
-data Flight { day: Int, minutes: Int = 10, grade: Int = 3, version: Int? = none, maneuver: Int = 1 }
-
-fn Flight.started_at(self) -> Moment {
-  (time.parse("2027-01-01T08:00:00Z") else panic("that's a time")) + 24h * @day
-}
-
-fn Flight.body(self) -> Text {
-  json.object()
-    .put("maneuver_id", @maneuver)
-    .put("device", if @version is none { "aircraft" } else { "simulator" })
-    .put("simulator_version_id", @version)
-    .put("started_at", @started_at())
-    .put("minutes", @minutes)
-    .put("grade", @grade)
-    .finish()
 }
 
 fn post_attempt(client: TestClient, student: Int, flight: Flight) -> Reply {
@@ -412,113 +394,116 @@ test "the minimum is five unless it's set" {
   })
 }
 
-// ## The report against a plain model
-// The model is written from the spec's words, and calls none of the program's code.
+// ## Random schools against the plain model
 
-// `flights` has only those that count: oldest first, and none after the run.
-data ModelStudent { prior_hours: Int, flights: List<Flight>, is_proficient: Bool }
-
-fn model_student(prior_hours: Int, logged: [Flight]) -> ModelStudent {
-  var flights = List<Flight>(), marks = ""
-  for flight in logged.sorted_by(each => each.day) {
-    flights.push(flight)
-    if flight.version is none {
-      marks += if flight.grade >= 3 { "P" } else { "F" }
-    }
-
-    if marks.ends_with("PP") { break }
-  }
-
-  ModelStudent { prior_hours, flights, is_proficient: marks.ends_with("PP") }
+// Either limit of one of these bands, or anything between.
+fn draw_hours(edit rng: random.Rng, bands: [Int]) -> Int {
+  (_, fewest, most) = model.bands[bands[rng.below(bands.size)]]
+  [fewest, most, fewest + rng.below(most - fewest)][rng.below(3)]
 }
 
-fn ModelStudent.used_only(self, version: Int?) -> Bool {
-  practice = @flights.filter(each => each.version is not none)
-  if version is none { return practice.is_empty() }
-  not practice.is_empty() and practice.all(each => each.version == version)
+fn draw_standard(edit rng: random.Rng, edit maneuver: model.Maneuver) {
+  maneuver.passing_grade = [0, 3, 3, 4, 70][rng.below(5)]
+  maneuver.required_run = 1 + rng.below(3)
+  body = json.object()
+    .put("passing_grade", maneuver.passing_grade)
+    .put("required_run", maneuver.required_run)
+  expect admin().patch("/maneuvers/{maneuver.id}", body.finish()).status() == 200
 }
 
-fn minutes_on(students: [ModelStudent], version: Int?) -> F64 {
-  flights = students.flat_map(student => student.flights.filter(each => each.version == version))
-  F64(flights.sum(each => each.minutes))
-}
-
-// Logs a student's flights in a random order, and voids some.
-fn enroll_at_random(edit rng: random.Rng) -> ModelStudent {
-  prior_hours = [9, 250][rng.below(2)]
+// Logs up to six flights, in a random order.
+fn log_at_random(edit rng: random.Rng, edit student: model.Student, maneuver: Int) {
   usual_version = [none, some(1), some(1), none, some(2)][rng.below(5)]
-  var days = List.filled_by(6, day => day), kept = List<Flight>()
+  var days = List.filled_by([0, 1, 4, 5, 6, 6, 6, 6][rng.below(8)], day => day)
   rng.shuffle(edit days)
-  id = enroll(admin(), prior_hours)
   for day in days {
-    version = if rng.below(12) == 0 { some(2) } else if day == 0 { usual_version } else { none }
-    flight = Flight { day, version, minutes: 1 + rng.below(90), grade: 2 + rng.below(4) }
-    attempt = post_attempt(admin(), id, flight).int_at("id")
-    if rng.below(10) == 0 {
-      _ = admin().post("/attempts/{attempt}/void", "")
+    version = if rng.below(12) == 0 {
+      some(1 + rng.below(2))
+    } else if day == 0 {
+      usual_version
     } else {
-      kept.push(flight)
+      none
     }
+
+    minutes = if rng.below(30) == 0 { 1440 } else { 1 + rng.below(90) }
+    grade = [0, 2, 3, 4, 69, 70, 70, 100, 100, 100][rng.below(10)]
+    flight = Flight { day, version, minutes, grade, maneuver }
+    student.flights_by_id[post_attempt(admin(), student.id, flight).int_at("id")] = flight
   }
-
-  model_student(prior_hours, kept)
 }
 
-fn expect_headcount(report: Reply, path: Str, students: [ModelStudent]) {
-  expect report.int_at("{path}.proficient") == students.count(each => each.is_proficient)
-  expect report.int_at("{path}.still_learning") == students.count(each => not each.is_proficient)
-}
+// Voids some attempts, and corrects some students' hours and one maneuver's standard.
+fn correct_at_random(edit rng: random.Rng, edit school: School, bands: [Int]) {
+  draw_standard(edit rng, edit school.maneuvers[0])
+  for edit student in school.students {
+    for attempt in student.flights_by_id.keys() {
+      if rng.below(10) > 0 { continue }
+      expect admin().post("/attempts/{attempt}/void", "").status() == 200
+      _ = student.flights_by_id.swap_remove(attempt)
+    }
 
-fn expect_saving(report: Reply, path: Str, saved: F64, simulator_minutes: F64) {
-  if simulator_minutes == 0.0 {
-    expect report.json_at(path) == "null"
-    return
+    if rng.below(4) > 0 { continue }
+    student.prior_hours = draw_hours(edit rng, bands)
+    body = json.object().put("prior_hours", student.prior_hours).finish()
+    expect admin().patch("/students/{student.id}", body).status() == 200
   }
-
-  // Half a thousandth, and a little more because the minutes saved are rounded first.
-  shown = report.json_at("{path}.saved_per_simulator_minute").to_float() else panic("it's a number")
-  expect (shown - saved / simulator_minutes).abs() <= 0.0005 + 0.001 / simulator_minutes
 }
 
-test "the report agrees with a plain model of a random school" (seed: u64) {
-  set_time_limit(5m)
-  with_server(() => {
-    _ = open_school()
-    var rng = random.new(seed), students = List<ModelStudent>()
-    for _ in 0..24 { students.push(enroll_at_random(edit rng)) }
-    students.retain(student => not student.flights.is_empty())
+fn expect_reports(builder: TestClient, school: School) {
+  for maneuver in school.maneuvers {
+    expect builder.get("/maneuvers/{maneuver.id}/savings").body == school.report(maneuver)
+  }
+}
 
-    report = savings()
-    expect_headcount(report, "without_simulator", students.filter(each => each.used_only(none)))
-    expect_headcount(report, "several_versions", students.filter(each => {
-      not (each.used_only(none) or each.used_only(1) or each.used_only(2))
-    }))
+// Fills a school and then corrects it, and compares it with the model both times. It has about
+// enough students for the groups of these bands to fall on either side of the minimum.
+fn play_school(seed: u64, minimum: Int, bands: [Int], afterward: fn()) {
+  test_db.run(main, database.Migrations.steps, settings: ["MIN_GROUP_SIZE={minimum}"], () => {
+    (ann, bo) = (open_school(), add_account("bo", :builder))
+    _ = post_maneuver(admin(), "Spin", 3, 2)
+    var rng = random.new(seed), school = School { minimum }
+    for (id, name) in [(1, "Stall"), (2, "Spin")] {
+      var maneuver = model.Maneuver { id, name, passing_grade: 3, required_run: 2 }
+      draw_standard(edit rng, edit maneuver)
+      school.maneuvers.push(maneuver)
+    }
 
-    for version in 1..=2 {
-      var total_saved = 0.0, total_practice = 0.0
-      for (band, prior_hours) in [(0, 9), (3, 250)] {
-        path = "versions.{version - 1}.by_experience.{band}"
-        similar = students.filter(each => each.prior_hours == prior_hours)
-        var practiced = similar.filter(each => each.used_only(version))
-        var control = similar.filter(each => each.used_only(none))
-        expect_headcount(report, "{path}.with_simulator", practiced)
-        expect_headcount(report, "{path}.without_simulator", control)
+    for _ in 0..6 * minimum * bands.size {
+      prior_hours = draw_hours(edit rng, bands)
+      var student = model.Student { id: enroll(ann, prior_hours), prior_hours }
+      for maneuver in school.maneuvers { log_at_random(edit rng, edit student, maneuver.id) }
+      school.students.push(student)
+    }
 
-        practiced.retain(each => each.is_proficient)
-        control.retain(each => each.is_proficient)
-        if practiced.size < 2 or control.size < 2 {
-          expect report.json_at("{path}.saving") == "null"
-          continue
-        }
+    expect_reports(bo, school)
+    correct_at_random(edit rng, edit school, bands)
+    expect_reports(bo, school)
+    for student in school.students {
+      expect ann.get("/students/{student.id}/progress").body == school.progress(student)
+    }
 
-        usual = minutes_on(control, none) / F64(control.size)
-        saved = usual * F64(practiced.size) - minutes_on(practiced, none)
-        expect_saving(report, "{path}.saving", saved, minutes_on(practiced, version))
-        total_saved += saved
-        total_practice += minutes_on(practiced, version)
-      }
+    afterward()
+  })
+}
 
-      expect_saving(report, "versions.{version - 1}.saving", total_saved, total_practice)
+type SmallMinimum = Int where 2 <= it <= 4
+type Band = Int where 0 <= it <= 3
+
+test "reports and progress agree with a plain model of a random school" (
+  seed: u64,
+  minimum: SmallMinimum,
+  bands: [Band; 2],
+) {
+  set_time_limit(10m)
+  play_school(seed, minimum, bands, () => {})
+}
+
+// The last lines make sure that the two don't agree just by having no savings.
+test "they agree on a school that has a saving in all four bands" {
+  set_time_limit(2m)
+  play_school(1, 3, [0, 1, 2, 3], () => {
+    for band in 0..4 {
+      expect savings().int_at("versions.0.by_experience.{band}.saving.students") >= 3
     }
   })
 }

@@ -42,3 +42,10 @@ test "bands are combined in proportion to their simulator minutes" {
   expect combine(bands)?.saved_per_simulator_minute == 0.25
   expect combine([]) is none
 }
+
+test "a figure that's halfway between two thousandths goes to the even one" {
+  expect saving_of(group(2, 199, 2000), group(2, 200)).saved_per_simulator_minute == 0
+  expect saving_of(group(2, 203, 2000), group(2, 200)).saved_per_simulator_minute == -0.002
+  expect saving_of(group(2, 200, 2), group(32, 3201)).aircraft_minutes_saved == 0.062
+  expect saving_of(group(2, 200, 2), group(32, 3203)).aircraft_minutes_saved == 0.188
+}

@@ -1,0 +1,214 @@
+// A plain model of a school, which says exactly what its reports and progress pages have to be.
+// It's written from the words of SPEC.md, NOTES.md and README.md, and calls none of the program's
+// code.
+import json { Json }
+import time
+
+// `day` counts from 2027-01-01. A scene's clock starts on day 59.
+pub data Flight {
+  day: Int,
+  minutes: Int = 10,
+  grade: Int = 3,
+  version: Int? = none,
+  maneuver: Int = 1,
+}
+
+pub fn Flight.started_at(self) -> Moment {
+  (time.parse("2027-01-01T08:00:00Z") else panic("that's a time")) + 24h * @day
+}
+
+pub fn Flight.body(self) -> Text {
+  json.object()
+    .put("maneuver_id", @maneuver)
+    .put("device", if @version is none { "aircraft" } else { "simulator" })
+    .put("simulator_version_id", @version)
+    .put("started_at", @started_at())
+    .put("minutes", @minutes)
+    .put("grade", @grade)
+    .finish()
+}
+
+pub data Maneuver { id: Int, name: Text, passing_grade: Int, required_run: Int }
+pub data Student { id: Int, prior_hours: Int, flights_by_id: Map<Int, Flight> = Map() }
+
+// Its simulator versions are 1 and 2, named v1 and v2.
+pub data School { minimum: Int, maneuvers: List<Maneuver> = [], students: List<Student> = [] }
+
+// ## One student at one maneuver
+
+// `flights` has only those that count: oldest first, and none after the run.
+data Course { prior_hours: Int, flights: List<Flight>, is_proficient: Bool }
+
+fn Student.course(self, maneuver: Maneuver) -> Course? {
+  logged = @flights_by_id.values().filter(each => each.maneuver == maneuver.id)
+  if logged.is_empty() { return none }
+
+  run = "P".repeat(maneuver.required_run)
+  var flights = List<Flight>(), marks = ""
+  for flight in logged.sorted_by(each => each.day) {
+    flights.push(flight)
+    if flight.version is none {
+      marks += if flight.grade >= maneuver.passing_grade { "P" } else { "F" }
+    }
+
+    if marks.ends_with(run) { break }
+  }
+
+  Course { prior_hours: @prior_hours, flights, is_proficient: marks.ends_with(run) }
+}
+
+fn Course.versions(self) -> List<Int> {
+  [1, 2].filter(version => @flights.any(each => each.version == version))
+}
+
+fn Course.minutes_on(self, version: Int?) -> Int {
+  @flights.filter(each => each.version == version).sum(each => each.minutes)
+}
+
+data Standing {
+  maneuver: Maneuver,
+  status: Text,
+  proficient_at: Moment?,
+  aircraft_minutes: Int,
+  simulator_minutes: Int,
+  simulator_version_ids: List<Int>,
+}
+
+Standing is Json { writes_null = true }
+
+pub fn School.progress(self, student: Student) -> Text {
+  standings = @maneuvers.filter_map(maneuver => {
+    course = try student.course(maneuver)
+    some(Standing {
+      maneuver,
+      status: if course.is_proficient { "proficient" } else { "still_learning" },
+      proficient_at: if course.is_proficient { course.flights.last()?.started_at() } else { none },
+      aircraft_minutes: course.minutes_on(none),
+      simulator_minutes: course.minutes_on(1) + course.minutes_on(2),
+      simulator_version_ids: course.versions(),
+    })
+  })
+
+  json.object().put("maneuvers", standings).finish()
+}
+
+// ## The report
+
+type Thousandths = Decimal(3)
+
+// To the nearest whole number, and to the even one in a tie.
+fn rounded(numerator: Int, denominator: Int) -> Int {
+  below = numerator.floor_div(denominator)
+  excess = 2 * (numerator - below * denominator) - denominator
+  if excess < 0 or (excess == 0 and below % 2 == 0) { below } else { below + 1 }
+}
+
+data Saving {
+  students: Int = 0,
+  simulator_minutes: Int = 0,
+  aircraft_minutes: Int = 0,
+  aircraft_minutes_saved: Thousandths = 0,
+  saved_per_simulator_minute: Thousandths = 0,
+}
+
+// Adds one band's proficient students to a saving.
+fn Saving.plus(self, practiced: [Course], control: [Course], version: Int) -> Saving {
+  flown = practiced.sum(each => each.minutes_on(none))
+  usual = control.sum(each => each.minutes_on(none))
+  saved = @aircraft_minutes_saved.units
+    + rounded(1000 * usual * practiced.size, control.size)
+    - 1000 * flown
+  simulator_minutes = @simulator_minutes + practiced.sum(each => each.minutes_on(version))
+  Saving {
+    students: @students + practiced.size,
+    simulator_minutes,
+    aircraft_minutes: @aircraft_minutes + flown,
+    aircraft_minutes_saved: Thousandths.units(saved),
+    saved_per_simulator_minute: Thousandths.units(rounded(saved, simulator_minutes)),
+  }
+}
+
+data Headcount { proficient: Int, still_learning: Int }
+
+fn headcount(courses: [Course]) -> Headcount {
+  Headcount {
+    proficient: courses.count(each => each.is_proficient),
+    still_learning: courses.count(each => not each.is_proficient),
+  }
+}
+
+// Each band's name, and its fewest and most hours.
+pub const bands: List<(Text, Int, Int)> = [
+  ("hours_0_to_9", 0, 9),
+  ("hours_10_to_49", 10, 49),
+  ("hours_50_to_249", 50, 249),
+  ("hours_250_and_up", 250, 100_000),
+]
+
+data BandEntry {
+  experience: Text,
+  with_simulator: Headcount,
+  without_simulator: Headcount,
+  saving: Saving?,
+}
+
+data Version { id: Int, name: Text }
+
+data VersionEntry {
+  version: Version,
+  with_simulator: Headcount,
+  saving: Saving? = none,
+  by_experience: List<BandEntry> = [],
+}
+
+BandEntry is Json { writes_null = true }
+VersionEntry is Json { writes_null = true }
+
+fn School.version_entry(self, courses: [Course], id: Int) -> VersionEntry {
+  var entry = VersionEntry {
+    version: Version { id, name: "v{id}" },
+    with_simulator: headcount(courses.filter(each => each.versions() == [id])),
+  }
+
+  for (experience, fewest, most) in bands {
+    similar = courses.filter(each => fewest <= each.prior_hours <= most)
+    var practiced = similar.filter(each => each.versions() == [id])
+    var control = similar.filter(each => each.versions().is_empty())
+    var band = BandEntry {
+      experience,
+      with_simulator: headcount(practiced),
+      without_simulator: headcount(control),
+      saving: none,
+    }
+
+    practiced.retain(each => each.is_proficient)
+    control.retain(each => each.is_proficient)
+    if min(practiced.size, control.size) >= @minimum {
+      band.saving = Saving {}.plus(practiced, control, id)
+      entry.saving = (entry.saving else Saving {}).plus(practiced, control, id)
+    }
+
+    entry.by_experience.push(band)
+  }
+
+  entry
+}
+
+data Report is Json {
+  maneuver: Maneuver,
+  minimum_group_size: Int,
+  without_simulator: Headcount,
+  several_versions: Headcount,
+  versions: List<VersionEntry>,
+}
+
+pub fn School.report(self, maneuver: Maneuver) -> Text {
+  courses = @students.filter_map(student => student.course(maneuver))
+  json.encode(Report {
+    maneuver,
+    minimum_group_size: @minimum,
+    without_simulator: headcount(courses.filter(each => each.versions().is_empty())),
+    several_versions: headcount(courses.filter(each => each.versions().size > 1)),
+    versions: [1, 2].map(id => @version_entry(courses, id)),
+  })
+}
