@@ -1,5 +1,6 @@
 // The tables. Every statement in the program is checked against them.
 import server/db
+import server/db_rules
 import server/idempotency_sql
 
 pub type Migrations {}
@@ -66,6 +67,19 @@ pub Migrations is db.Schema {
         -- Nothing is logged twice, and no tie leaves the order of a run in doubt.
         create unique index attempt_logged_once on attempt (maneuver_id, student_id, started_at)
           where voided_by is null
+        """,
+    ),
+    db_rules.on_delete("attempt_is_never_deleted", "attempt", "false"),
+    db_rules.on_update(
+      "attempt_is_only_voided",
+      "attempt",
+      """
+        (new.id, new.student_id, new.maneuver_id, new.device, new.simulator_version_id,
+            new.started_at, new.minutes, new.grade, new.logged_by)
+          is not distinct from
+          (old.id, old.student_id, old.maneuver_id, old.device, old.simulator_version_id,
+            old.started_at, old.minutes, old.grade, old.logged_by)
+        and (old.voided_by is null or new.voided_by is not distinct from old.voided_by)
         """,
     ),
   ]

@@ -2,6 +2,7 @@
 import json
 import keys { FakeKeys }
 import random
+import sql { Sql }
 import tasks
 import server/access_test { Customer }
 import server/db { Schema }
@@ -242,6 +243,61 @@ test "a retry after a lost reply logs the attempt once, and it outlasts a crash"
     kill()
     start([])
     expect ann.get("/students/{id}/attempts").int_at("items.size") == 1
+  })
+}
+
+test "when instructors correct the same attempt at once, one correction counts" {
+  with_server(() => {
+    instructors = [open_school(), add_account("cy", :instructor), admin()]
+    id = enroll(admin(), 0, [Flight { day: 1, minutes: 500 }])
+    replies = simulate(only: [], () => tasks.map_index(3, i => {
+      voided_by = instructors[i].post("/attempts/1/void", "").int_at("voided_by")
+      (voided_by, post_attempt(instructors[i], id, Flight { day: 1, minutes: 50 + i }))
+    }))
+
+    expect replies.all(each => each.0 == replies[0].0)
+    statuses = replies.map(each => each.1.status())
+    expect statuses.sorted() == [201, 409, 409]
+    expect standing_of(id, "aircraft_minutes").to_int() == statuses.find(201).map(i => 50 + i)
+  })
+}
+
+// No route sends these statements, but one that's added later might.
+test "the database refuses to lose, rewrite, restore or double an attempt" {
+  with_server(() => {
+    ann = open_school()
+    _ = post_maneuver(admin(), "Spin", 3, 2)
+    id = enroll(ann, 0, [Flight { day: 1, version: 1 }, Flight { day: 2 }])
+    _ = enroll(ann, 0)
+    _ = ann.post("/attempts/2/void", "")
+    logbook = ann.get("/students/{id}/attempts").body
+
+    statements: List<Sql> = [
+      "delete from attempt where id = 1",
+      "delete from attempt where id = 2",
+      "delete from student where id = 1",
+      "update attempt set id = 9 where id = 1",
+      "update attempt set student_id = 2 where id = 1",
+      "update attempt set maneuver_id = 2 where id = 1",
+      "update attempt set simulator_version_id = 2 where id = 1",
+      "update attempt set device = 'aircraft', simulator_version_id = null where id = 1",
+      "update attempt set started_at = '2020-01-01Z' where id = 1",
+      "update attempt set minutes = 11 where id = 1",
+      "update attempt set grade = 4 where id = 1",
+      "update attempt set logged_by = 1 where id = 1",
+      "update attempt set voided_by = null where id = 2",
+      "update attempt set voided_by = 1 where id = 2",
+      """
+        insert into attempt (student_id, maneuver_id, device, started_at, minutes, grade, logged_by)
+        select student_id, maneuver_id, 'aircraft', started_at, 1, 1, 1 from attempt where id = 1
+        """,
+    ]
+
+    with db.Pool = db.new_pool(), Db = test_db.of_scene() {
+      for statement in statements { expect db.execute(db.unchecked(statement)) fails }
+      expect ann.get("/students/{id}/attempts").body == logbook
+      expect db.execute(db.unchecked("update attempt set voided_by = 1 where id = 1")) == 1
+    }
   })
 }
 
