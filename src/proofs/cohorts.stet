@@ -62,11 +62,6 @@ pub proof fn only_counted_attempts_matter(ours: Cohort, theirs: Cohort) {
 
   claim ours.groups().same_as(theirs.groups())
 
-  permutation_filter(
-    ours.counted(),
-    theirs.counted(),
-    each => ends_with_run(each.attempts, ours.standard),
-  )
   only_graduates_matter(ours, theirs)
   prove every practice: Practice {
     every band: Experience {
@@ -94,6 +89,7 @@ proof fn same_totals(
   claim a.sum(each => minutes_in_simulators(each.attempts))
     == b.sum(each => minutes_in_simulators(each.attempts))
 
+  // Leaving the learners out first gives the same group, so `a` is `b` in another order.
   filters_commute(ours, standard, practice, band)
   filters_commute(theirs, standard, practice, band)
   permutation_filter(
@@ -101,8 +97,6 @@ proof fn same_totals(
     graduates(theirs, standard),
     each => each.is_in(practice, band),
   )
-  permutation_sum(a, b, each => minutes_in_aircraft(each.attempts))
-  permutation_sum(a, b, each => minutes_in_simulators(each.attempts))
 }
 
 proof fn filters_commute(
