@@ -26,7 +26,8 @@ SPEC.md is silent on these. Each says what the service does until you decide oth
 4. No saving is claimed unless both comparison groups reach the minimum size.
 5. A saving compares only students with similar experience, on one maneuver and one version.
 6. A builder never sees a student's name.
-7. A logged attempt counts once, and isn't lost.
+7. A logged attempt counts once, and isn't lost. It's never edited or deleted, and voiding it is
+   final.
 
 ## Other rules
 
@@ -34,10 +35,12 @@ SPEC.md is silent on these. Each says what the service does until you decide oth
   one, or a change to a standard or to prior hours can move a student's proficiency or group.
 - An attempt can't start in the future. A second one for the same student, maneuver and instant gets
   409, so several attempts in one lesson each need their own start time.
-- An attempt is never edited or deleted. Any instructor may void it, and log the right one.
+- Any instructor may void an attempt, and log the right one.
 - A failing grade after the run doesn't take proficiency away.
 - A student with no attempt at a maneuver isn't in its report, even as still learning.
 - The report lists every simulator version, including those that nobody has used.
+- A figure that's halfway between two thousandths goes to the even one. Each band's minutes saved are
+  rounded before they're added up or divided by the simulator minutes.
 - A name has 1 to 200 characters. Maneuvers' and versions' names are unique, and students' needn't be.
 - Every instructor reaches every student, since the service holds one school.
 - `ADMIN_TOKEN` signs in as account 1, and only changing that setting ends it.

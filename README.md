@@ -92,23 +92,58 @@ saving doesn't by itself show that the simulator caused it.
 
 ## What's proved, and what's tested
 
-Proved, for every input on which the calculation returns:
+### Proved, from the attempts to the report
 
-- Given a student's attempts in order, they're proficient at the end of their first run of
-  consecutive passes in an aircraft, and never without that many such passes (src/proficiency.stet).
-- Their minutes and versions are exactly those up to the end of that run, and no later attempt
-  changes them.
-- Each group has exactly the students with its band and its kind of practice. Those still learning
-  are counted separately, and never move a saving (src/groups.stet, src/savings.stet).
+These start from the attempts that the database returns, and end at the report or the standing just
+before it's written as JSON. They hold whenever the calculation returns (see "Checked at run time").
+
+- A student is proficient at the end of their first run of consecutive passes in an aircraft, and
+  never without that many such passes. Their minutes and versions are exactly those up to the end of
+  that run (src/proficiency.stet), and their standing on a maneuver shows just that
+  (src/progress.stet).
+- Each group has exactly the students whose prior hours are in its band, and who used its version
+  alone, no simulator, or several. Its minutes are those of its proficient students, and the rest are
+  counted as still learning (src/cohorts.stet).
+- The report lists each version that was read with all four bands, and each count and saving in it
+  comes from its own groups. The route's handler returns that report, made with the standard and the
+  minimum that it shows (src/report.stet).
+- A band's figures follow the formulas above, to the nearest thousandth, and show no gain if the
+  simulator's students flew as long as the others on average. A version's are its bands' sums, and
+  the ratio of those. Whoever practiced has simulator minutes, so that never divides by zero
+  (src/savings.stet).
+- Nothing that students do after their run changes any part of the report, and nor does the order in
+  which students are read. Those still learning never move a saving, or decide whether there is one
+  (src/report_rules.stet).
 - A band has a saving just when both of its groups reach the minimum size, and a version just when
-  one of its bands does (src/savings.stet, src/report.stet).
-- A band's figures follow the formulas above, and show no gain if the simulator's students flew as
-  long as the others on average. Combining bands gives their sums, and the ratio of those.
+  one of its bands does (src/report_rules.stet, src/report.stet).
 
-Checked at run time: that attempts arrive in order and that no total overflows, on every call, and by
-the database that an attempt isn't logged twice.
+### Proved, about students' names
 
-Only tested: reading the right attempts from the database, the bands' limits, and passing each result
-on to the next step and into the reply, which is compared with a plain model on random schools. So
-are the roles, retries, simultaneous logging, and that nothing a builder is sent depends on a
-student's name. A script runs the built program on a million attempts.
+On every route, a request gets the students' rows from `access.students` only if its own caller
+signed in as an instructor or an admin (src/main.stet). The compiler checks that only that function
+and six others in src/access.stet take a table's rows by `rows()`.
+
+A proof can't see what SQL returns, so it's only tested that the other functions in that file return
+no student's name. One of them, `nameless_attempts`, joins the students' table for the prior hours.
+Nothing stops an admin from typing a student's name into a maneuver's or a version's.
+
+### Checked at run time
+
+- On every call, that a student's attempts arrive in order and that no total overflows. Otherwise the
+  request fails.
+- By the database, whichever route writes: that an attempt isn't logged twice, deleted or rewritten,
+  and that a voided one stays void.
+
+### Only tested
+
+- Reading the right attempts, maneuver and versions, passing each student that's read to the
+  calculation, the `MIN_GROUP_SIZE` setting, and writing the JSON. Whole reports and progress pages
+  are compared exactly with a plain model (src/model.tests), on random schools with all four bands,
+  two maneuvers, various standards and minimums of 2 to 4. They're compared again after attempts are
+  voided, and hours and a standard are corrected.
+- Which way a figure is rounded when it's exactly halfway.
+- That a token signs in with its account's role, and which roles may use the other routes.
+- That nothing a builder is sent depends on a student's name, including an order, a refusal and the
+  reply to a repeated request.
+- Retries, a crash, and instructors who log or correct attempts at the same time.
+- Size. A script runs the built program on a million attempts.

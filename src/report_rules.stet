@@ -58,8 +58,8 @@ spec fn same_savings(ours: VersionReport, theirs: VersionReport) -> Bool {
     and ours.by_experience.map(band => band.saving) == theirs.by_experience.map(band => band.saving)
 }
 
-// A saving is shown just when the logbook has enough proficient students on both sides of it. So a
-// builder is never shown the minutes of fewer students than the minimum.
+// A saving is shown just when the logbook has enough proficient students on both sides of it. So no
+// report shows the minutes of fewer students than the minimum.
 pub proof fn savings_need_two_full_groups(
   maneuver: Maneuver,
   cohort: Cohort,
