@@ -6,7 +6,7 @@ import sql { Sql }
 import tasks
 import server/access_test { Customer }
 import server/db { Schema }
-import server/scenarios { Reply, TestClient, anonymous, as_user, kill, start }
+import server/scenarios { Reply, TestClient, anonymous, as_user, kill, start, wait }
 import server/test_db
 import server/two_worlds
 import ./model { Flight, School }
@@ -57,6 +57,31 @@ test "an admin finds an account, and revokes its token" {
     expect admin().delete("/accounts/2/token").status() == 204
     expect ann.get("/students").status() == 401
     expect admin().delete("/accounts/9/token").status() == 404
+  })
+}
+
+// The request signs in when its headers arrive, and `meanwhile` happens before its body does.
+fn send_slowly(client: TestClient, method: Str, path: Str, meanwhile: fn()) -> Reply {
+  (_, reply) = tasks.all(
+    () => {
+      wait(200ms)
+      meanwhile()
+    },
+    () => client.with_slow_body(1s).call(method, path, `{ }`),
+  )
+
+  reply
+}
+
+test "an admin whose token is revoked can't get another by a request that's under way" {
+  with_server(() => {
+    eve = add_account("eve", :admin)
+    reply = send_slowly(eve, "POST", "/accounts/2/token", () => {
+      expect admin().delete("/accounts/2/token").status() == 204
+    })
+
+    expect reply.status() == 401
+    expect test_db.rows("select id from account where token_hash is not null").is_empty()
   })
 }
 
