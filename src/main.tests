@@ -6,7 +6,9 @@ import sql { Sql }
 import tasks
 import server/access_test { Customer }
 import server/db { Schema }
-import server/scenarios { Reply, TestClient, anonymous, as_user, kill, start, wait }
+import server/scenarios {
+  Reply, TestClient, anonymous, as_user, fill_in_path, kill, served_routes, start, wait,
+}
 import server/test_db
 import server/two_worlds
 import ./model { Flight, School }
@@ -82,6 +84,37 @@ test "an admin whose token is revoked can't get another by a request that's unde
 
     expect reply.status() == 401
     expect test_db.rows("select id from account where token_hash is not null").is_empty()
+  })
+}
+
+// If Eve's request is first, the revocation ends her new token. If it's second, it's refused.
+test "a revocation holds, however it races with the account's own request for a token" {
+  with_server(() => {
+    eve = add_account("eve", :admin)
+    (_, revoked) = simulate(
+      only: [],
+      () => tasks.all(
+        () => eve.post("/accounts/2/token", ""),
+        () => admin().delete("/accounts/2/token"),
+      ),
+    )
+
+    expect revoked.status() == 204
+    expect test_db.rows("select id from account where token_hash is not null").is_empty()
+  })
+}
+
+test "when two admins revoke each other at once, just one of them is left" {
+  with_server(() => {
+    admins = [add_account("eve", :admin), add_account("fay", :admin)]
+    statuses = simulate(only: [], () => tasks.map_index(2, i => {
+      admins[i].delete("/accounts/{3 - i}/token").status()
+    }))
+
+    expect statuses.sorted() == [204, 401]
+    for i, each_admin in admins {
+      expect (each_admin.get("/accounts").status() == 200) == (statuses[i] == 204)
+    }
   })
 }
 
@@ -668,6 +701,30 @@ fn set_up_roles(name: Str) -> Customer {
     ],
     never_sees: [([builder], "select name from student")],
   }
+}
+
+// This finds each route by itself. The request is from an admin, whom no route refuses for their
+// role, and the 401 has to come before any complaint about its body.
+test "no route serves a request whose token was revoked or replaced while it was arriving" {
+  ending = each("DELETE", "POST")
+  with_server(() => {
+    _ = enroll(open_school(), 0, [Flight { day: 0 }])
+    id = admin().post("/accounts", `{"name":"eve","role":"admin"}`).int_at("id")
+    routes = served_routes().filter(((_, pattern)) => pattern != "/healthz")
+    expect not routes.is_empty()
+
+    var served = List<Text>()
+    for (method, pattern) in routes {
+      eve = with_token("eve", admin().post("/accounts/{id}/token", "").text_at("token"))
+      reply = send_slowly(eve, method, fill_in_path(pattern, ["1"])[0], () => {
+        expect admin().call(ending, "/accounts/{id}/token", "").status() is 201 | 204
+      })
+
+      if reply.status() != 401 { served.push("{method} {pattern}") }
+    }
+
+    expect served == []
+  })
 }
 
 // This finds each route by itself, including any that are added later. There's one school, so only
