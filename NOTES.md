@@ -28,6 +28,8 @@ SPEC.md is silent on these. Each says what the service does until you decide oth
 6. A builder never sees a student's name.
 7. A logged attempt counts once, and isn't lost. It's never edited or deleted, and voiding it is
    final.
+8. A token that's been revoked or replaced does nothing more, even by a request that had begun to
+   arrive. A write that races with the revocation either counts as the earlier of the two, or gets 401.
 
 ## Other rules
 

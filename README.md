@@ -143,6 +143,8 @@ Nothing stops an admin from typing a student's name into a maneuver's or a versi
   voided, and hours and a standard are corrected.
 - Which way a figure is rounded when it's exactly halfway.
 - That a token signs in with its account's role, and which roles may use the other routes.
+- That every route refuses a token that ended while the request was arriving, and that a revocation
+  holds when it races with the account's own requests.
 - That nothing a builder is sent depends on a student's name, including an order, a refusal and the
   reply to a repeated request.
 - Retries, a crash, and instructors who log or correct attempts at the same time.

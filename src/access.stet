@@ -6,6 +6,7 @@ import json { Json }
 import keys
 import sql { Row }
 import server/auth
+import server/db { Tx }
 import server/http { SignedIn, Staff }
 import server/row_ids
 import server/tables
@@ -18,41 +19,83 @@ pub type Role = builder | instructor | admin
 pub Role is Json
 pub Role is Row
 
-pub type Admin = Staff<Text>
-
-// An admin may do all that an instructor may.
-pub check Instructor { pub readonly account_id: Int }
-
-pub Instructor is verbs.Caller<Text> {
-  checks = ["instructor"]
-  role = Int(Role.instructor)
-
-  fn admit(take by: SignedIn<Text>, _given: (), edit _tx: verbs.NoDatabase) -> Instructor {
-    // The library has refused a lower role already, but the proof in main.stet can't see that.
-    if by.role < Int(Role.instructor) { fail error.forbidden() }
-    Instructor { account_id: by.id.to_int() else panic("sign_in only returns accounts' ids") }
-  }
-}
+// The token that a request signed in with. ADMIN_TOKEN has no hash, since it isn't stored.
+pub type Token { account_id: Int, hash: [u8; 32]? }
 
 // The migration that creates the accounts adds this one, which is an admin.
-const admin_id: Str = "1"
+const admin_id = 1
 
 data TokenOwner is Row { id: Int, role: Role }
 
-// The admin's token is a setting. Every other is stored, as its hash.
-pub fn sign_in(request: http.SignInRequest, admin_token: keys.Key) -> auth.SignIn<Text> {
+pub fn sign_in(request: http.SignInRequest, admin_token: keys.Key) -> auth.SignIn<Token> {
   proof = auth.verify_key("ADMIN_TOKEN", request.bearer(), admin_token) catch e {
     return auth.key_unavailable(e)
   }
 
   if proof is not none {
-    return auth.by_proof_lookup(proof, _ => :found(copy admin_id, Int(Role.admin)))
+    return auth.by_proof_lookup_with_id(
+      proof,
+      _ => :found(Token { account_id: admin_id, hash: none }, Int(Role.admin)),
+      token => "{token.account_id}",
+    )
   }
 
-  auth.by_hash(request.bearer(), hash => {
-    owner = Accounts.whole().find_by_token<TokenOwner>("token_hash", hash) else return :unknown
-    :found("{owner.id}", Int(owner.role))
-  })
+  auth.by_hash_with_id(
+    request.bearer(),
+    hash => {
+      owner = Accounts.whole().find_by_token<TokenOwner>("token_hash", hash) else return :unknown
+      :found(Token { account_id: owner.id, hash }, Int(owner.role))
+    },
+    token => "{token.account_id}",
+  )
+}
+
+// A request signs in before its body arrives, and its token may have been revoked or replaced
+// since. So each caller below looks again, which for a write is in the write's own transaction.
+fn confirm_token(edit tx: Tx, by: SignedIn<Token>) {
+  hash = by.id.hash else return
+  account = Accounts.readable(by.owner())
+  if tx.one<Int>("select id from {account} where token_hash = {hash}") is none {
+    fail error.new(401, "The token has been revoked or replaced.", code: "token_ended")
+  }
+}
+
+// Anyone with an account may do what a builder may.
+pub check Builder {}
+
+pub Builder is verbs.Caller<Token> {
+  checks = ["token"]
+
+  fn admit(take by: SignedIn<Token>, _given: (), edit tx: Tx) -> Builder {
+    confirm_token(edit tx, by)
+    Builder {}
+  }
+}
+
+// An admin may do all that an instructor may.
+pub check Instructor { pub readonly account_id: Int }
+
+pub Instructor is verbs.Caller<Token> {
+  checks = ["token", "instructor"]
+  role = Int(Role.instructor)
+
+  fn admit(take by: SignedIn<Token>, _given: (), edit tx: Tx) -> Instructor {
+    // The library has refused a lower role already, but the proof in main.stet can't see that.
+    if by.role < Int(Role.instructor) { fail error.forbidden() }
+    confirm_token(edit tx, by)
+    Instructor { account_id: by.id.account_id }
+  }
+}
+
+pub check Admin { staff: Staff<Token> }
+
+pub Admin is verbs.Caller<Token> {
+  checks = ["token"]
+
+  fn admit(take by: Staff<Token>, _given: (), edit tx: Tx) -> Admin {
+    confirm_token(edit tx, http.caller_of_staff(by))
+    Admin { staff: by }
+  }
 }
 
 // ## Tables
@@ -65,7 +108,7 @@ Accounts is tables.OfMember {
 }
 
 pub fn accounts(admin: Admin) -> sql.Writable<Accounts, sql.Everyone> {
-  Accounts.whole().for_staff(admin)
+  Accounts.whole().for_staff(admin.staff)
 }
 
 pub type Maneuvers {}

@@ -12,7 +12,7 @@ import ./proficiency { Grade, Minutes }
 import ./simulators { SimulatorVersion }
 import ./students
 
-pub fn add_routes(edit router: http.Router<Text>) {
+pub fn add_routes(edit router: http.Router<access.Token>) {
   router.query("GET /students/:student_id/attempts", list_attempts)
   router.change("POST /students/:student_id/attempts", log_attempt)
   router.change("POST /attempts/:id/void", void_attempt)

@@ -36,7 +36,7 @@ claim never uses tables.Shared.rows except [
   access.students,
 ]
 
-fn add_routes(edit router: http.Router<Text>) {
+fn add_routes(edit router: http.Router<access.Token>) {
   accounts.add_routes(edit router)
   maneuvers.add_routes(edit router)
   simulators.add_routes(edit router)

@@ -3,15 +3,15 @@ import error
 import json { Json }
 import sql { Row }
 import server/db { Page, Tx }
-import server/http { Created, SignedIn }
+import server/http { Created }
 import server/owned
 import server/row_ids { Id }
 import server/verbs { Verbs }
-import ./access { Admin, Maneuvers }
+import ./access { Admin, Builder, Maneuvers }
 import ./names { Name }
 import ./proficiency { Grade, RunLength, Standard }
 
-pub fn add_routes(edit router: http.Router<Text>) {
+pub fn add_routes(edit router: http.Router<access.Token>) {
   router.read("GET /maneuvers", list_maneuvers)
   router.change("POST /maneuvers", add_maneuver)
   router.change("PATCH /maneuvers/:id", correct_maneuver)
@@ -32,7 +32,7 @@ pub fn Maneuver.standard(self) -> Standard {
 
 data Details is Json { name: Name, passing_grade: Grade, required_run: RunLength }
 
-fn list_maneuvers(_: SignedIn<Text>, paging: owned.Wanted<100>) -> Page<Maneuver> {
+fn list_maneuvers(_: Builder, paging: owned.Wanted<100>) -> Page<Maneuver> {
   db.page<Maneuver>(access.maneuvers(), "id", paging.page())
 }
 

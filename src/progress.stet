@@ -11,7 +11,7 @@ import ./maneuvers { Maneuver }
 import ./proficiency { ends_with_run, minutes_in_aircraft, minutes_in_simulators, until_proficient }
 import ./students
 
-pub fn add_routes(edit router: http.Router<Text>) {
+pub fn add_routes(edit router: http.Router<access.Token>) {
   router.query("GET /students/:student_id/progress", show_progress)
 }
 

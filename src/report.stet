@@ -6,9 +6,9 @@ import error
 import json { Json }
 import settings
 import server/db
-import server/http { SignedIn }
+import server/http
 import server/verbs { Verbs }
-import ./access
+import ./access { Builder }
 import ./cohorts { Cohort }
 import ./groups { Experience, Groups, Practice }
 import ./histories { History }
@@ -19,7 +19,7 @@ import ./simulators { SimulatorVersion }
 
 pub data Policy { minimum_group_size: GroupSize }
 
-pub fn add_routes(edit router: http.Router<Text>) {
+pub fn add_routes(edit router: http.Router<access.Token>) {
   router.read("GET /maneuvers/:id/savings", show_savings)
 }
 
@@ -51,7 +51,7 @@ BandReport is Json { writes_null = true }
 // A group's minutes are only shown in a Saving, so those of a small group never are.
 data Headcount { proficient: Int, still_learning: Int }
 
-fn show_savings(_: SignedIn<Text>, id: Int) -> Report {
+fn show_savings(_: Builder, id: Int) -> Report {
   // The reply is the report on the cohort that was read, under the school's minimum.
   claim if succeeds { last Report.new returned made and result == made }
   claim before Report.new(_, students, _, least) {

@@ -3,14 +3,14 @@ import error
 import json { Json }
 import sql { Row }
 import server/db { Page, Tx }
-import server/http { Created, SignedIn }
+import server/http { Created }
 import server/owned
 import server/row_ids { Id }
 import server/verbs { Verbs }
-import ./access { Admin, SimulatorVersions }
+import ./access { Admin, Builder, SimulatorVersions }
 import ./names { Name }
 
-pub fn add_routes(edit router: http.Router<Text>) {
+pub fn add_routes(edit router: http.Router<access.Token>) {
   router.read("GET /simulator-versions", list_versions)
   router.change("POST /simulator-versions", add_version)
 }
@@ -18,7 +18,7 @@ pub fn add_routes(edit router: http.Router<Text>) {
 pub data SimulatorVersion is Json, Row { id: Id<SimulatorVersions>, name: Name }
 data NewVersion is Json { name: Name }
 
-fn list_versions(_: SignedIn<Text>, paging: owned.Wanted<100>) -> Page<SimulatorVersion> {
+fn list_versions(_: Builder, paging: owned.Wanted<100>) -> Page<SimulatorVersion> {
   db.page<SimulatorVersion>(access.simulator_versions(), "id", paging.page())
 }
 

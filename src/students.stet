@@ -12,7 +12,7 @@ import ./access { Instructor, Students }
 import ./groups { PriorHours }
 import ./names { Name }
 
-pub fn add_routes(edit router: http.Router<Text>) {
+pub fn add_routes(edit router: http.Router<access.Token>) {
   router.read("GET /students", list_students)
   router.change("POST /students", add_student)
   router.read("GET /students/:id", show_student)
