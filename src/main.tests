@@ -497,6 +497,36 @@ test "what students do once they're proficient, or on another maneuver, leaves t
   })
 }
 
+// A transaction that's held up for too long is rolled back with 503, and the client tries again.
+fn retried(send: fn() -> Reply) -> Reply {
+  reply = send()
+  if reply.status() == 503 { send() } else { reply }
+}
+
+// Under the old standard the second group is one flight short, and under the new one nobody is
+// proficient. The flight is logged after the change, so there's never a saving.
+test "a slow report doesn't judge a new attempt by a standard that was replaced before it" {
+  with_server(() => {
+    ann = open_school()
+    for minutes in [90, 110] { _ = graduate(0, [], minutes) }
+    _ = graduate(0, [1], 70)
+    learner = enroll(ann, 0, [Flight { day: 0, version: 1 }, Flight { day: 1 }])
+    (report, _) = simulate(
+      only: [:slow],
+      () => tasks.all(
+        () => retried(savings),
+        () => {
+          wait(1ms)
+          expect retried(() => admin().patch("/maneuvers/1", `{"required_run":3}`)).status() == 200
+          expect retried(() => post_attempt(ann, learner, Flight { day: 2 })).status() == 201
+        },
+      ),
+    )
+
+    expect report.json_at("versions.0.saving") == "null"
+  })
+}
+
 test "the minimum is five unless it's set" {
   test_db.run(main, database.Migrations.steps, () => {
     _ = open_school()
