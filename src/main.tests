@@ -499,8 +499,10 @@ test "what students do once they're proficient, or on another maneuver, leaves t
 
 // A transaction that's held up for too long is rolled back with 503, and the client tries again.
 fn retried(send: fn() -> Reply) -> Reply {
-  reply = send()
-  if reply.status() == 503 { send() } else { reply }
+  loop {
+    reply = send()
+    if reply.status() != 503 { return reply }
+  }
 }
 
 // Under the old standard the second group is one flight short, and under the new one nobody is
@@ -524,6 +526,53 @@ test "a slow report doesn't judge a new attempt by a standard that was replaced 
     )
 
     expect report.json_at("versions.0.saving") == "null"
+  })
+}
+
+const corrections: List<(Text, Text, Text)> = [
+  ("PATCH", "/maneuvers/1", `{"required_run":1}`),
+  ("PATCH", "/students/1", `{"prior_hours":10}`),
+  ("POST", "/attempts/1/void", ""),
+]
+
+fn with_one_student(scene: fn()) {
+  with_server(() => {
+    _ = enroll(open_school(), 0, [Flight { day: 1 }, Flight { day: 2 }])
+    scene()
+  })
+}
+
+// The first server shows what each page is before and after each correction. Any page that more
+// than one of them changes is then read from a second server, while they're being made.
+test "whatever is held up, a page shows the school as it was at one moment" {
+  set_time_limit(5m)
+  var seen = Map<Text, Set<Text>>()
+  with_one_student(() => {
+    pages = served_routes().filter(((method, _)) => method == "GET")
+    paths = pages.flat_map(((_, pattern)) => fill_in_path(pattern, ["1"]))
+    for path in paths { seen[path] = Set.of([admin().get(path).body]) }
+    for (method, target, body) in corrections {
+      expect admin().call(method, target, body).status() == 200
+      for path in paths { seen[path].add(admin().get(path).body) }
+    }
+  })
+
+  mixable = seen.keys().filter(path => seen[path].size > 2)
+  expect mixable.has("/maneuvers/1/savings")
+  path = mixable[each(0..mixable.size)]
+  with_one_student(() => {
+    (page, _) = simulate(
+      only: [:slow],
+      () => tasks.all(
+        () => retried(() => admin().get(path)),
+        () => for (method, target, body) in corrections {
+          wait(1ms)
+          expect retried(() => admin().call(method, target, body)).status() == 200
+        },
+      ),
+    )
+
+    expect seen[path].has(page.body)
   })
 }
 
