@@ -40,7 +40,8 @@ SPEC.md is silent on these. Each says what the service does until you decide oth
 - Any instructor may void an attempt, and log the right one.
 - A failing grade after the run doesn't take proficiency away.
 - A student with no attempt at a maneuver isn't in its report, even as still learning.
-- The report lists every simulator version, including those that nobody has used.
+- A report takes the standard, the attempts and the prior hours from one moment. It lists every
+  simulator version, including those that nobody has used and any that was added just after.
 - A figure that's halfway between two thousandths goes to the even one. Each band's minutes saved are
   rounded before they're added up or divided by the simulator minutes.
 - A name has 1 to 200 characters. Maneuvers' and versions' names are unique, and students' needn't be.

@@ -141,6 +141,8 @@ Nothing stops an admin from typing a student's name into a maneuver's or a versi
   are compared exactly with a plain model (src/model.tests), on random schools with all four bands,
   two maneuvers, various standards and minimums of 2 to 4. They're compared again after attempts are
   voided, and hours and a standard are corrected.
+- That a report or a progress page takes its standard, attempts and hours from one moment, while
+  they're being corrected.
 - Which way a figure is rounded when it's exactly halfway.
 - That a token signs in with its account's role, and which roles may use the other routes.
 - That every route refuses a token that ended while the request was arriving, and that a revocation

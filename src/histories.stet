@@ -1,6 +1,7 @@
 // Reads the logbook as one history for each student and maneuver, without the students' names.
 import sql { Row }
 import ./groups { PriorHours }
+import ./maneuvers { Maneuver }
 import ./proficiency { Attempt, Grade, Minutes }
 import ./access
 
@@ -15,7 +16,7 @@ pub data History is Row {
   grades: List<Grade>,
 }
 
-pub fn all() -> sql.Rows<History> {
+fn all() -> sql.Rows<History> {
   """
     select student_id, maneuver_id, prior_hours,
       array_agg(started_at order by started_at) as started_at,
@@ -24,6 +25,16 @@ pub fn all() -> sql.Rows<History> {
       array_agg(grade order by started_at) as grades
     from {access.nameless_attempts()} as logged
     group by maneuver_id, student_id, prior_hours
+    """
+}
+
+pub data Attempted is Row { maneuver: Maneuver, history: History }
+
+// Each history comes with the standard that it has to be judged by.
+pub fn with_maneuvers() -> sql.Rows<Attempted> {
+  """
+    select maneuver.*, history.* from {all()} as history
+    join {access.maneuvers()} on maneuver.id = history.maneuver_id
     """
 }
 

@@ -1,12 +1,11 @@
 // Shows instructors where a student stands on each maneuver that they've attempted.
 import error
 import json { Json }
-import sql
 import server/db { Tx }
 import server/http
 import server/verbs { Verbs }
 import ./access { Instructor }
-import ./histories { History }
+import ./histories { Attempted, History }
 import ./maneuvers { Maneuver }
 import ./proficiency { ends_with_run, minutes_in_aircraft, minutes_in_simulators, until_proficient }
 import ./students
@@ -33,15 +32,12 @@ data Standings is Json { maneuvers: List<Standing> }
 fn show_progress(instructor: Instructor, edit tx: Tx, student_id: Int) -> Standings {
   if not students.exists(edit tx, instructor, student_id) { fail error.not_found() }
   attempted = tx.all<Attempted>("""
-    select maneuver.*, history.* from {histories.all()} as history
-    join {access.maneuvers()} on maneuver.id = history.maneuver_id
-    where history.student_id = {student_id} order by maneuver.id
+    select * from {histories.with_maneuvers()} as attempted
+    where student_id = {student_id} order by maneuver_id
     """)
 
   Standings { maneuvers: attempted.map(each => standing(each.maneuver, each.history)) }
 }
-
-data Attempted is sql.Row { maneuver: Maneuver, history: History }
 
 fn standing(maneuver: Maneuver, history: History) -> Standing {
   spec counted = until_proficient(history.attempts(), maneuver.standard())

@@ -11,9 +11,8 @@ import server/verbs { Verbs }
 import ./access { Builder }
 import ./cohorts { Cohort }
 import ./groups { Experience, Groups, Practice }
-import ./histories { History }
+import ./histories { Attempted }
 import ./maneuvers { Maneuver }
-import ./proficiency
 import ./savings { GroupSize, Saving }
 import ./simulators { SimulatorVersion }
 
@@ -52,31 +51,43 @@ BandReport is Json { writes_null = true }
 data Headcount { proficient: Int, still_learning: Int }
 
 fn show_savings(_: Builder, id: Int) -> Report {
-  // The reply is the report on the cohort that was read, under the school's minimum.
+  // The reply is the report on the maneuver and cohort that were read, under the school's minimum.
   claim if succeeds { last Report.new returned made and result == made }
-  claim before Report.new(_, students, _, least) {
-    (last read_cohort(id, _) returned found and identical(students, found))
+  claim before Report.new(shown, students, _, least) {
+    (last read_logbook(id) returned found
+        and shown == found.maneuver
+        and identical(students, found.cohort))
       and (last settings.Given<Policy>.get returned policy and least == policy.minimum_group_size)
   }
 
   minimum = settings.Given<Policy>.get().minimum_group_size
-  maneuver = error.found(db.find<Maneuver>(access.maneuvers(), id))
-  cohort = read_cohort(id, maneuver.standard())
+  logbook = read_logbook(id)
 
   // Versions are never deleted, so reading them last finds each one that the outcomes mention.
   versions = db.all<SimulatorVersion>("select * from {access.simulator_versions()} order by id")
-  Report(maneuver, cohort, versions, minimum)
+  Report(logbook.maneuver, logbook.cohort, versions, minimum)
 }
 
-// The logbook is read in batches from one snapshot, so it never has to fit in memory.
-fn read_cohort(maneuver_id: Int, standard: proficiency.Standard) -> Cohort {
-  var cohort = Cohort(standard)
-  db.each_batch<History>(
-    "select * from {histories.all()} as history where maneuver_id = {maneuver_id}",
-    batch => for history in batch { cohort.add(history) },
+type Logbook { maneuver: Maneuver, cohort: Cohort }
+  claim @cohort.standard == @maneuver.standard()
+
+fn Logbook.new(maneuver: Maneuver) -> Logbook {
+  Logbook { maneuver, cohort: Cohort(maneuver.standard()) }
+}
+
+// The standard comes in the same statement as the attempts, so that they're from the same moment.
+// That's read in batches, so the attempts never have to fit in memory.
+fn read_logbook(maneuver_id: Int) -> Logbook {
+  var logbook: Logbook? = none
+  db.each_batch<Attempted>(
+    "select * from {histories.with_maneuvers()} as attempted where maneuver_id = {maneuver_id}",
+    batch => for each in batch {
+      if logbook is none { logbook = Logbook(each.maneuver) }
+      if edit logbook is some(found) { found.cohort.add(each.history) }
+    },
   )
 
-  cohort
+  logbook else Logbook(error.found(db.find<Maneuver>(access.maneuvers(), maneuver_id)))
 }
 
 fn Report.new(
