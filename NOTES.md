@@ -14,8 +14,26 @@ SPEC.md is silent on these. Each says what the service does until you decide oth
 - **What's a simulator exercise?** One maneuver on one simulator version. Practice of one maneuver
   gets no credit for helping with another.
 - **Is it enough that builders get no names?** The report is live, so a builder who reads it before
-  and after one student finishes can work out that unnamed student's minutes. Stopping that would
-  mean publishing only now and then.
+  and after one student finishes gets that student's exact minutes, in either group. Its headcounts
+  also go down to one, so a builder who knows the school's only 250-hour student can see whether
+  they're proficient yet. Stopping that would mean publishing only now and then, and hiding small
+  counts.
+- **May a student's attempts overlap?** They may, unless they start at the same instant. If two
+  instructors log one flight as 09:00 and 09:01, it counts as two passes and twice the minutes.
+  Refusing overlaps would stop that, but every attempt in a lesson would then need its true start.
+- **May an attempt be logged before it could have ended, or in any past year?** It may. A year typed
+  as 0026 makes it the student's first attempt. A limit would catch that, and might refuse old records.
+- **Are names that look alike the same?** No. "v1", "V1" and "v1 " can be three versions, and a
+  version can't be renamed or merged. A student who's logged under two of them is in neither group.
+  Ignoring case, outer spaces and how an accent is typed would refuse the second name.
+- **Who keeps students' names out of maneuvers' and versions' names?** The admin. Builders see those
+  as they were typed. Checking them against the students' would refuse some innocent names.
+- **Should account 1 have tokens of its own?** It can be given one, like any account. Revoking
+  account 1's token ends only that one, and answers 204 while `ADMIN_TOKEN` still works. Changing
+  `ADMIN_TOKEN` leaves that one working, so after a leak do both. Both token routes could refuse
+  account 1 instead.
+- **Should revoking an admin end the tokens that they issued?** It doesn't. An admin sees each token
+  that they issue, so when one leaves, replace those too. Ending them would sign their holders out.
 
 ## Rules that must always hold
 
@@ -29,7 +47,8 @@ SPEC.md is silent on these. Each says what the service does until you decide oth
 7. A logged attempt counts once, and isn't lost. It's never edited or deleted, and voiding it is
    final.
 8. A token that's been revoked or replaced does nothing more, even by a request that had begun to
-   arrive. A write that races with the revocation either counts as the earlier of the two, or gets 401.
+   arrive. A request that races with the revocation either counts as the earlier of the two, or gets
+   401.
 
 ## Other rules
 
@@ -37,7 +56,8 @@ SPEC.md is silent on these. Each says what the service does until you decide oth
   one, or a change to a standard or to prior hours can move a student's proficiency or group.
 - An attempt can't start in the future. A second one for the same student, maneuver and instant gets
   409, so several attempts in one lesson each need their own start time.
-- Any instructor may void an attempt, and log the right one.
+- Any instructor may void an attempt, and log the right one. Sending the voided one again logs it
+  afresh, unless it has its first `Idempotency-Key`.
 - A failing grade after the run doesn't take proficiency away.
 - A student with no attempt at a maneuver isn't in its report, even as still learning.
 - A report takes the standard, the attempts and the prior hours from one moment. It lists every
