@@ -46,9 +46,9 @@ SPEC.md is silent on these. Each says what the service does until you decide oth
 6. A builder never sees a student's name.
 7. A logged attempt counts once, and isn't lost. It's never edited or deleted, and voiding it is
    final.
-8. A token that's been revoked or replaced does nothing more, even by a request that had begun to
-   arrive. A request that races with the revocation either counts as the earlier of the two, or gets
-   401.
+8. A token that's been revoked or replaced is refused, even for a request that had begun to arrive.
+   A write that races with the revocation either counts as the earlier of the two, or gets 401. A
+   read that was already being worked out is still answered.
 
 ## Other rules
 
@@ -60,8 +60,8 @@ SPEC.md is silent on these. Each says what the service does until you decide oth
   afresh, unless it has its first `Idempotency-Key`.
 - A failing grade after the run doesn't take proficiency away.
 - A student with no attempt at a maneuver isn't in its report, even as still learning.
-- A report takes the standard, the attempts and the prior hours from one moment. It lists every
-  simulator version, including those that nobody has used and any that was added just after.
+- A report's students are judged by the standard, attempts and prior hours of one moment. It lists
+  every simulator version, including those that nobody has used and any that was added just after.
 - A figure that's halfway between two thousandths goes to the even one. Each band's minutes saved are
   rounded before they're added up or divided by the simulator minutes.
 - A name has 1 to 200 characters. Maneuvers' and versions' names are unique, and students' needn't be.

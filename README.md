@@ -55,7 +55,8 @@ The last reply, which Bo's token also gets, has this under `versions[0].saving`:
 
 Send `Authorization: Bearer TOKEN`. An instructor may do all that a builder may, and an admin may do
 everything. A list takes `limit` (up to 100) and `after` (the last page's `next`). A write that's
-repeated within a day with the same `Idempotency-Key` header is done once, apart from issuing a token.
+repeated within a day with the same `Idempotency-Key` header is done once, apart from issuing a
+token.
 
 | Role | Route | Body, or what it does |
 |-|-|-|

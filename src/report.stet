@@ -87,6 +87,7 @@ fn read_logbook(maneuver_id: Int) -> Logbook {
     },
   )
 
+  // With no attempts there's nobody to judge, so the maneuver can be read by itself.
   logbook else Logbook(error.found(db.find<Maneuver>(access.maneuvers(), maneuver_id)))
 }
 
