@@ -38,6 +38,11 @@ fn add_account(name: Str, role: Role) -> TestClient {
   with_token(name, admin().post("/accounts/{id}/token", "").text_at("token"))
 }
 
+// The status, and a conflict's code too, as in "409 name_taken".
+fn outcome(reply: Reply) -> Text {
+  if reply.status() == 409 { "409 {reply.text_at("code")}" } else { "{reply.status()}" }
+}
+
 // ## Accounts
 
 test "only an admin hands out tokens, and a new token ends the last one" {
@@ -356,6 +361,40 @@ test "the database refuses to lose, rewrite, restore or double an attempt" {
       expect ann.get("/students/{id}/attempts").body == logbook
       expect db.execute(db.unchecked("update attempt set voided_by = 1 where id = 1")) == 1
     }
+  })
+}
+
+// ## Attempts' times
+
+const half_hour = Flight { day: 0, minutes: 30, grade: 4 }
+
+fn post_at(client: TestClient, student: Int, started_at: Str, flight: Flight = half_hour) -> Reply {
+  client.post("/students/{student}/attempts", flight.body_at(started_at))
+}
+
+fn june_1(time_of_day: Str) -> Text { "2026-06-01T{time_of_day}Z" }
+
+fn expect_overlap(reply: Reply, attempt: Int) {
+  expect outcome(reply) == "409 overlaps"
+  expect reply.text_at("error") == "This overlaps the student's attempt {attempt} at this maneuver."
+}
+
+test "a flight that's logged again with another start counts once" {
+  with_server(() => {
+    ann = open_school()
+    id = enroll(ann, 0)
+    expect post_at(ann, id, june_1("09:00:00")).status() == 201
+    for at in ["09:01:00", "09:29:59", "08:31:00"] {
+      expect_overlap(post_at(ann, id, june_1(at)), 1)
+    }
+
+    expect outcome(post_at(ann, id, june_1("09:00:00"))) == "409 already_logged"
+    expect standing_of(id, "status") == `"still_learning"`
+    expect standing_of(id, "aircraft_minutes") == "30"
+
+    for at in ["09:30:00", "08:30:00"] { expect post_at(ann, id, june_1(at)).status() == 201 }
+    expect standing_of(id, "proficient_at") == `"2026-06-01T09:00:00.000Z"`
+    expect standing_of(id, "aircraft_minutes") == "60"
   })
 }
 

@@ -17,12 +17,15 @@ pub fn Flight.started_at(self) -> Moment {
   (time.parse("2027-01-01T08:00:00Z") else panic("that's a time")) + 24h * @day
 }
 
-pub fn Flight.body(self) -> Text {
+pub fn Flight.body(self) -> Text { @body_at(time.format(@started_at())) }
+
+// The start is sent as it's written here, in place of the flight's day.
+pub fn Flight.body_at(self, started_at: Str) -> Text {
   json.object()
     .put("maneuver_id", @maneuver)
     .put("device", if @version is none { "aircraft" } else { "simulator" })
     .put("simulator_version_id", @version)
-    .put("started_at", @started_at())
+    .put("started_at", started_at)
     .put("minutes", @minutes)
     .put("grade", @grade)
     .finish()
