@@ -4,6 +4,7 @@ import keys { FakeKeys }
 import random
 import sql { Sql }
 import tasks
+import time
 import server/access_test { Customer }
 import server/db { Schema }
 import server/scenarios {
@@ -395,6 +396,81 @@ test "a flight that's logged again with another start counts once" {
     for at in ["09:30:00", "08:30:00"] { expect post_at(ann, id, june_1(at)).status() == 201 }
     expect standing_of(id, "proficient_at") == `"2026-06-01T09:00:00.000Z"`
     expect standing_of(id, "aircraft_minutes") == "60"
+  })
+}
+
+test "an overlap is refused on any device, but only for that student and maneuver" {
+  with_server(() => {
+    ann = open_school()
+    _ = post_maneuver(admin(), "Spin", 3, 2)
+    id = enroll(ann, 0)
+    expect post_at(ann, id, june_1("09:00:00")).status() == 201
+
+    during = june_1("09:10:00")
+    all_day = Flight { ..half_hour, minutes: 1440 }
+    expect_overlap(post_at(ann, id, during, Flight { ..half_hour, minutes: 5, version: 1 }), 1)
+    expect_overlap(post_at(ann, id, june_1("08:00:00"), Flight { ..half_hour, minutes: 120 }), 1)
+    expect_overlap(post_at(ann, id, "2026-05-31T09:01:00Z", all_day), 1)
+    expect post_at(ann, id, "2026-05-31T09:00:00Z", all_day).status() == 201
+    expect_overlap(post_at(ann, id, june_1("08:59:59.999999")), 2)
+
+    expect post_at(ann, id, during, Flight { ..half_hour, grade: 101 }).status() == 400
+    expect post_at(ann, id, during, Flight { ..half_hour, version: 9 }).status() == 400
+    expect post_at(ann, id, during, Flight { ..half_hour, maneuver: 2 }).status() == 201
+    expect post_at(ann, enroll(ann, 0), during).status() == 201
+
+    expect ann.post("/attempts/1/void", "").status() == 200
+    expect post_at(ann, id, june_1("09:01:00")).status() == 201
+  })
+}
+
+// An unvoided attempt, with each half hour that it takes up.
+data Booking { id: Int, student: Int, maneuver: Int, slots: List<Int> }
+
+test "an attempt is logged just when its student has all of its time free at that maneuver" (
+  seed: u64,
+) {
+  set_time_limit(5m)
+  with_server(() => {
+    ann = open_school()
+    _ = post_maneuver(admin(), "Spin", 3, 2)
+    for _ in 0..2 { _ = enroll(ann, 0) }
+
+    var rng = random.new(seed), booked = List<Booking>()
+    for _ in 0..30 {
+      (student, maneuver) = (1 + rng.below(2), 1 + rng.below(2))
+      start_slot = rng.below(6) + 46 * rng.below(2)  // Near either end of a whole day's attempt.
+      slots = List.filled_by([1, 1, 2, 3, 48][rng.below(5)], i => start_slot + i)
+      version = [none, some(1), some(2)][rng.below(3)]
+      flight = Flight { day: 0, minutes: 30 * slots.size, version, maneuver }
+      reply = post_at(ann, student, time.format(flight.started_at() + 30m * start_slot), flight)
+
+      in_the_way = booked
+        .filter(each => each.student == student and each.maneuver == maneuver)
+        .filter(each => slots.any(slot => each.slots.has(slot)))
+      if in_the_way.any(each => each.slots[0] == start_slot) {
+        expect outcome(reply) == "409 already_logged"
+      } else if in_the_way.min_by(each => each.slots[0]) is some(earliest) {
+        expect_overlap(reply, earliest.id)
+      } else if rng.below(4) == 0 {
+        expect ann.post("/attempts/{reply.int_at("id")}/void", "").status() == 200
+      } else {
+        booked.push(Booking { id: reply.int_at("id"), student, maneuver, slots })
+      }
+    }
+  })
+}
+
+test "of twenty overlapping attempts that are sent at once, one is logged" {
+  with_server(() => {
+    instructors = [open_school(), add_account("cy", :instructor)]
+    id = enroll(admin(), 0)
+    outcomes = tasks.map_index(20, i => {
+      outcome(post_at(instructors[i % 2], id, june_1("09:{i.zero_pad(2)}:00")))
+    })
+
+    expect outcomes.filter(each => each != "409 overlaps") == ["201"]
+    expect standing_of(id, "aircraft_minutes") == "30"
   })
 }
 
