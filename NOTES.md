@@ -18,9 +18,6 @@ SPEC.md is silent on these. Each says what the service does until you decide oth
   also go down to one, so a builder who knows the school's only 250-hour student can see whether
   they're proficient yet. Stopping that would mean publishing only now and then, and hiding small
   counts.
-- **May a student's attempts overlap?** They may, unless they start at the same instant. If two
-  instructors log one flight as 09:00 and 09:01, it counts as two passes and twice the minutes.
-  Refusing overlaps would stop that, but every attempt in a lesson would then need its true start.
 - **May an attempt be logged before it could have ended, or in any past year?** It may. A year typed
   as 0026 makes it the student's first attempt. A limit would catch that, and might refuse old records.
 - **Are names that look alike the same?** No. "v1", "V1" and "v1 " can be three versions, and a
@@ -49,13 +46,15 @@ SPEC.md is silent on these. Each says what the service does until you decide oth
 8. A token that's been revoked or replaced is refused, even for a request that had begun to arrive.
    A write that races with the revocation either counts as the earlier of the two, or gets 401. A
    read that was already being worked out is still answered.
+9. No attempt is accepted that overlaps an unvoided one by the same student at the same maneuver,
+   even when instructors log at once through different copies of the service.
 
 ## Other rules
 
 - Attempts count in the order of `started_at`, whenever they were logged. So a late entry, a voided
   one, or a change to a standard or to prior hours can move a student's proficiency or group.
-- An attempt can't start in the future. A second one for the same student, maneuver and instant gets
-  409, so several attempts in one lesson each need their own start time.
+- An attempt can't start in the future.
+- An attempt with bad input gets its 400 before any 409.
 - Any instructor may void an attempt, and log the right one. Sending the voided one again logs it
   afresh, unless it has its first `Idempotency-Key`.
 - A failing grade after the run doesn't take proficiency away.

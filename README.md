@@ -74,6 +74,13 @@ token.
 | admin | `POST /accounts`, `GET /accounts` | `name`, `role` (`builder`, `instructor` or `admin`) |
 | admin | `POST`, `DELETE /accounts/:id/token` | Replaces or revokes the account's token |
 
+### Attempts' times
+
+An attempt lasts from `started_at` for its `minutes`. If it overlaps an unvoided attempt by the same
+student at the same maneuver, on any device, it gets 409 `overlaps`, and the message gives the id of
+the earliest-starting one in the way. The very same start gets 409 `already_logged` instead. One
+attempt may start just as another ends, and attempts at different maneuvers may overlap.
+
 ## Reading the report
 
 For each version, `by_experience` has four bands of prior hours. In each, the students who used only

@@ -5,6 +5,7 @@ import sql { Row }
 import server/db { Page, Tx }
 import server/http { Created }
 import server/owned
+import server/row
 import server/verbs { Verbs }
 import ./access { Instructor }
 import ./maneuvers { Maneuver }
@@ -70,20 +71,42 @@ fn log_attempt(
 ) -> Created<Entry> {
   if not students.exists(edit tx, instructor, student_id) { fail error.not_found() }
   check_attempt(edit tx, new)
+  check_time_is_free(edit tx, instructor, student_id, new)
 
-  logged = tx.execute_one<Entry>("""
+  Created(row.required(tx.execute_one<Entry>("""
     insert into {access.attempts(instructor)}
       (student_id, maneuver_id, device, simulator_version_id, started_at, minutes, grade, logged_by)
     values ({student_id}, {new.maneuver_id}, {new.device}, {new.simulator_version_id},
       {new.started_at}, {new.minutes}, {new.grade}, {instructor.account_id})
-    on conflict do nothing returning *
+    returning *
+    """)))
+}
+
+// This can't be a constraint, since an older database may hold attempts that overlap. It's still
+// true at the commit because transactions are serializable.
+fn check_time_is_free(edit tx: Tx, instructor: Instructor, student_id: Int, new: NewAttempt) {
+  // No attempt that started by then can still be going, so the index needn't be read further back.
+  long_before = new.started_at - 1m * proficiency.max_minutes
+  in_the_way = tx.one<Entry>("""
+    select * from {access.attempts(instructor)}
+    where student_id = {student_id} and maneuver_id = {new.maneuver_id} and voided_by is null
+      and started_at > {long_before} and started_at < {new.started_at + 1m * new.minutes}
+      and started_at + minutes * interval '1 minute' > {new.started_at}
+    order by started_at <> {new.started_at}, started_at limit 1
     """)
-    else fail error.conflict(
+    else return
+
+  if in_the_way.started_at == new.started_at {
+    fail error.conflict(
       "The student already has an attempt at this maneuver that started then.",
       code: "already_logged",
     )
+  }
 
-  Created(logged)
+  fail error.conflict(
+    "This overlaps the student's attempt {in_the_way.id} at this maneuver.",
+    code: "overlaps",
+  )
 }
 
 fn check_attempt(edit tx: Tx, new: NewAttempt) {

@@ -519,24 +519,29 @@ test "progress follows a late entry, a voided one and a new standard" {
   })
 }
 
+// Student 1 has four attempts of 10 minutes, whose grades rise from 2 to 5 as time passes.
+fn expect_grades_in_order() {
+  expect standing_of(1, "aircraft_minutes") == "30"
+  first = admin().get("/students/1/attempts?limit=1")
+  rest = admin().get("/students/1/attempts?after={first.text_at("next")}")
+  expect rest.int_at("items.size") == 3
+  for i in 0..3 { expect rest.int_at("items.{i}.grade") == 3 + i }
+}
+
 test "attempts are ordered by the instant, whatever its offset, fraction or century" {
   with_server(() => {
     ann = open_school()
     id = enroll(ann, 0)
     times = [
-      "2027-01-01T23:00:00.000002Z", "2027-01-02T01:00:00.000001+02:00", "0001-01-01T00:00:00Z",
+      "2027-01-01T23:10:00.000001Z", "2027-01-02T01:00:00.000001+02:00", "0001-01-01T00:00:00Z",
       "0000-01-01T00:00:00+23:00",
     ]
 
     for i, at in times {
-      body = Flight { day: 0, grade: 5 - i }.body().replace("2027-01-01T08:00:00.000Z", at)
-      expect ann.post("/students/{id}/attempts", body).status() == 201
+      expect post_at(ann, id, at, Flight { day: 0, grade: 5 - i }).status() == 201
     }
 
-    expect standing_of(id, "aircraft_minutes") == "30"
-    first = ann.get("/students/{id}/attempts?limit=1")
-    expect ann.get("/students/{id}/attempts?after={first.text_at("next")}").int_at("items.size")
-      == 3
+    expect_grades_in_order()
   })
 }
 
@@ -813,6 +818,34 @@ test "they agree on a school that has a saving in all four bands" {
     for band in 0..4 {
       expect savings().int_at("versions.0.by_experience.{band}.saving.students") >= 3
     }
+  })
+}
+
+// ## Older databases
+
+// Starts on the rows of a build that had only the first nine migrations, and laxer rules.
+fn with_old_database(inserts: [Sql], scene: fn()) {
+  steps = database.Migrations.steps[..9]
+  test_db.run(main, steps, settings: ["MIN_GROUP_SIZE=2"], inserts: inserts, scene)
+}
+
+test "old attempts are in order, even if they're a microsecond or centuries apart" {
+  rows: Sql = """
+    insert into maneuver (name, passing_grade, required_run) values ('Stall', 3, 2);
+    insert into student (name, prior_hours) values ('Amelia', 0);
+    insert into attempt (student_id, maneuver_id, device, started_at, minutes, grade, logged_by)
+    values (1, 1, 'aircraft', '2027-01-01 23:00:00.000002Z', 10, 5, 1),
+      (1, 1, 'aircraft', '2027-01-02 01:00:00.000001+02', 10, 4, 1),
+      (1, 1, 'aircraft', '0001-01-01 00:00Z', 10, 3, 1),
+      (1, 1, 'aircraft', '0002-12-31 01:00Z BC', 10, 2, 1)
+    """
+
+  with_old_database([rows], () => {
+    expect_grades_in_order()
+
+    // The same start wins, though an earlier attempt is in the way too.
+    expect outcome(post_at(admin(), 1, "2027-01-01T23:00:00.000002Z")) == "409 already_logged"
+    expect_overlap(post_at(admin(), 1, "2027-01-01T23:00:00.000003Z"), 2)
   })
 }
 

@@ -4,7 +4,9 @@
 pub type Grade = Int where 0 <= it <= 100
 
 pub type RunLength = Int where 1 <= it <= 100
-pub type Minutes = Int where 1 <= it <= 24 * 60
+
+pub const max_minutes = 24 * 60
+pub type Minutes = Int where 1 <= it <= max_minutes
 
 pub data Standard { passing_grade: Grade, required_run: RunLength }
 
