@@ -474,6 +474,21 @@ test "of twenty overlapping attempts that are sent at once, one is logged" {
   })
 }
 
+test "a failure whose year is typed as 0026 doesn't join the passes around it into a run" {
+  with_server(() => {
+    ann = open_school()
+    id = enroll(ann, 0)
+    for at in ["2026-06-01T09:00:00Z", "2026-06-03T09:00:00Z"] {
+      expect post_at(ann, id, at).status() == 201
+    }
+
+    failure = Flight { ..half_hour, grade: 1 }
+    expect post_at(ann, id, "0026-06-02T09:00:00Z", failure).status() == 400
+    expect post_at(ann, id, "2026-06-02T09:00:00Z", failure).status() == 201
+    expect standing_of(id, "status") == `"still_learning"`
+  })
+}
+
 // ## Progress
 
 fn standing_of(student: Int, field: Str) -> Text {
