@@ -489,6 +489,51 @@ test "a failure whose year is typed as 0026 doesn't join the passes around it in
   })
 }
 
+fn expect_too_early(reply: Reply) {
+  expect reply.status() == 400
+  expect reply.text_at("error") == "started_at is before 2000-01-01T00:00:00Z"
+}
+
+test "the earliest start is the first instant of 2000 in UTC" {
+  with_server(() => {
+    ann = open_school()
+    id = enroll(ann, 0)
+    times = [
+      "0026-06-02T09:00:00Z", "1999-12-31T23:59:59Z", "2000-01-01T00:30:00+01:00",
+      "1999-12-31T23:59:59.999999Z", "0001-01-01T00:00:00Z", "0000-01-01T00:00:00+23:00",
+    ]
+
+    for at in times { expect_too_early(post_at(ann, id, at)) }
+    expect ann.get("/students/{id}/attempts").int_at("items.size") == 0
+    expect post_at(ann, id, "2000-01-01T00:00:00Z").status() == 201
+    expect_too_early(post_at(ann, id, "1999-12-31T23:59:59Z"))  // It overlaps too.
+  })
+}
+
+type PastYear = Int where 0 <= it <= 2026
+type Hour = Int where 0 <= it <= 23
+
+test "a past start is refused just when it's before 2000, whatever its offset" (
+  year: PastYear,
+  hour: Hour,
+  offset: Hour,
+) {
+  (clock, zone) = ("{hour.zero_pad(2)}:00:00", "{offset.zero_pad(2)}:00")
+  cases = [
+    ("{year.zero_pad(4)}-06-02T{clock}+{zone}", year >= 2000),
+    ("2000-01-01T{clock}+{zone}", hour >= offset),
+    ("1999-12-31T{clock}-{zone}", hour + offset >= 24),
+  ]
+
+  with_server(() => {
+    ann = open_school()
+    for (at, is_allowed) in cases {
+      reply = post_at(ann, enroll(ann, 0), at)
+      if is_allowed { expect reply.status() == 201 } else { expect_too_early(reply) }
+    }
+  })
+}
+
 // ## Progress
 
 fn standing_of(student: Int, field: Str) -> Text {
