@@ -18,8 +18,6 @@ SPEC.md is silent on these. Each says what the service does until you decide oth
   also go down to one, so a builder who knows the school's only 250-hour student can see whether
   they're proficient yet. Stopping that would mean publishing only now and then, and hiding small
   counts.
-- **May an attempt be logged before it could have ended, or in any past year?** It may. A year typed
-  as 0026 makes it the student's first attempt. A limit would catch that, and might refuse old records.
 - **Are names that look alike the same?** No. "v1", "V1" and "v1 " can be three versions, and a
   version can't be renamed or merged. A student who's logged under two of them is in neither group.
   Ignoring case, outer spaces and how an accent is typed would refuse the second name.
@@ -53,7 +51,7 @@ SPEC.md is silent on these. Each says what the service does until you decide oth
 
 - Attempts count in the order of `started_at`, whenever they were logged. So a late entry, a voided
   one, or a change to a standard or to prior hours can move a student's proficiency or group.
-- An attempt can't start in the future.
+- An attempt can't start in the future, but it may be logged before it could have ended.
 - An attempt with bad input gets its 400 before any 409.
 - Any instructor may void an attempt, and log the right one. Sending the voided one again logs it
   afresh, unless it has its first `Idempotency-Key`.

@@ -81,6 +81,9 @@ student at the same maneuver, on any device, it gets 409 `overlaps`, and the mes
 the earliest-starting one in the way. The very same start gets 409 `already_logged` instead. One
 attempt may start just as another ends, and attempts at different maneuvers may overlap.
 
+A `started_at` that's before 2000-01-01T00:00:00Z, or in the future, gets 400. Other wrong years in
+the past can't be caught, and can make or break a run. Void such an attempt, and log it again.
+
 ## Reading the report
 
 For each version, `by_experience` has four bands of prior hours. In each, the students who used only

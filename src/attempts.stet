@@ -109,7 +109,14 @@ fn check_time_is_free(edit tx: Tx, instructor: Instructor, student_id: Int, new:
   )
 }
 
+// 2000-01-01T00:00:00Z. Anything earlier is taken for a mistyped year.
+const earliest_start = Moment.from_seconds(946_684_800)
+
 fn check_attempt(edit tx: Tx, new: NewAttempt) {
+  if new.started_at < earliest_start {
+    fail invalid("started_at", "is before 2000-01-01T00:00:00Z")
+  }
+
   if new.started_at > Clock.now() { fail invalid("started_at", "is in the future") }
   if tx.find<Maneuver>(access.maneuvers(), new.maneuver_id) is none {
     fail invalid("maneuver_id", "isn't a maneuver")
