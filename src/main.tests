@@ -124,6 +124,24 @@ test "when two admins revoke each other at once, just one of them is left" {
   })
 }
 
+test "account 1's token can't be issued or revoked by a request" {
+  with_server(() => {
+    (eve, ann) = (add_account("eve", :admin), add_account("ann", :instructor))
+    before = test_db.rows("select account::text from account order by id")
+    for method in ["DELETE", "POST"] {
+      for caller in [admin(), eve] {
+        expect outcome(caller.call(method, "/accounts/1/token", "")) == "409 set_by_admin_token"
+      }
+
+      expect ann.call(method, "/accounts/1/token", "").status() == 403
+    }
+
+    expect test_db.rows("select account::text from account order by id") == before
+    expect admin().delete("/accounts/2/token").status() == 204
+    expect eve.get("/accounts").status() == 401
+  })
+}
+
 // ## Maneuvers
 
 fn post_maneuver(client: TestClient, name: Str, passing_grade: Int, required_run: Int) -> Reply {
