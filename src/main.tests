@@ -142,6 +142,51 @@ test "account 1's token can't be issued or revoked by a request" {
   })
 }
 
+type AccountId = Int where 1 <= it <= 3
+type TokenStep = issue(AccountId) | revoke(AccountId) | change_admin_token
+
+// This goes by what the admin is told. The tests above say which requests have to succeed.
+test "a token works until an admin is told that it's replaced or revoked, or its setting changes" (
+  steps: [TokenStep; 6],
+) {
+  set_time_limit(5m)
+  with_server(() => {
+    var issued: List<TestClient> = [
+      admin(),
+      add_account("eve", :admin),
+      add_account("bo", :builder),
+    ]
+    var current = Map.of_pairs([(1, 0), (2, 1), (3, 2)])  // Each account's place in `issued`.
+    var owner = admin()
+    for n, step in steps {
+      match step {
+        :issue(id) => {
+          reply = owner.post("/accounts/{id}/token", "")
+          if reply.status() == 201 {
+            current[id] = issued.size
+            issued.push(with_token("holder {n}", reply.text_at("token")))
+          }
+        }
+        :revoke(id) => if owner.delete("/accounts/{id}/token").status() == 204 {
+          _ = current.swap_remove(id)
+        }
+        :change_admin_token => {
+          token = "{admin_token}, number {n}"
+          Keys.put("ADMIN_TOKEN", token)
+          start([])
+          owner = with_token("admin {n}", token)
+          current[1] = issued.size
+          issued.push(owner)
+        }
+      }
+
+      for i, holder in issued {
+        expect holder.get("/maneuvers").status() == if current.values().has(i) { 200 } else { 401 }
+      }
+    }
+  })
+}
+
 // ## Maneuvers
 
 fn post_maneuver(client: TestClient, name: Str, passing_grade: Int, required_run: Int) -> Reply {
@@ -924,6 +969,22 @@ test "old attempts are in order, even if they're a microsecond or centuries apar
     // The same start wins, though an earlier attempt is in the way too.
     expect outcome(post_at(admin(), 1, "2027-01-01T23:00:00.000002Z")) == "409 already_logged"
     expect_overlap(post_at(admin(), 1, "2027-01-01T23:00:00.000003Z"), 2)
+  })
+}
+
+test "a token that was issued for account 1 ends, and the database won't hold another" {
+  rows: Sql = """
+    update account set token_hash = sha256('issued for account 1');
+    insert into account (name, role, token_hash) values ('eve', 'admin', sha256('issued for eve'))
+    """
+
+  with_old_database([rows], () => {
+    expect with_token("eve", "issued for eve").get("/accounts").status() == 200
+    expect with_token("old admin", "issued for account 1").get("/accounts").status() == 401
+    with db.Pool = db.new_pool(), Db = test_db.of_scene() {
+      expect db.execute(db.unchecked("update account set token_hash = 'x' where id = 1")) fails
+      expect db.execute(db.unchecked("update account set token_hash = 'x' where id = 2")) == 1
+    }
   })
 }
 
