@@ -23,10 +23,6 @@ SPEC.md is silent on these. Each says what the service does until you decide oth
   Ignoring case, outer spaces and how an accent is typed would refuse the second name.
 - **Who keeps students' names out of maneuvers' and versions' names?** The admin. Builders see those
   as they were typed. Checking them against the students' would refuse some innocent names.
-- **Should account 1 have tokens of its own?** It can be given one, like any account. Revoking
-  account 1's token ends only that one, and answers 204 while `ADMIN_TOKEN` still works. Changing
-  `ADMIN_TOKEN` leaves that one working, so after a leak do both. Both token routes could refuse
-  account 1 instead.
 - **Should revoking an admin end the tokens that they issued?** It doesn't. An admin sees each token
   that they issue, so when one leaves, replace those too. Ending them would sign their holders out.
 
@@ -46,6 +42,7 @@ SPEC.md is silent on these. Each says what the service does until you decide oth
    read that was already being worked out is still answered.
 9. No attempt is accepted that overlaps an unvoided one by the same student at the same maneuver,
    even when instructors log at once through different copies of the service.
+10. Only the current `ADMIN_TOKEN` signs in as account 1.
 
 ## Other rules
 
@@ -63,4 +60,3 @@ SPEC.md is silent on these. Each says what the service does until you decide oth
   rounded before they're added up or divided by the simulator minutes.
 - A name has 1 to 200 characters. Maneuvers' and versions' names are unique, and students' needn't be.
 - Every instructor reaches every student, since the service holds one school.
-- `ADMIN_TOKEN` signs in as account 1, and only changing that setting ends it.

@@ -84,6 +84,11 @@ attempt may start just as another ends, and attempts at different maneuvers may 
 A `started_at` that's before 2000-01-01T00:00:00Z, or in the future, gets 400. Other wrong years in
 the past can't be caught, and can make or break a run. Void such an attempt, and log it again.
 
+### Tokens
+
+Only the current `ADMIN_TOKEN` signs in as account 1, so both token routes answer 409
+`set_by_admin_token` for that account. To end that token, change the setting and restart every copy.
+
 ## Reading the report
 
 For each version, `by_experience` has four bands of prior hours. In each, the students who used only

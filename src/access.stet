@@ -22,8 +22,9 @@ pub Role is Row
 // The token that a request signed in with. ADMIN_TOKEN has no hash, since it isn't stored.
 pub type Token { account_id: Int, hash: [u8; 32]? }
 
-// The migration that creates the accounts adds this one, which is an admin.
-const admin_id = 1
+// The migration that creates the accounts adds this one, which is an admin. Only ADMIN_TOKEN signs
+// in as it, and the database refuses to store a token for it.
+pub const admin_id = 1
 
 data TokenOwner is Row { id: Int, role: Role }
 

@@ -1,4 +1,5 @@
 // Admins add accounts, and hand out and revoke their tokens.
+import error
 import json { Json }
 import sql { Row }
 import server/auth
@@ -37,6 +38,7 @@ fn add_account(admin: Admin, edit tx: Tx, new: NewAccount) -> Created<Added> {
 
 // The account's last token stops working. `must_change` fails with 404 if no row matches.
 fn replace_token(admin: Admin, edit tx: Tx, id: Int) -> http.Response {
+  check_token_is_editable(id)
   token = auth.new_token()
   tx.must_change("update {access.accounts(admin)} set token_hash = {token.hash} where id = {id}")
   http.json_with_token(201, "token", token)
@@ -44,5 +46,12 @@ fn replace_token(admin: Admin, edit tx: Tx, id: Int) -> http.Response {
 
 // The account stays, since the logbook names it.
 fn revoke_token(admin: Admin, edit tx: Tx, id: Int) {
+  check_token_is_editable(id)
   tx.must_change("update {access.accounts(admin)} set token_hash = null where id = {id}")
+}
+
+fn check_token_is_editable(id: Int) {
+  if id == access.admin_id {
+    fail error.conflict("This account's token is set by ADMIN_TOKEN.", code: "set_by_admin_token")
+  }
 }

@@ -82,5 +82,13 @@ pub Migrations is db.Schema {
         and (old.voided_by is null or new.voided_by is not distinct from old.voided_by)
         """,
     ),
+    db.step(
+      "first_admin_has_no_token",
+      """
+        update account set token_hash = null where id = 1;
+        alter table account
+          add constraint first_admin_has_no_token check (id <> 1 or token_hash is null)
+        """,
+    ),
   ]
 }
