@@ -232,6 +232,10 @@ fn post_version(client: TestClient, name: Str) -> Reply {
   client.post("/simulator-versions", json.object().put("name", name).finish())
 }
 
+fn rename(client: TestClient, path: Str, name: Str) -> Reply {
+  client.patch(path, json.object().put("name", name).finish())
+}
+
 test "an admin adds simulator versions, and everyone can list them" {
   with_server(() => {
     bo = add_account("bo", :builder)
@@ -1036,6 +1040,37 @@ fn rename_all(instructor: TestClient, ids: [Int], name: Str) -> Reply {
   }
 
   instructor.get("/students")
+}
+
+// This is README.md's school of ten beginners.
+test "a student's name is taken out of a version's, whose id and figures stay" {
+  test_db.run(main, database.Migrations.steps, () => {
+    (ann, bo) = (add_account("ann", :instructor), add_account("bo", :builder))
+    (slip, name) = ("C172 for Amelia", "C172 trainer 2.1")
+    _ = post_maneuver(admin(), "Steep turn", 3, 2)
+    _ = post_version(admin(), slip)
+    for _ in 0..5 {
+      practice = Flight { day: 0, version: 1, minutes: 60 }
+      _ = enroll(ann, 0, [practice, Flight { day: 1, minutes: 35 }, Flight { day: 2, minutes: 35 }])
+      _ = enroll(ann, 0, [Flight { day: 1, minutes: 50 }, Flight { day: 2, minutes: 50 }])
+    }
+
+    (before, logbook) = (savings().body, ann.get("/students/1/attempts").body)
+    renamed = rename(admin(), "/simulator-versions/1", name)
+    expect renamed.status() == 200 and renamed.body == `{"id":1,"name":"C172 trainer 2.1"}`
+    for caller in [ann, bo] {
+      expect rename(caller, "/simulator-versions/1", "v2").status() == 403
+    }
+
+    expect rename(admin(), "/simulator-versions/999", name).status() == 404
+    expect rename(admin(), "/simulator-versions/1", " ").status() == 400
+
+    expect bo.get("/simulator-versions").json_at("items") == "[{renamed.body}]"
+    after = bo.get("/maneuvers/1/savings")
+    expect after.body == before.replace(slip, name)
+    expect after.json_at("versions.0.saving.saved_per_simulator_minute") == "0.500"
+    expect ann.get("/students/1/attempts").body == logbook
+  })
 }
 
 // The library keeps that reply, so the proof about who reaches the students doesn't cover it.
