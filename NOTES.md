@@ -19,7 +19,7 @@ SPEC.md is silent on these. Each says what the service does until you decide oth
   they're proficient yet. Stopping that would mean publishing only now and then, and hiding small
   counts.
 - **Are names that look alike the same?** No. "v1", "V1" and "v1 " can be three versions, and a
-  version can't be renamed or merged. A student who's logged under two of them is in neither group.
+  version can't be merged. A student who's logged under two of them is in neither group.
   Ignoring case, outer spaces and how an accent is typed would refuse the second name.
 - **Who keeps students' names out of maneuvers' and versions' names?** The admin. Builders see those
   as they were typed. Checking them against the students' would refuse some innocent names.

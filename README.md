@@ -70,7 +70,7 @@ token.
 | instructor | `POST /attempts/:id/void` | Stops a mistaken attempt from counting |
 | instructor | `GET /students/:id/progress` | For each maneuver attempted: whether and when they became proficient, and their minutes until then |
 | admin | `POST /maneuvers`, `PATCH /maneuvers/:id` | `name`, `passing_grade` (the lowest that passes, on any scale within 0 to 100), `required_run` (1 to 100) |
-| admin | `POST /simulator-versions` | `name` |
+| admin | `POST /simulator-versions`, `PATCH /simulator-versions/:id` | `name`. A renamed version keeps its id, attempts and figures. Versions can't be merged |
 | admin | `POST /accounts`, `GET /accounts` | `name`, `role` (`builder`, `instructor` or `admin`) |
 | admin | `POST`, `DELETE /accounts/:id/token` | Replaces or revokes the account's token |
 

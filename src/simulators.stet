@@ -13,20 +13,35 @@ import ./names { Name }
 pub fn add_routes(edit router: http.Router<access.Token>) {
   router.read("GET /simulator-versions", list_versions)
   router.change("POST /simulator-versions", add_version)
+  router.change("PATCH /simulator-versions/:id", rename_version)
 }
 
 pub data SimulatorVersion is Json, Row { id: Id<SimulatorVersions>, name: Name }
-data NewVersion is Json { name: Name }
+data Details is Json { name: Name }
 
 fn list_versions(_: Builder, paging: owned.Wanted<100>) -> Page<SimulatorVersion> {
   db.page<SimulatorVersion>(access.simulator_versions(), "id", paging.page())
 }
 
-fn add_version(admin: Admin, edit tx: Tx, new: NewVersion) -> Created<SimulatorVersion> {
+fn add_version(admin: Admin, edit tx: Tx, new: Details) -> Created<SimulatorVersion> {
   added = tx.execute_one<SimulatorVersion>("""
     insert into {access.editable_simulator_versions(admin)} (name) values ({new.name})
     on conflict (name) do nothing returning *
     """)
 
   Created(added else fail error.conflict("A version has that name already.", code: "name_taken"))
+}
+
+fn rename_version(
+  admin: Admin,
+  edit tx: Tx,
+  id: Int,
+  patch: http.Patch<Details>,
+) -> SimulatorVersion {
+  rows = access.editable_simulator_versions(admin)
+  before = error.found(tx.find<SimulatorVersion>(rows, id))
+  Details { name } = patch.applied_to(Details { name: before.name })
+  after = SimulatorVersion { id: before.id, name }
+  tx.save(rows, before, after)
+  after
 }
