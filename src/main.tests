@@ -246,6 +246,29 @@ test "an admin adds simulator versions, and everyone can list them" {
   })
 }
 
+// ## Alike names
+
+test "a name that differs from another only in case or outer spaces is taken" {
+  with_server(() => {
+    expect post_version(admin(), "v1").status() == 201
+    for name in ["V1", " v1 "] {
+      expect outcome(post_version(admin(), name)) == "409 name_taken"
+    }
+
+    expect post_version(admin(), "v 1").status() == 201
+    expect outcome(rename(admin(), "/simulator-versions/2", "V1")) == "409 name_taken"
+    expect rename(admin(), "/simulator-versions/1", "V1").status() == 200
+
+    for name in ["Steep turn", "Stall"] {
+      expect post_maneuver(admin(), name, 3, 2).status() == 201
+    }
+
+    expect outcome(post_maneuver(admin(), "steep turn ", 3, 2)) == "409 name_taken"
+    expect outcome(rename(admin(), "/maneuvers/2", "STEEP TURN")) == "409 name_taken"
+    expect post_maneuver(admin(), "V1", 3, 2).status() == 201
+  })
+}
+
 // ## Students
 
 fn post_student(client: TestClient, name: Str, prior_hours: Int) -> Reply {
