@@ -269,6 +269,73 @@ test "a name that differs from another only in case or outer spaces is taken" {
   })
 }
 
+fn post_named(list: Str, name: Str) -> Reply {
+  if list == "/maneuvers" {
+    post_maneuver(admin(), name, 3, 2)
+  } else {
+    post_version(admin(), name)
+  }
+}
+
+// Names are alike just when they're in the same row.
+const spellings: List<List<Text>> = [
+  ["az 1", "AZ 1", "aZ 1 ", "  Az 1", " az 1  "],
+  ["az  1", "AZ  1"],
+  ["az 1\t", "AZ 1\t "],
+  ["\u{a0}az 1", " \u{a0}AZ 1"],
+  ["éa", "éA"],
+  ["Éa", " ÉA"],
+  ["@[", "@[ "],
+  ["`\{"],
+]
+
+test "a name is added or changed, as it was typed, just when no other is alike" (seed: u64) {
+  set_time_limit(5m)
+  with_server(() => {
+    var rng = random.new(seed)
+    for list in ["/maneuvers", "/simulator-versions"] {
+      var names_by_id = Map<Int, Text>()
+      for _ in 0..15 {
+        alike = spellings[rng.below(spellings.size)]
+        name = alike[rng.below(alike.size)]
+        renamed: Int? = names_by_id.keys().get(rng.below(8))
+        reply = if renamed is some(id) {
+          rename(admin(), "{list}/{id}", name)
+        } else {
+          post_named(list, name)
+        }
+
+        if names_by_id.any((id, other) => renamed != id and alike.has(other)) {
+          expect outcome(reply) == "409 name_taken"
+        } else {
+          expect reply.status() == if renamed is none { 201 } else { 200 }
+          names_by_id[renamed else reply.int_at("id")] = name
+        }
+      }
+
+      listed = admin().get(list)
+      expect List.filled_by(listed.int_at("items.size"), i => listed.text_at("items.{i}.name"))
+        == names_by_id.values()
+    }
+  })
+}
+
+test "when requests race to add or rename to alike names, one of them wins" {
+  set_time_limit(5m)
+  list = each("/maneuvers", "/simulator-versions")
+  wanted = ["new", each("new", " NEW")]
+  renames = each(0..3)
+  with_server(() => {
+    for name in ["a", "b"] { _ = post_named(list, name) }
+    outcomes = simulate(only: [], () => tasks.map_index(2, i => {
+      if i < renames { return outcome(rename(admin(), "{list}/{i + 1}", wanted[i])) }
+      outcome(post_named(list, wanted[i]))
+    }))
+
+    expect outcomes.sorted() is ["200" | "201", "409 name_taken"]
+  })
+}
+
 // ## Students
 
 fn post_student(client: TestClient, name: Str, prior_hours: Int) -> Reply {

@@ -85,6 +85,16 @@ def race_attempts():
     assert outcomes == {201: 20}, outcomes
 
 
+def race_names(path, body, name):
+    ids = [call("POST", path, body(f"{name}, draft {n}"))[1]["id"] for n in range(4)]
+    spellings = [name, name.upper(), f"{name} ", f" {name}"]
+    outcomes = race(
+        [("POST", path, body(each)) for each in spellings]
+        + [("PATCH", f"{path}/{id}", {"name": each}) for id, each in zip(ids, spellings)]
+    )
+    assert outcomes[200] + outcomes[201] == 1 and outcomes["name_taken"] == 7, outcomes
+
+
 servers = [
     subprocess.Popen(
         [os.environ["PROGRAM"]], env={**os.environ, "ADMIN_TOKEN": TOKEN, "PORT": str(port)}
@@ -95,8 +105,10 @@ try:
     for port in PORTS:
         wait_until_up(port)
     call("POST", "/maneuvers", maneuver("Stall"))
-    for _ in range(ROUNDS):
+    for n in range(ROUNDS):
         race_attempts()
+        race_names("/maneuvers", maneuver, f"turn {n}")
+        race_names("/simulator-versions", lambda name: {"name": name}, f"v{n}")
 finally:
     for server in servers:
         server.terminate()
