@@ -18,9 +18,6 @@ SPEC.md is silent on these. Each says what the service does until you decide oth
   also go down to one, so a builder who knows the school's only 250-hour student can see whether
   they're proficient yet. Stopping that would mean publishing only now and then, and hiding small
   counts.
-- **Are names that look alike the same?** No. "v1", "V1" and "v1 " can be three versions, and a
-  version can't be merged. A student who's logged under two of them is in neither group.
-  Ignoring case, outer spaces and how an accent is typed would refuse the second name.
 - **Who keeps students' names out of maneuvers' and versions' names?** The admin. Builders see those
   as they were typed. Checking them against the students' would refuse some innocent names.
 - **Should revoking an admin end the tokens that they issued?** It doesn't. An admin sees each token
@@ -43,6 +40,8 @@ SPEC.md is silent on these. Each says what the service does until you decide oth
 9. No attempt is accepted that overlaps an unvoided one by the same student at the same maneuver,
    even when instructors log at once through different copies of the service.
 10. Only the current `ADMIN_TOKEN` signs in as account 1.
+11. No request makes two versions' names, or two maneuvers' names, newly alike, even when requests
+    race.
 
 ## Other rules
 
@@ -58,5 +57,5 @@ SPEC.md is silent on these. Each says what the service does until you decide oth
   every simulator version, including those that nobody has used and any that was added just after.
 - A figure that's halfway between two thousandths goes to the even one. Each band's minutes saved are
   rounded before they're added up or divided by the simulator minutes.
-- A name has 1 to 200 characters. Maneuvers' and versions' names are unique, and students' needn't be.
+- A name has 1 to 200 characters. Students' names needn't be unique.
 - Every instructor reaches every student, since the service holds one school.

@@ -84,6 +84,12 @@ attempt may start just as another ends, and attempts at different maneuvers may 
 A `started_at` that's before 2000-01-01T00:00:00Z, or in the future, gets 400. Other wrong years in
 the past can't be caught, and can make or break a run. Void such an attempt, and log it again.
 
+### Names
+
+Names are kept as they're typed. Two are alike if they differ only in the case of A to Z, or in
+spaces (U+0020) at either end. Adding or renaming a version gets 409 `name_taken` if another
+version's name is alike, and the same goes for maneuvers.
+
 ### Tokens
 
 Only the current `ADMIN_TOKEN` signs in as account 1, so both token routes answer 409

@@ -5,6 +5,7 @@ import sql { Row }
 import server/db { Page, Tx }
 import server/http { Created }
 import server/owned
+import server/row
 import server/row_ids { Id }
 import server/verbs { Verbs }
 import ./access { Admin, Builder, Maneuvers }
@@ -37,13 +38,11 @@ fn list_maneuvers(_: Builder, paging: owned.Wanted<100>) -> Page<Maneuver> {
 }
 
 fn add_maneuver(admin: Admin, edit tx: Tx, new: Details) -> Created<Maneuver> {
-  added = tx.execute_one<Maneuver>("""
+  names.check_is_free(edit tx, new.name, access.maneuvers())
+  Created(row.required(tx.execute_one<Maneuver>("""
     insert into {access.editable_maneuvers(admin)} (name, passing_grade, required_run)
-    values ({new.name}, {new.passing_grade}, {new.required_run})
-    on conflict (name) do nothing returning *
-    """)
-
-  Created(added else fail error.conflict("A maneuver has that name already.", code: "name_taken"))
+    values ({new.name}, {new.passing_grade}, {new.required_run}) returning *
+    """)))
 }
 
 // Proficiency is never stored, so a new standard applies to every student, past and present.
@@ -55,6 +54,10 @@ fn correct_maneuver(admin: Admin, edit tx: Tx, id: Int, patch: http.Patch<Detail
     passing_grade: before.passing_grade,
     required_run: before.required_run,
   })
+
+  if name != before.name {
+    names.check_is_free(edit tx, name, access.maneuvers().where("id <> {id}"))
+  }
 
   after = Maneuver { id: before.id, name, passing_grade, required_run }
   tx.save(rows, before, after)

@@ -5,6 +5,7 @@ import sql { Row }
 import server/db { Page, Tx }
 import server/http { Created }
 import server/owned
+import server/row
 import server/row_ids { Id }
 import server/verbs { Verbs }
 import ./access { Admin, Builder, SimulatorVersions }
@@ -24,12 +25,10 @@ fn list_versions(_: Builder, paging: owned.Wanted<100>) -> Page<SimulatorVersion
 }
 
 fn add_version(admin: Admin, edit tx: Tx, new: Details) -> Created<SimulatorVersion> {
-  added = tx.execute_one<SimulatorVersion>("""
-    insert into {access.editable_simulator_versions(admin)} (name) values ({new.name})
-    on conflict (name) do nothing returning *
-    """)
-
-  Created(added else fail error.conflict("A version has that name already.", code: "name_taken"))
+  names.check_is_free(edit tx, new.name, access.simulator_versions())
+  Created(row.required(tx.execute_one<SimulatorVersion>("""
+    insert into {access.editable_simulator_versions(admin)} (name) values ({new.name}) returning *
+    """)))
 }
 
 fn rename_version(
@@ -41,6 +40,10 @@ fn rename_version(
   rows = access.editable_simulator_versions(admin)
   before = error.found(tx.find<SimulatorVersion>(rows, id))
   Details { name } = patch.applied_to(Details { name: before.name })
+  if name != before.name {
+    names.check_is_free(edit tx, name, access.simulator_versions().where("id <> {id}"))
+  }
+
   after = SimulatorVersion { id: before.id, name }
   tx.save(rows, before, after)
   after
