@@ -95,6 +95,13 @@ version's name is alike, and the same goes for maneuvers.
 Only the current `ADMIN_TOKEN` signs in as account 1, so both token routes answer 409
 `set_by_admin_token` for that account. To end that token, change the setting and restart every copy.
 
+### Older databases
+
+A database from before these rules gives the same reports. Its overlapping or ancient attempts count
+until they're voided. Its alike names stay, and a correction may leave one exactly as it is. A token
+that was issued for account 1 gets 401. Upgrade every copy, since one that's still on an older build
+doesn't check times or names in these ways.
+
 ## Reading the report
 
 For each version, `by_experience` has four bands of prior hours. In each, the students who used only

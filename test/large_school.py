@@ -43,10 +43,10 @@ def call(method, path, body=None):
         return json.load(reply)
 
 
-def timed_get(path):
+def timed(method, path, body=None):
     began = time.monotonic()
-    reply = call("GET", path)
-    print(f"GET {path} took {time.monotonic() - began:.2f} s")
+    reply = call(method, path, body)
+    print(f"{method} {path} took {time.monotonic() - began:.2f} s")
     return reply
 
 
@@ -77,7 +77,7 @@ def check_school():
 
     with ThreadPoolExecutor(8) as pool:
         logging = pool.map(log_attempts, range(1, 9))
-        report = timed_get("/maneuvers/1/savings")
+        report = timed("GET", "/maneuvers/1/savings")
         list(logging)
 
     assert report["without_simulator"] == {"proficient": 10000, "still_learning": 1}
@@ -91,9 +91,18 @@ def check_school():
         standings = call("GET", f"/students/{student}/progress")["maneuvers"]
         assert standings[1]["aircraft_minutes"] == 250
 
-    assert timed_get("/students/20001/progress")["maneuvers"][0]["aircraft_minutes"] == 1440 * 50000
-    assert len(timed_get("/students/20001/attempts")["items"]) == 100
-    assert len(timed_get("/students")["items"]) == 100
+    standings = timed("GET", "/students/20001/progress")["maneuvers"]
+    assert standings[0]["aircraft_minutes"] == 1440 * 50000
+    assert len(timed("GET", "/students/20001/attempts")["items"]) == 100
+    assert len(timed("GET", "/students")["items"]) == 100
+
+    # Each of these is checked against the rows that are there already. A refusal raises an error.
+    timed("POST", "/students/20001/attempts", {
+        "maneuver_id": 1, "device": "aircraft", "started_at": "2021-01-01T08:00:00Z",
+        "minutes": 1440, "grade": 1,
+    })
+    timed("POST", "/simulator-versions", {"name": "a" * 200})
+    timed("PATCH", "/simulator-versions/1", {"name": "b" * 200})
 
 
 refused = subprocess.run([os.environ["PROGRAM"]], env={**ENV, "MIN_GROUP_SIZE": "1"}, timeout=30)
