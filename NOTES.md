@@ -2,26 +2,7 @@
 
 ## Open questions for the owner
 
-SPEC.md is silent on these. Each says what the service does until you decide otherwise.
-
-- **What is the minimum group size?** It's 5 proficient students, unless the school sets another.
-  It can't be under 2, since a group of one would show one student's minutes.
-- **Which students are similar?** Those in the same band of flight hours before enrolment: under 10,
-  10 to 49, 50 to 249, and 250 or more.
-- **Which version gets the credit if a student used several?** None. The student is counted
-  separately, and is in neither group. A school that upgrades often will have many of these.
-- **What's a passing grade, and how long is the run?** The school sets both for each maneuver.
-- **What's a simulator exercise?** One maneuver on one simulator version. Practice of one maneuver
-  gets no credit for helping with another.
-- **Is it enough that builders get no names?** The report is live, so a builder who reads it before
-  and after one student finishes gets that student's exact minutes, in either group. Its headcounts
-  also go down to one, so a builder who knows the school's only 250-hour student can see whether
-  they're proficient yet. Stopping that would mean publishing only now and then, and hiding small
-  counts.
-- **Who keeps students' names out of maneuvers' and versions' names?** The admin. Builders see those
-  as they were typed. Checking them against the students' would refuse some innocent names.
-- **Should revoking an admin end the tokens that they issued?** It doesn't. An admin sees each token
-  that they issue, so when one leaves, replace those too. Ending them would sign their holders out.
+None.
 
 ## Rules that must always hold
 
@@ -31,7 +12,8 @@ SPEC.md is silent on these. Each says what the service does until you decide oth
 3. Students who are still learning are counted separately, and never move a saving.
 4. No saving is claimed unless both comparison groups reach the minimum size.
 5. A saving compares only students with similar experience, on one maneuver and one version.
-6. A builder never sees a student's name.
+6. A builder never sees a student's name. It's the admin who keeps those out of maneuvers' and
+   versions' names, which builders see as they were typed.
 7. A logged attempt counts once, and isn't lost. It's never edited or deleted, and voiding it is
    final.
 8. A token that's been revoked or replaced is refused, even for a request that had begun to arrive.
@@ -45,6 +27,15 @@ SPEC.md is silent on these. Each says what the service does until you decide oth
 
 ## Other rules
 
+- The minimum group size is 5 proficient students, unless the school sets another of at least 2.
+- Students are similar if they're in the same band of flight hours before enrolment: under 10, 10 to
+  49, 50 to 249, and 250 or more.
+- No version gets the credit for a student who used several. They're counted separately, and are in
+  neither group.
+- The school sets each maneuver's passing grade and required run.
+- A simulator exercise is one maneuver on one version. Practice of one maneuver gets no credit for
+  helping with another.
+- Reports are live, and their headcounts are exact, down to one.
 - Attempts count in the order of `started_at`, whenever they were logged. So a late entry, a voided
   one, or a change to a standard or to prior hours can move a student's proficiency or group.
 - An attempt can't start in the future, but it may be logged before it could have ended.
@@ -59,3 +50,5 @@ SPEC.md is silent on these. Each says what the service does until you decide oth
   rounded before they're added up or divided by the simulator minutes.
 - A name has 1 to 200 characters. Students' names needn't be unique.
 - Every instructor reaches every student, since the service holds one school.
+- A `PATCH` keeps the fields that it leaves out, so a version's with no `name` changes nothing.
+- Revoking an admin doesn't end the tokens that they issued.

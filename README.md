@@ -90,10 +90,15 @@ Names are kept as they're typed. Two are alike if they differ only in the case o
 spaces (U+0020) at either end. Adding or renaming a version gets 409 `name_taken` if another
 version's name is alike, and the same goes for maneuvers.
 
+Builders see these names, so the admin has to keep students' names out of them. If one slips in,
+rename the version or the maneuver.
+
 ### Tokens
 
 Only the current `ADMIN_TOKEN` signs in as account 1, so both token routes answer 409
 `set_by_admin_token` for that account. To end that token, change the setting and restart every copy.
+
+Revoking an admin doesn't end the tokens that they issued. They saw each of those, so replace them.
 
 ### Older databases
 
@@ -118,6 +123,9 @@ Each group also has a count of those `still_learning`, and `several_versions` co
 used more than one. Look at these before you trust a saving: if one group has many still learning,
 only its quicker students are in the figure. Students aren't assigned to groups at random, so a
 saving doesn't by itself show that the simulator caused it.
+
+**Reports are live, with exact headcounts.** A builder who compares two readings, from before and
+after a student becomes proficient, can work out that one unnamed student's minutes.
 
 ## What's proved, and what's tested
 
@@ -160,8 +168,9 @@ Nothing stops an admin from typing a student's name into a maneuver's or a versi
 
 - On every call, that a student's attempts arrive in order and that no total overflows. Otherwise the
   request fails.
-- By the database, whichever route writes: that an attempt isn't logged twice, deleted or rewritten,
-  and that a voided one stays void.
+- By the database, whichever route writes: that no two of a student's unvoided attempts at a maneuver
+  have the same start, that an attempt isn't deleted or rewritten, that a voided one stays void, and
+  that no token is stored for account 1.
 
 ### Only tested
 
@@ -178,5 +187,11 @@ Nothing stops an admin from typing a student's name into a maneuver's or a versi
   holds when it races with the account's own requests.
 - That nothing a builder is sent depends on a student's name, including an order, a refusal and the
   reply to a repeated request.
+- That overlapping attempts and alike names are refused, and no others. Random requests are compared
+  with plain models, and a script races requests through two copies of the built program. The routes
+  make these checks, so they don't cover rows that are written to the database by hand.
+- The limits on `started_at`.
+- That a token works until it's replaced or revoked, or for account 1, until `ADMIN_TOKEN` changes.
+- That an older database opens, and that its attempts and names still count and can be corrected.
 - Retries, a crash, and instructors who log or correct attempts at the same time.
 - Size. A script runs the built program on a million attempts.
