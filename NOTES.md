@@ -24,6 +24,12 @@ None.
 10. Only the current `ADMIN_TOKEN` signs in as account 1.
 11. No request makes two versions' names, or two maneuvers' names, newly alike, even when requests
     race.
+12. No exercise is said to save or cost time unless both groups reach the minimum size, and its whole
+    range is on that side of zero.
+13. The list of exercises agrees with the maneuvers' reports, and all of it comes from the standards,
+    attempts and prior hours of one moment.
+14. Students still learning, and whatever is logged after a student's run, never move a margin, a
+    remedial count or a verdict.
 
 ## Other rules
 
@@ -46,8 +52,11 @@ None.
 - A student with no attempt at a maneuver isn't in its report, even as still learning.
 - A report's students are judged by the standard, attempts and prior hours of one moment. It lists
   every simulator version, including those that nobody has used and any that was added just after.
-- A figure that's halfway between two thousandths goes to the even one. Each band's minutes saved are
-  rounded before they're added up or divided by the simulator minutes.
+- A saving that's halfway between two thousandths goes to the even one, and a margin to the larger.
+  Each band's minutes saved are rounded before they're added up or divided by the simulator minutes.
+  A margin is rounded only once, at the end.
+- `students_needed` may come from a band in which nobody has used the version yet.
+- An empty `?experience=` isn't a band's name, so it gets 400.
 - A name has 1 to 200 characters. Students' names needn't be unique.
 - Every instructor reaches every student, since the service holds one school.
 - A `PATCH` keeps the fields that it leaves out, so a version's with no `name` changes nothing.
