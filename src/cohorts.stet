@@ -5,7 +5,8 @@ part proofs/cohorts
 import ./groups { Experience, Group, Groups, Outcome, Practice, PriorHours }
 import ./histories { History }
 import ./proficiency {
-  Attempt, Standard, ends_with_run, minutes_in_aircraft, minutes_in_simulators, until_proficient,
+  Attempt, Standard, ends_with_run, failed_before_practice, minutes_in_aircraft,
+  minutes_in_simulators, until_proficient,
 }
 
 // One student's attempts at the maneuver, oldest first.
@@ -87,6 +88,7 @@ spec fn is_outcome_of(outcome: Outcome, counted: Training, standard: Standard) -
   outcome.experience.covers(counted.prior_hours)
     and outcome.practice == counted.practice()
     and outcome.is_proficient == ends_with_run(counted.attempts, standard)
+    and outcome.is_remedial == failed_before_practice(counted.attempts, standard)
     and outcome.aircraft_minutes == minutes_in_aircraft(counted.attempts)
     and outcome.simulator_minutes == minutes_in_simulators(counted.attempts)
 }
@@ -104,6 +106,7 @@ spec fn is_group_of(group: Group, members: [Training], standard: Standard) -> Bo
   finished = graduates(members, standard)
   group.proficient == finished.size
     and group.still_learning == members.size - finished.size
+    and group.remedial == finished.count(each => failed_before_practice(each.attempts, standard))
     and group.aircraft_minutes == finished.sum(each => minutes_in_aircraft(each.attempts))
     and group.simulator_minutes == finished.sum(each => minutes_in_simulators(each.attempts))
 }

@@ -47,6 +47,7 @@ pub type Outcome {
   pub readonly experience: Experience,
   pub readonly practice: Practice,
   pub readonly is_proficient: Bool,
+  pub readonly is_remedial: Bool,
   pub readonly aircraft_minutes: Int,
   pub readonly simulator_minutes: Int,
 }
@@ -55,6 +56,7 @@ pub type Outcome {
 pub fn Outcome.new(prior_hours: PriorHours, progress: Progress) -> Outcome {
   claim every band: Experience { (result.experience == band) == band.covers(prior_hours) }
   claim result.is_proficient == (progress.proficient_at is not none)
+  claim result.is_remedial == progress.is_remedial
   claim result.aircraft_minutes == progress.aircraft_minutes
   claim result.simulator_minutes == progress.simulator_minutes
 
@@ -72,15 +74,17 @@ pub fn Outcome.new(prior_hours: PriorHours, progress: Progress) -> Outcome {
     experience: experience_of(prior_hours),
     practice: practice_of(progress.simulator_version_ids),
     is_proficient: progress.proficient_at is not none,
+    is_remedial: progress.is_remedial,
     aircraft_minutes: progress.aircraft_minutes,
     simulator_minutes: progress.simulator_minutes,
   }
 }
 
-// The minutes are totals for the proficient students alone.
+// Apart from `still_learning`, these are totals for the proficient students alone.
 pub data Group {
   proficient: Int = 0,
   still_learning: Int = 0,
+  remedial: Int = 0,
   aircraft_minutes: Int = 0,
   simulator_minutes: Int = 0,
 }
@@ -123,6 +127,9 @@ spec fn describes(
       == outcomes.count(each => each.is_in(practice, experience) and each.is_proficient)
     and group.still_learning
       == outcomes.count(each => each.is_in(practice, experience) and not each.is_proficient)
+    and group.remedial == outcomes.count(each => {
+      each.is_in(practice, experience) and each.is_proficient and each.is_remedial
+    })
     and group.aircraft_minutes
       == outcomes.sum(each => if each.is_in(practice, experience) and each.is_proficient {
         each.aircraft_minutes
@@ -159,6 +166,7 @@ pub fn tally(outcomes: [Outcome]) -> Groups {
     edit group = groups.by_kind.get_or_insert((outcome.practice, outcome.experience), Group {})
     if outcome.is_proficient {
       group.proficient += 1
+      if outcome.is_remedial { group.remedial += 1 }
       group.aircraft_minutes += outcome.aircraft_minutes
       group.simulator_minutes += outcome.simulator_minutes
     } else {

@@ -786,7 +786,8 @@ test "a builder gets the aircraft minutes saved per simulator minute, for each v
     expect report.json_at("versions.0.version") == `{"id":1,"name":"v1"}`
     expect report.json_at("versions.0.saving")
       == `{"students":2,"simulator_minutes":60,"aircraft_minutes":170,`
-        + `"aircraft_minutes_saved":30.000,"saved_per_simulator_minute":0.500}`
+        + `"aircraft_minutes_saved":30.000,"saved_per_simulator_minute":0.500,`
+        + `"remedial_students":0}`
     expect report.json_at("versions.1.saving.saved_per_simulator_minute") == "-0.333"
     expect bo.get("/maneuvers/2/savings").status() == 404
     expect anonymous().get("/maneuvers/1/savings").status() == 401
@@ -921,6 +922,64 @@ test "the minimum is five unless it's set" {
     expect savings().json_at("versions.0.saving") == "null"
     _ = graduate(0, [], 100)
     expect savings().json_at("versions.0.saving.saved_per_simulator_minute") == "1.000"
+  })
+}
+
+// ## How sure a saving is
+
+// The maneuvers 1 and 2 each take one grade of 3, and the versions are 1 to 6.
+fn with_one_pass_school(minimum: Int, scene: fn()) {
+  test_db.run(main, database.Migrations.steps, settings: ["MIN_GROUP_SIZE={minimum}"], () => {
+    for name in ["Stall", "Spin"] { _ = post_maneuver(admin(), name, 3, 1) }
+    for id in 1..=6 { _ = post_version(admin(), "v{id}") }
+    scene()
+  })
+}
+
+fn pass_in(minutes: Int) -> Flight { Flight { day: 10, minutes, grade: 4 } }
+fn hour_on(version: Int) -> Flight { Flight { day: version, minutes: 60, version } }
+const early_failure = Flight { day: 0, minutes: 30, grade: 2 }
+
+// Enrolls a student for each of `flown`, who passes in that many minutes after the flights
+// `before`.
+fn add_group(before: [Flight], flown: [Int], prior_hours: Int = 0, maneuver: Int = 1) {
+  for minutes in flown {
+    flights = (before + [pass_in(minutes)]).map(each => Flight { ..each, maneuver })
+    _ = enroll(admin(), prior_hours, flights)
+  }
+}
+
+const usual_five: List<Int> = [80, 90, 100, 110, 120]
+
+// The saving at this path, as in "0.500, 0 remedial".
+fn figures_at(reply: Reply, path: Str) -> Text {
+  ratio = reply.json_at("{path}.saved_per_simulator_minute")
+  "{ratio}, {reply.int_at("{path}.remedial_students")} remedial"
+}
+
+test "a student is remedial if they failed in an aircraft before any practice, until that's voided" {
+  with_one_pass_school(5, () => {
+    add_group([early_failure, hour_on(1)], [100, 100])
+    add_group([hour_on(1)], [130; 5])
+    add_group([], usual_five)
+    _ = enroll(admin(), 0, [
+      Flight { day: 0, minutes: 30, version: 1, grade: 1 },
+      Flight { day: 1, minutes: 30, grade: 2 },
+      Flight { day: 2, minutes: 30, version: 1 },
+      pass_in(100),
+    ])
+
+    expect figures_at(savings(), "versions.0.saving") == "-0.500, 2 remedial"
+    expect admin().post("/attempts/1/void", "").status() == 200
+    expect figures_at(savings(), "versions.0.saving") == "-0.438, 1 remedial"
+  })
+}
+
+test "remedial students stay in the figures" {
+  with_one_pass_school(5, () => {
+    add_group([], usual_five)
+    add_group([early_failure, hour_on(1)], [20, 30, 40, 50, 60])
+    expect figures_at(savings(), "versions.0.saving") == "0.500, 5 remedial"
   })
 }
 

@@ -40,24 +40,31 @@ pub data School { minimum: Int, maneuvers: List<Maneuver> = [], students: List<S
 // ## One student at one maneuver
 
 // `flights` has only those that count: oldest first, and none after the run.
-data Course { prior_hours: Int, flights: List<Flight>, is_proficient: Bool }
+data Course { prior_hours: Int, flights: List<Flight>, is_proficient: Bool, is_remedial: Bool }
 
 fn Student.course(self, maneuver: Maneuver) -> Course? {
   logged = @flights_by_id.values().filter(each => each.maneuver == maneuver.id)
   if logged.is_empty() { return none }
 
   run = "P".repeat(maneuver.required_run)
-  var flights = List<Flight>(), marks = ""
+  var flights = List<Flight>(), marks = "", marks_before_practice: Text? = none
   for flight in logged.sorted_by(each => each.day) {
     flights.push(flight)
     if flight.version is none {
       marks += if flight.grade >= maneuver.passing_grade { "P" } else { "F" }
+    } else if marks_before_practice is none {
+      marks_before_practice = marks
     }
 
     if marks.ends_with(run) { break }
   }
 
-  Course { prior_hours: @prior_hours, flights, is_proficient: marks.ends_with(run) }
+  Course {
+    prior_hours: @prior_hours,
+    flights,
+    is_proficient: marks.ends_with(run),
+    is_remedial: marks_before_practice is some(early) and early.contains("F"),
+  }
 }
 
 fn Course.versions(self) -> List<Int> {
@@ -112,6 +119,7 @@ data Saving {
   aircraft_minutes: Int = 0,
   aircraft_minutes_saved: Thousandths = 0,
   saved_per_simulator_minute: Thousandths = 0,
+  remedial_students: Int = 0,
 }
 
 // Adds one band's proficient students to a saving.
@@ -128,6 +136,7 @@ fn Saving.plus(self, practiced: [Course], control: [Course], version: Int) -> Sa
     aircraft_minutes: @aircraft_minutes + flown,
     aircraft_minutes_saved: Thousandths.units(saved),
     saved_per_simulator_minute: Thousandths.units(rounded(saved, simulator_minutes)),
+    remedial_students: @remedial_students + practiced.count(each => each.is_remedial),
   }
 }
 

@@ -20,6 +20,7 @@ pub type Progress {
   pub readonly aircraft_minutes: Int,
   pub readonly simulator_minutes: Int,
   pub readonly simulator_version_ids: Set<Int>,
+  pub readonly is_remedial: Bool,
 }
   claim @simulator_version_ids.is_empty() or @simulator_minutes >= 1
 
@@ -85,6 +86,23 @@ pub spec fn minutes_in_simulators(attempts: [Attempt]) -> Int {
   attempts.sum(each => if each.simulator_version_id is none { 0 } else { each.minutes })
 }
 
+// The definition of remedial practice: a failure in an aircraft, with no simulator attempt before
+// it and some after it.
+pub spec fn failed_before_practice(attempts: [Attempt], standard: Standard) -> Bool {
+  any i, attempt in attempts {
+    attempt.grade < standard.passing_grade
+      and (every earlier in 0..=i { attempts[earlier].simulator_version_id is none })
+      and any later in i..attempts.size { attempts[later].simulator_version_id is not none }
+  }
+}
+
+fn is_remedial(attempts: [Attempt], standard: Standard) -> Bool {
+  claim result == failed_before_practice(attempts, standard)
+
+  first_practice = attempts.find_where(each => not each.is_in_aircraft()) else return false
+  attempts[..first_practice].any(each => each.grade < standard.passing_grade)
+}
+
 // Whether `progress` has the minutes and the simulator versions of just these attempts.
 spec fn adds_up(progress: Progress, counted: [Attempt]) -> Bool {
   progress.aircraft_minutes == minutes_in_aircraft(counted)
@@ -115,6 +133,7 @@ pub fn assess(attempts: [Attempt], standard: Standard) -> Progress {
   // Both cases at once, for the proofs that build on this one.
   spec counting = until_proficient(attempts, standard)
   claim adds_up(result, counting)
+  claim result.is_remedial == failed_before_practice(counting, standard)
   claim result.proficient_at
     == if ends_with_run(counting, standard) { counting.last()?.started_at } else { none }
 
@@ -133,6 +152,7 @@ pub fn assess(attempts: [Attempt], standard: Standard) -> Progress {
     aircraft_minutes: counted.sum(each => if each.is_in_aircraft() { each.minutes } else { 0 }),
     simulator_minutes: counted.sum(each => if each.is_in_aircraft() { 0 } else { each.minutes }),
     simulator_version_ids: Set.of(counted.filter_map(each => each.simulator_version_id)),
+    is_remedial: is_remedial(counted, standard),
   }
 }
 

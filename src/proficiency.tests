@@ -48,10 +48,19 @@ test "nothing after the run counts, even a failing grade or another simulator" {
     aircraft_minutes: 25,
     simulator_minutes: 45,
     simulator_version_ids: Set.of([1]),
+    is_remedial: false,
   }
 }
 
 test "a run of one ends at the first pass in an aircraft" {
   one_pass = Standard { passing_grade: 70, required_run: 1 }
   expect progress_of([air(10, 69), sim(1, 5, 90), air(10, 70)], one_pass).proficient_at == day(2)
+}
+
+test "practice is remedial if a failure in an aircraft came before all of it" {
+  expect progress_of([air(10, 2), sim(1, 10, 5)]).is_remedial
+  expect progress_of([air(10, 2), air(10, 3), sim(1, 10, 5)]).is_remedial
+  expect not progress_of([air(10, 3), sim(1, 10, 5)]).is_remedial
+  expect not progress_of([sim(1, 10, 1), air(10, 2), sim(1, 10, 5)]).is_remedial
+  expect not progress_of([air(10, 2), air(10, 3), air(10, 3), sim(1, 10, 5)]).is_remedial
 }

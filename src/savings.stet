@@ -15,6 +15,7 @@ pub data Saving is Json {
   aircraft_minutes: Int,
   aircraft_minutes_saved: Figure,
   saved_per_simulator_minute: Figure,
+  remedial_students: Int,
 }
 
 // Whether `figure` is `numerator / denominator`, to the nearest thousandth.
@@ -40,6 +41,7 @@ spec fn has_right_ratio(saving: Saving) -> Bool {
 // The saving is that, less what they really flew.
 spec fn is_saving_of(saving: Saving, practiced: Group, control: Group) -> Bool {
   saving.students == practiced.proficient
+    and saving.remedial_students == practiced.remedial
     and saving.simulator_minutes == practiced.simulator_minutes
     and saving.aircraft_minutes == practiced.aircraft_minutes
     and is_nearest(
@@ -66,6 +68,7 @@ fn compare(practiced: Group, control: Group, minimum: GroupSize) -> Saving? {
     aircraft_minutes: practiced.aircraft_minutes,
     aircraft_minutes_saved: saved,
     saved_per_simulator_minute: per_simulator_minute(saved, practiced.simulator_minutes),
+    remedial_students: practiced.remedial,
   }
 }
 
@@ -97,6 +100,7 @@ pub fn combine(bands: [Saving]) -> Saving? {
   claim (result is none) == bands.is_empty()
   claim if result is some(total) {
     total.students == bands.sum(band => band.students)
+      and total.remedial_students == bands.sum(band => band.remedial_students)
       and total.simulator_minutes == bands.sum(band => band.simulator_minutes)
       and total.aircraft_minutes == bands.sum(band => band.aircraft_minutes)
       and total.aircraft_minutes_saved == bands.sum(band => band.aircraft_minutes_saved)
@@ -112,6 +116,7 @@ pub fn combine(bands: [Saving]) -> Saving? {
     aircraft_minutes: bands.sum(band => band.aircraft_minutes),
     aircraft_minutes_saved: saved,
     saved_per_simulator_minute: per_simulator_minute(saved, simulator_minutes),
+    remedial_students: bands.sum(band => band.remedial_students),
   }
 }
 

@@ -13,6 +13,7 @@ test "flying 70 minutes in place of 100, after 60 in a simulator, saves half a m
     aircraft_minutes: 140,
     aircraft_minutes_saved: 60,
     saved_per_simulator_minute: 0.5,
+    remedial_students: 0,
   }
 }
 

@@ -16,6 +16,9 @@ proof fn outcomes_stand_for_attempts(
   claim finished.size == outcomes.count(each => each.is_in(practice, band) and each.is_proficient)
   claim members.size - finished.size
     == outcomes.count(each => each.is_in(practice, band) and not each.is_proficient)
+  claim finished.count(each => failed_before_practice(each.attempts, standard)) == outcomes.count(
+    each => each.is_in(practice, band) and each.is_proficient and each.is_remedial
+  )
   claim finished.sum(each => minutes_in_aircraft(each.attempts))
     == outcomes.sum(each => if each.is_in(practice, band) and each.is_proficient {
       each.aircraft_minutes
@@ -84,6 +87,8 @@ proof fn same_totals(
   spec a = graduates(ours.filter(each => each.is_in(practice, band)), standard)
   spec b = graduates(theirs.filter(each => each.is_in(practice, band)), standard)
   claim a.size == b.size
+  claim a.count(each => failed_before_practice(each.attempts, standard))
+    == b.count(each => failed_before_practice(each.attempts, standard))
   claim a.sum(each => minutes_in_aircraft(each.attempts))
     == b.sum(each => minutes_in_aircraft(each.attempts))
   claim a.sum(each => minutes_in_simulators(each.attempts))
