@@ -49,7 +49,8 @@ api /maneuvers/1/savings
 The last reply, which Bo's token also gets, has this under `versions[0].saving`:
 
     {"students":5,"simulator_minutes":300,"aircraft_minutes":350,
-     "aircraft_minutes_saved":150.000,"saved_per_simulator_minute":0.500}
+     "aircraft_minutes_saved":150.000,"saved_per_simulator_minute":0.500,
+     "margin":0.000,"remedial_students":0}
 
 ## Routes
 
@@ -118,6 +119,19 @@ that version before they were proficient are compared with those who used no sim
 The minutes are totals for the version's proficient students. Each figure is rounded to three places,
 and is negative if practice cost time. A band's `saving` is null unless both of its groups reach the
 minimum size. The version's own `saving` adds up the bands that have one.
+
+`margin` is how far chance may have moved `saved_per_simulator_minute`. In a band, take the version's
+n proficient students, and the m who used no simulator. Let s and c be the variances of their aircraft
+minutes: the squared differences from the group's mean, summed, and divided by n − 1 and m − 1.
+
+    V      = n × s + n × n × c / m
+    d      = n + m − 2
+    margin = 2d / (d − 1) × √V / simulator_minutes
+
+For a version, V, d and the simulator minutes are first added up over the bands that have a saving.
+
+`remedial_students` counts the saving's `students` who had a failing aircraft grade at the maneuver
+before their first simulator attempt at it. They stay in all the figures.
 
 Each group also has a count of those `still_learning`, and `several_versions` counts the students who
 used more than one. Look at these before you trust a saving: if one group has many still learning,

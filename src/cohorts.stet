@@ -2,7 +2,7 @@
 // its students logged, though the program only keeps an Outcome for each of them.
 part proofs/cohorts
 
-import ./groups { Experience, Group, Groups, Outcome, Practice, PriorHours }
+import ./groups { Experience, Group, Groups, Outcome, Practice, PriorHours, square }
 import ./histories { History }
 import ./proficiency {
   Attempt, Standard, ends_with_run, failed_before_practice, minutes_in_aircraft,
@@ -108,5 +108,7 @@ spec fn is_group_of(group: Group, members: [Training], standard: Standard) -> Bo
     and group.still_learning == members.size - finished.size
     and group.remedial == finished.count(each => failed_before_practice(each.attempts, standard))
     and group.aircraft_minutes == finished.sum(each => minutes_in_aircraft(each.attempts))
+    and group.squared_aircraft_minutes
+      == finished.sum(each => square(minutes_in_aircraft(each.attempts)))
     and group.simulator_minutes == finished.sum(each => minutes_in_simulators(each.attempts))
 }

@@ -86,6 +86,7 @@ pub data Group {
   still_learning: Int = 0,
   remedial: Int = 0,
   aircraft_minutes: Int = 0,
+  squared_aircraft_minutes: i128 = 0,  // Each student's are squared before they're added.
   simulator_minutes: Int = 0,
 }
 
@@ -136,6 +137,12 @@ spec fn describes(
       } else {
         0
       })
+    and group.squared_aircraft_minutes
+      == outcomes.sum(each => if each.is_in(practice, experience) and each.is_proficient {
+        square(each.aircraft_minutes)
+      } else {
+        0
+      })
     and group.simulator_minutes
       == outcomes.sum(each => if each.is_in(practice, experience) and each.is_proficient {
         each.simulator_minutes
@@ -143,6 +150,8 @@ spec fn describes(
         0
       })
 }
+
+pub spec fn square(n: Int) -> Int { n * n }
 
 pub spec fn Outcome.is_in(self, practice: Practice, experience: Experience) -> Bool {
   @practice == practice and @experience == experience
@@ -168,6 +177,7 @@ pub fn tally(outcomes: [Outcome]) -> Groups {
       group.proficient += 1
       if outcome.is_remedial { group.remedial += 1 }
       group.aircraft_minutes += outcome.aircraft_minutes
+      group.squared_aircraft_minutes += i128(outcome.aircraft_minutes) * outcome.aircraft_minutes
       group.simulator_minutes += outcome.simulator_minutes
     } else {
       group.still_learning += 1

@@ -44,10 +44,17 @@ test "students are grouped by their experience and the version that they used" {
     finished(0, [1, 2], 50),
   ])
 
-  expect groups.get(:no_simulator, :hours_0_to_9) == Group { proficient: 2, aircraft_minutes: 220 }
-  expect groups.get(:no_simulator, :hours_10_to_49) == Group { proficient: 1, aircraft_minutes: 70 }
-  expect groups.get(:one_version(1), :hours_0_to_9)
-    == Group { proficient: 1, aircraft_minutes: 80, simulator_minutes: 30 }
+  expect groups.get(:no_simulator, :hours_0_to_9)
+    == Group { proficient: 2, aircraft_minutes: 220, squared_aircraft_minutes: 24_400 }
+  expect groups.get(:no_simulator, :hours_10_to_49)
+    == Group { proficient: 1, aircraft_minutes: 70, squared_aircraft_minutes: 4900 }
+  expect groups.get(:one_version(1), :hours_0_to_9) == Group {
+    proficient: 1,
+    aircraft_minutes: 80,
+    squared_aircraft_minutes: 6400,
+    simulator_minutes: 30,
+  }
+
   expect groups.get(:several_versions, :hours_0_to_9).proficient == 1
   expect groups.get(:one_version(1), :hours_10_to_49) == Group {}
 }

@@ -787,7 +787,7 @@ test "a builder gets the aircraft minutes saved per simulator minute, for each v
     expect report.json_at("versions.0.saving")
       == `{"students":2,"simulator_minutes":60,"aircraft_minutes":170,`
         + `"aircraft_minutes_saved":30.000,"saved_per_simulator_minute":0.500,`
-        + `"remedial_students":0}`
+        + `"margin":1.491,"remedial_students":0}`
     expect report.json_at("versions.1.saving.saved_per_simulator_minute") == "-0.333"
     expect bo.get("/maneuvers/2/savings").status() == 404
     expect anonymous().get("/maneuvers/1/savings").status() == 401
@@ -951,10 +951,49 @@ fn add_group(before: [Flight], flown: [Int], prior_hours: Int = 0, maneuver: Int
 
 const usual_five: List<Int> = [80, 90, 100, 110, 120]
 
-// The saving at this path, as in "0.500, 0 remedial".
+fn add_first_ten(maneuver: Int = 1) {
+  add_group([], usual_five, maneuver: maneuver)
+  add_group([hour_on(1)], [50, 60, 70, 80, 90], maneuver: maneuver)
+}
+
+// The saving at this path, as in "0.500 ± 0.381, 0 remedial".
 fn figures_at(reply: Reply, path: Str) -> Text {
   ratio = reply.json_at("{path}.saved_per_simulator_minute")
-  "{ratio}, {reply.int_at("{path}.remedial_students")} remedial"
+  margin = reply.json_at("{path}.margin")
+  "{ratio} ± {margin}, {reply.int_at("{path}.remedial_students")} remedial"
+}
+
+test "a saving says how far chance may have moved it" {
+  with_one_pass_school(5, () => {
+    add_first_ten()
+    for path in ["versions.0.saving", "versions.0.by_experience.0.saving"] {
+      expect figures_at(savings(), path) == "0.500 ± 0.381, 0 remedial"
+    }
+  })
+}
+
+test "the same saving from two students a group may be chance" {
+  with_one_pass_school(2, () => {
+    add_group([], [90, 110])
+    add_group([hour_on(1)], [60, 80])
+    expect figures_at(savings(), "versions.0.saving") == "0.500 ± 0.943, 0 remedial"
+  })
+}
+
+fn add_three_bands() {
+  add_first_ten()
+  add_group([hour_on(1)], [30, 30, 40, 40, 50, 50], prior_hours: 50)
+  add_group([], [35, 40, 45, 50, 55, 60, 65], prior_hours: 50)
+  add_group([hour_on(1)], [10, 20, 30, 400], prior_hours: 250)
+  add_group([], [30; 3], prior_hours: 250)
+}
+
+test "a version's margin comes from just the bands that have a saving" {
+  with_one_pass_school(5, () => {
+    add_three_bands()
+    expect savings().int_at("versions.0.saving.students") == 11
+    expect figures_at(savings(), "versions.0.saving") == "0.318 ± 0.191, 0 remedial"
+  })
 }
 
 test "a student is remedial if they failed in an aircraft before any practice, until that's voided" {
@@ -969,9 +1008,9 @@ test "a student is remedial if they failed in an aircraft before any practice, u
       pass_in(100),
     ])
 
-    expect figures_at(savings(), "versions.0.saving") == "-0.500, 2 remedial"
+    expect figures_at(savings(), "versions.0.saving") == "-0.500 ± 0.259, 2 remedial"
     expect admin().post("/attempts/1/void", "").status() == 200
-    expect figures_at(savings(), "versions.0.saving") == "-0.438, 1 remedial"
+    expect figures_at(savings(), "versions.0.saving") == "-0.438 ± 0.293, 1 remedial"
   })
 }
 
@@ -979,7 +1018,7 @@ test "remedial students stay in the figures" {
   with_one_pass_school(5, () => {
     add_group([], usual_five)
     add_group([early_failure, hour_on(1)], [20, 30, 40, 50, 60])
-    expect figures_at(savings(), "versions.0.saving") == "0.500, 5 remedial"
+    expect figures_at(savings(), "versions.0.saving") == "0.500 ± 0.381, 5 remedial"
   })
 }
 
@@ -1264,7 +1303,7 @@ test "a student's name is taken out of a version's, whose id and figures stay" {
     expect bo.get("/simulator-versions").json_at("items") == "[{renamed.body}]"
     after = bo.get("/maneuvers/1/savings")
     expect after.body == before.replace(slip, name)
-    expect after.json_at("versions.0.saving.saved_per_simulator_minute") == "0.500"
+    expect figures_at(after, "versions.0.saving") == "0.500 ± 0.000, 0 remedial"
     expect ann.get("/students/1/attempts").body == logbook
   })
 }

@@ -1,6 +1,7 @@
 // A plain model of a school, which says exactly what its reports and progress pages have to be.
 // It's written from the words of SPEC.md, NOTES.md and README.md, and calls none of the program's
 // code.
+import big { Integer }
 import json { Json }
 import time
 
@@ -104,7 +105,7 @@ pub fn School.progress(self, student: Student) -> Text {
 
 // ## The report
 
-type Thousandths = Decimal(3)
+pub type Thousandths = Decimal(3)
 
 // To the nearest whole number, and to the even one in a tie.
 fn rounded(numerator: Int, denominator: Int) -> Int {
@@ -113,14 +114,76 @@ fn rounded(numerator: Int, denominator: Int) -> Int {
   if excess < 0 or (excess == 0 and below % 2 == 0) { below } else { below + 1 }
 }
 
+data Fraction { above: Integer, below: Integer }
+
+fn fraction(above: Int, below: Int) -> Fraction {
+  Fraction { above: Integer.from_int(above), below: Integer.from_int(below) }
+}
+
+fn Fraction.plus(self, other: Fraction) -> Fraction {
+  Fraction {
+    above: @above.mul(other.below).add(other.above.mul(@below)),
+    below: @below.mul(other.below),
+  }
+}
+
+fn Fraction.times(self, other: Fraction) -> Fraction {
+  Fraction { above: @above.mul(other.above), below: @below.mul(other.below) }
+}
+
+fn Fraction.squared(self) -> Fraction { @times(self) }
+
+fn Fraction.is_at_most(self, other: Fraction) -> Bool {
+  @above.mul(other.below).compare(other.above.mul(@below)) <= 0
+}
+
+fn variance(minutes: [Int]) -> Fraction {
+  var total = fraction(0, 1)
+  for each in minutes {
+    from_mean = fraction(each, 1).plus(fraction(-minutes.sum(), minutes.size))
+    total = total.plus(from_mean.squared())
+  }
+
+  total.times(fraction(1, minutes.size - 1))
+}
+
+// The aircraft minutes of each proficient student in a band's two groups.
+pub data Flown { practiced: List<Int>, control: List<Int> }
+
+pub fn margin(compared: [Flown], simulator_minutes: Int) -> Thousandths {
+  var v = fraction(0, 1), d = 0
+  for band in compared {
+    (n, m) = (band.practiced.size, band.control.size)
+    v = v.plus(variance(band.practiced).times(fraction(n, 1)))
+    v = v.plus(variance(band.control).times(fraction(n * n, m)))
+    d += n + m - 2
+  }
+
+  // Digit by digit, find the largest figure that's at most half a thousandth over the margin.
+  margin_squared = v.times(fraction(2 * d, (d - 1) * simulator_minutes).squared())
+  var units = 0
+  for place in reverse 0..17 {
+    step = 10.pow(place)
+    while fraction(2 * (units + step) - 1, 2000).squared().is_at_most(margin_squared) {
+      units += step
+    }
+  }
+
+  Thousandths.units(units)
+}
+
 data Saving {
   students: Int = 0,
   simulator_minutes: Int = 0,
   aircraft_minutes: Int = 0,
   aircraft_minutes_saved: Thousandths = 0,
   saved_per_simulator_minute: Thousandths = 0,
+  margin: Thousandths = 0,
   remedial_students: Int = 0,
+  compared: List<Flown> = [],
 }
+
+Saving is Json { skip compared }
 
 // Adds one band's proficient students to a saving.
 fn Saving.plus(self, practiced: [Course], control: [Course], version: Int) -> Saving {
@@ -130,13 +193,22 @@ fn Saving.plus(self, practiced: [Course], control: [Course], version: Int) -> Sa
     + rounded(1000 * usual * practiced.size, control.size)
     - 1000 * flown
   simulator_minutes = @simulator_minutes + practiced.sum(each => each.minutes_on(version))
+  compared = @compared + [
+    Flown {
+      practiced: practiced.map(each => each.minutes_on(none)),
+      control: control.map(each => each.minutes_on(none)),
+    },
+  ]
+
   Saving {
     students: @students + practiced.size,
     simulator_minutes,
     aircraft_minutes: @aircraft_minutes + flown,
     aircraft_minutes_saved: Thousandths.units(saved),
     saved_per_simulator_minute: Thousandths.units(rounded(saved, simulator_minutes)),
+    margin: margin(compared, simulator_minutes),
     remedial_students: @remedial_students + practiced.count(each => each.is_remedial),
+    compared,
   }
 }
 

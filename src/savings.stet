@@ -1,6 +1,7 @@
 // Works out how much aircraft time a simulator version saved on one maneuver.
 import json { Json }
 import ./groups { Experience, Group, Groups }
+import ./margins { Spread }
 
 // A group of one would give away that student's minutes.
 pub type GroupSize = Int where it >= 2
@@ -9,14 +10,18 @@ pub type Figure = Decimal(3)
 
 // The minutes are totals for the proficient students who practiced on the version. A saving is
 // negative if they needed more aircraft time than similar students who didn't practice.
-pub data Saving is Json {
+pub data Saving {
   students: Int,
   simulator_minutes: Int,
   aircraft_minutes: Int,
   aircraft_minutes_saved: Figure,
   saved_per_simulator_minute: Figure,
+  margin: Figure,  // How far chance may have moved `saved_per_simulator_minute`.
   remedial_students: Int,
+  spread: Spread = Spread.zero(),  // Margins can't be added up, so `combine` adds these.
 }
+
+pub Saving is Json { skip spread }
 
 // Whether `figure` is `numerator / denominator`, to the nearest thousandth.
 spec fn is_nearest(figure: Figure, numerator: Int, denominator: Int) -> Bool {
@@ -51,6 +56,7 @@ spec fn is_saving_of(saving: Saving, practiced: Group, control: Group) -> Bool {
       control.proficient,
     )
     and has_right_ratio(saving)
+    and saving.margin >= 0
 }
 
 fn compare(practiced: Group, control: Group, minimum: GroupSize) -> Saving? {
@@ -62,13 +68,16 @@ fn compare(practiced: Group, control: Group, minimum: GroupSize) -> Saving? {
   difference = control.aircraft_minutes * practiced.proficient
     - practiced.aircraft_minutes * control.proficient
   saved = Figure.units(difference * 1000).div(control.proficient, :half_even)
+  spread = Spread(practiced, control)
   Saving {
     students: practiced.proficient,
     simulator_minutes: practiced.simulator_minutes,
     aircraft_minutes: practiced.aircraft_minutes,
     aircraft_minutes_saved: saved,
     saved_per_simulator_minute: per_simulator_minute(saved, practiced.simulator_minutes),
+    margin: Figure.units(spread.margin_in_thousandths(practiced.simulator_minutes)),
     remedial_students: practiced.remedial,
+    spread,
   }
 }
 
@@ -105,18 +114,23 @@ pub fn combine(bands: [Saving]) -> Saving? {
       and total.aircraft_minutes == bands.sum(band => band.aircraft_minutes)
       and total.aircraft_minutes_saved == bands.sum(band => band.aircraft_minutes_saved)
       and has_right_ratio(total)
+      and total.margin >= 0
   }
 
   if bands.is_empty() { return none }
   saved = bands.sum(band => band.aircraft_minutes_saved)
   simulator_minutes = bands.sum(band => band.simulator_minutes)
+  var spread = Spread.zero()
+  for band in bands { spread = spread.plus(band.spread) }
   Saving {
     students: bands.sum(band => band.students),
     simulator_minutes,
     aircraft_minutes: bands.sum(band => band.aircraft_minutes),
     aircraft_minutes_saved: saved,
     saved_per_simulator_minute: per_simulator_minute(saved, simulator_minutes),
+    margin: Figure.units(spread.margin_in_thousandths(simulator_minutes)),
     remedial_students: bands.sum(band => band.remedial_students),
+    spread,
   }
 }
 

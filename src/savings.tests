@@ -1,5 +1,8 @@
+// The students' aircraft minutes are as equal as they can be.
 fn group(proficient: Int, aircraft_minutes: Int, simulator_minutes: Int = 0) -> Group {
-  Group { proficient, aircraft_minutes, simulator_minutes }
+  flown = List.filled_by(proficient, i => (aircraft_minutes + i) / proficient)
+  squared_aircraft_minutes = flown.sum(minutes => minutes * minutes)
+  Group { proficient, aircraft_minutes, squared_aircraft_minutes, simulator_minutes }
 }
 
 fn saving_of(practiced: Group, control: Group) -> Saving {
@@ -7,13 +10,16 @@ fn saving_of(practiced: Group, control: Group) -> Saving {
 }
 
 test "flying 70 minutes in place of 100, after 60 in a simulator, saves half a minute for each" {
-  expect saving_of(group(2, 140, 120), group(3, 300)) == Saving {
+  saving = saving_of(group(2, 140, 120), group(3, 300))
+  expect saving == Saving {
     students: 2,
     simulator_minutes: 120,
     aircraft_minutes: 140,
     aircraft_minutes_saved: 60,
     saved_per_simulator_minute: 0.5,
+    margin: 0,
     remedial_students: 0,
+    spread: saving.spread,
   }
 }
 

@@ -26,6 +26,13 @@ proof fn outcomes_stand_for_attempts(
       0
     })
 
+  claim finished.sum(each => square(minutes_in_aircraft(each.attempts)))
+    == outcomes.sum(each => if each.is_in(practice, band) and each.is_proficient {
+      square(each.aircraft_minutes)
+    } else {
+      0
+    })
+
   claim finished.sum(each => minutes_in_simulators(each.attempts))
     == outcomes.sum(each => if each.is_in(practice, band) and each.is_proficient {
       each.simulator_minutes
@@ -91,6 +98,8 @@ proof fn same_totals(
     == b.count(each => failed_before_practice(each.attempts, standard))
   claim a.sum(each => minutes_in_aircraft(each.attempts))
     == b.sum(each => minutes_in_aircraft(each.attempts))
+  claim a.sum(each => square(minutes_in_aircraft(each.attempts)))
+    == b.sum(each => square(minutes_in_aircraft(each.attempts)))
   claim a.sum(each => minutes_in_simulators(each.attempts))
     == b.sum(each => minutes_in_simulators(each.attempts))
 
