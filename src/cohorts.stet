@@ -38,6 +38,15 @@ pub fn Cohort.add(edit self, history: History) {
   @logged = proof_only(@logged + [Training { prior_hours: history.prior_hours, attempts }])
 }
 
+// The versions whose groups have anyone in them.
+pub fn Cohort.version_ids(self) -> Set<Int> {
+  Set.of(@outcomes.filter_map(each => if each.practice is :one_version(id) {
+    some(id)
+  } else {
+    none
+  }))
+}
+
 pub fn Cohort.groups(self) -> Groups {
   claim every practice: Practice {
     every band: Experience {

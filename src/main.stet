@@ -18,6 +18,7 @@ import ./students
 import ./attempts
 import ./progress
 import ./report
+import ./exercises
 
 // A request reaches the students' names only once its own caller has been let in as an instructor
 // or an admin. This covers every route, including those that are added later.
@@ -44,6 +45,7 @@ fn add_routes(edit router: http.Router<access.Token>) {
   attempts.add_routes(edit router)
   progress.add_routes(edit router)
   report.add_routes(edit router)
+  exercises.add_routes(edit router)
   router.health("/healthz", () => true)
 }
 

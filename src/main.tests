@@ -925,7 +925,7 @@ test "the minimum is five unless it's set" {
   })
 }
 
-// ## How sure a saving is
+// ## How sure a saving is, and the list of exercises
 
 // The maneuvers 1 and 2 each take one grade of 3, and the versions are 1 to 6.
 fn with_one_pass_school(minimum: Int, scene: fn()) {
@@ -963,12 +963,28 @@ fn figures_at(reply: Reply, path: Str) -> Text {
   "{ratio} ± {margin}, {reply.int_at("{path}.remedial_students")} remedial"
 }
 
+fn ranking() -> Reply { admin().get("/exercises") }
+
+// A line for each entry, which begins with its maneuver's id and its version's.
+fn lines_of(list: Reply) -> List<Text> {
+  List.filled_by(list.int_at("exercises.size"), i => {
+    at = "exercises.{i}"
+    ids = "{list.int_at("{at}.maneuver.id")} on {list.int_at("{at}.version.id")}"
+    (verdict, needed) = (list.text_at("{at}.verdict"), list.json_at("{at}.students_needed"))
+    if list.json_at("{at}.saving") == "null" { return "{ids}: {verdict}, needs {needed}" }
+    expect needed == "0"
+    "{ids}: {figures_at(list, "{at}.saving")}, {verdict}"
+  })
+}
+
 test "a saving says how far chance may have moved it" {
   with_one_pass_school(5, () => {
     add_first_ten()
     for path in ["versions.0.saving", "versions.0.by_experience.0.saving"] {
       expect figures_at(savings(), path) == "0.500 ± 0.381, 0 remedial"
     }
+
+    expect lines_of(ranking()) == ["1 on 1: 0.500 ± 0.381, 0 remedial, saves_time"]
   })
 }
 
@@ -977,6 +993,7 @@ test "the same saving from two students a group may be chance" {
     add_group([], [90, 110])
     add_group([hour_on(1)], [60, 80])
     expect figures_at(savings(), "versions.0.saving") == "0.500 ± 0.943, 0 remedial"
+    expect lines_of(ranking()) == ["1 on 1: 0.500 ± 0.943, 0 remedial, unclear"]
   })
 }
 
@@ -992,7 +1009,9 @@ test "a version's margin comes from just the bands that have a saving" {
   with_one_pass_school(5, () => {
     add_three_bands()
     expect savings().int_at("versions.0.saving.students") == 11
+    expect ranking().int_at("exercises.0.with_simulator.proficient") == 15
     expect figures_at(savings(), "versions.0.saving") == "0.318 ± 0.191, 0 remedial"
+    expect lines_of(ranking()) == ["1 on 1: 0.318 ± 0.191, 0 remedial, saves_time"]
   })
 }
 
@@ -1009,8 +1028,10 @@ test "a student is remedial if they failed in an aircraft before any practice, u
     ])
 
     expect figures_at(savings(), "versions.0.saving") == "-0.500 ± 0.259, 2 remedial"
+    expect lines_of(ranking()) == ["1 on 1: -0.500 ± 0.259, 2 remedial, unclear"]
     expect admin().post("/attempts/1/void", "").status() == 200
     expect figures_at(savings(), "versions.0.saving") == "-0.438 ± 0.293, 1 remedial"
+    expect lines_of(ranking()) == ["1 on 1: -0.438 ± 0.293, 1 remedial, costs_time"]
   })
 }
 
@@ -1019,6 +1040,100 @@ test "remedial students stay in the figures" {
     add_group([], usual_five)
     add_group([early_failure, hour_on(1)], [20, 30, 40, 50, 60])
     expect figures_at(savings(), "versions.0.saving") == "0.500 ± 0.381, 5 remedial"
+    expect lines_of(ranking()) == ["1 on 1: 0.500 ± 0.381, 5 remedial, saves_time"]
+  })
+}
+
+test "exercises are ranked by their low ends, and then by the students that they need" {
+  with_one_pass_school(5, () => {
+    for maneuver in [2, 1] { add_first_ten(maneuver) }
+    add_group([hour_on(2)], [10, 20, 60, 100, 110])
+    add_group([hour_on(3)], [110, 120, 130, 140, 150])
+    add_group([hour_on(5)], [70; 3])
+    for version in [4, 5, 5] { _ = enroll(admin(), 0, [hour_on(version)]) }
+    add_group([hour_on(1), hour_on(6)], [70])
+
+    expect lines_of(ranking()) == [
+      "1 on 1: 0.500 ± 0.381, 0 remedial, saves_time",
+      "2 on 1: 0.500 ± 0.381, 0 remedial, saves_time",
+      "1 on 2: 0.667 ± 0.817, 0 remedial, unclear",
+      "1 on 3: -0.500 ± 0.381, 0 remedial, costs_time",
+      "1 on 5: too_few, needs 2",
+      "1 on 4: too_few, needs 5",
+    ]
+  })
+}
+
+test "a range that just touches zero, once it's rounded, is unclear" {
+  with_one_pass_school(5, () => {
+    add_group([], [86, 93, 100, 107, 114])
+    add_group([hour_on(1)], [70, 77, 84, 91, 98])
+    add_group([hour_on(2)], [69, 76, 83, 90, 97])
+    add_group([hour_on(3)], [102, 109, 116, 123, 130])
+
+    expect lines_of(ranking()) == [
+      "1 on 2: 0.283 ± 0.267, 0 remedial, saves_time",
+      "1 on 1: 0.267 ± 0.267, 0 remedial, unclear",
+      "1 on 3: -0.267 ± 0.267, 0 remedial, unclear",
+    ]
+  })
+}
+
+test "learners and later attempts move no verdict, until a run is voided" {
+  with_one_pass_school(5, () => {
+    add_first_ten()
+    before = ranking().body
+    long_failure = Flight { day: 0, minutes: 500, grade: 2 }
+    for id in 1..=10 {
+      for flight in [
+        Flight { day: 11, minutes: 500, version: 2 },
+        Flight { ..long_failure, day: 12 },
+      ] {
+        expect post_attempt(admin(), id, flight).status() == 201
+      }
+    }
+
+    _ = enroll(admin(), 0, [long_failure, hour_on(1)])
+    expect ranking().body == before.replace(`"still_learning":0`, `"still_learning":1`)
+
+    expect admin().post("/attempts/1/void", "").int_at("minutes") == 80
+    expect lines_of(ranking()) == ["1 on 1: too_few, needs 1", "1 on 2: too_few, needs 6"]
+  })
+}
+
+test "the students needed are for the nearest band, even if nobody in it has used the version" {
+  with_one_pass_school(5, () => {
+    add_group([hour_on(1)], [70])
+    add_group([], [100; 6], prior_hours: 50)
+    expect lines_of(ranking()) == ["1 on 1: too_few, needs 5"]
+  })
+}
+
+test "the largest minimum still gets a list" {
+  with_one_pass_school(Int.max_value(), () => {
+    _ = enroll(admin(), 0, [hour_on(1)])
+    expect lines_of(ranking()) == ["1 on 1: too_few, needs 18446744073709551614"]
+  })
+}
+
+test "every role gets the same list, which has no student's name" {
+  with_one_pass_school(5, () => {
+    (bo, ann) = (add_account("bo", :builder), add_account("ann", :instructor))
+    expect ranking().body == `{"minimum_group_size":5,"exercises":[]}`
+
+    add_first_ten()
+    for caller in [bo, ann, admin()] {
+      expect caller.get("/exercises").body
+        == `{"minimum_group_size":5,"exercises":[{`
+          + `"maneuver":{"id":1,"name":"Stall","passing_grade":3,"required_run":1},`
+          + `"version":{"id":1,"name":"v1"},"with_simulator":{"proficient":5,"still_learning":0},`
+          + `"saving":{"students":5,"simulator_minutes":300,"aircraft_minutes":350,`
+          + `"aircraft_minutes_saved":150.000,"saved_per_simulator_minute":0.500,`
+          + `"margin":0.381,"remedial_students":0},"verdict":"saves_time","students_needed":0}]}`
+    }
+
+    expect admin().delete("/accounts/2/token").status() == 204
+    for caller in [bo, anonymous()] { expect caller.get("/exercises").status() == 401 }
   })
 }
 
@@ -1304,6 +1419,7 @@ test "a student's name is taken out of a version's, whose id and figures stay" {
     after = bo.get("/maneuvers/1/savings")
     expect after.body == before.replace(slip, name)
     expect figures_at(after, "versions.0.saving") == "0.500 ± 0.000, 0 remedial"
+    expect lines_of(ranking()) == ["1 on 1: 0.500 ± 0.000, 0 remedial, saves_time"]
     expect ann.get("/students/1/attempts").body == logbook
   })
 }
@@ -1330,7 +1446,7 @@ fn set_up_roles(name: Str) -> Customer {
   Customer {
     people: [admin(), instructor, builder],
     refused: [
-      (builder, "GET /* except /healthz /maneuvers/* /simulator-versions"),
+      (builder, "GET /* except /healthz /exercises /maneuvers/* /simulator-versions"),
       (builder, "POST PUT PATCH DELETE /*"),
       (instructor, "/accounts/*"),
       (instructor, "POST PUT PATCH DELETE /* except /students/* /attempts/*"),

@@ -11,7 +11,7 @@ import server/verbs { Verbs }
 import ./access { Builder }
 import ./cohorts { Cohort }
 import ./groups { Experience, Groups, Practice }
-import ./histories { Attempted }
+import ./histories { Attempted, History }
 import ./maneuvers { Maneuver }
 import ./savings { GroupSize, Saving }
 import ./simulators { SimulatorVersion }
@@ -30,14 +30,14 @@ data Report is Json {
   versions: List<VersionReport>,
 }
 
-data VersionReport {
+pub data VersionReport {
   version: SimulatorVersion,
   with_simulator: Headcount,
   saving: Saving?,
   by_experience: List<BandReport>,
 }
 
-data BandReport {
+pub data BandReport {
   experience: Experience,
   with_simulator: Headcount,
   without_simulator: Headcount,
@@ -48,7 +48,7 @@ VersionReport is Json { writes_null = true }
 BandReport is Json { writes_null = true }
 
 // A group's minutes are only shown in a Saving, so those of a small group never are.
-data Headcount { proficient: Int, still_learning: Int }
+pub data Headcount { proficient: Int, still_learning: Int }
 
 fn show_savings(_: Builder, id: Int) -> Report {
   // The reply is the report on the maneuver and cohort that were read, under the school's minimum.
@@ -68,12 +68,14 @@ fn show_savings(_: Builder, id: Int) -> Report {
   Report(logbook.maneuver, logbook.cohort, versions, minimum)
 }
 
-type Logbook { maneuver: Maneuver, cohort: Cohort }
+pub type Logbook { pub readonly maneuver: Maneuver, pub readonly cohort: Cohort }
   claim @cohort.standard == @maneuver.standard()
 
-fn Logbook.new(maneuver: Maneuver) -> Logbook {
+pub fn Logbook.new(maneuver: Maneuver) -> Logbook {
   Logbook { maneuver, cohort: Cohort(maneuver.standard()) }
 }
+
+pub fn Logbook.add(edit self, history: History) { @cohort.add(history) }
 
 // The standard comes in the same statement as the attempts, so that they're from the same moment.
 // That's read in batches, so the attempts never have to fit in memory.
@@ -83,7 +85,7 @@ fn read_logbook(maneuver_id: Int) -> Logbook {
     "select * from {histories.with_maneuvers()} as attempted where maneuver_id = {maneuver_id}",
     batch => for each in batch {
       if logbook is none { logbook = Logbook(each.maneuver) }
-      if edit logbook is some(found) { found.cohort.add(each.history) }
+      if edit logbook is some(found) { found.add(each.history) }
     },
   )
 
@@ -118,7 +120,7 @@ fn Report.new(
   }
 }
 
-fn report_version(all: Groups, version: SimulatorVersion, minimum: GroupSize) -> VersionReport {
+pub fn report_version(all: Groups, version: SimulatorVersion, minimum: GroupSize) -> VersionReport {
   spec practice = Practice.one_version(version.id.value)
   claim result.version == version
   claim result.with_simulator == headcount(all, practice, Experience.all)

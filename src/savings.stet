@@ -23,6 +23,9 @@ pub data Saving {
 
 pub Saving is Json { skip spread }
 
+pub fn Saving.low_end(self) -> Figure { @saved_per_simulator_minute - @margin }
+pub fn Saving.high_end(self) -> Figure { @saved_per_simulator_minute + @margin }
+
 // Whether `figure` is `numerator / denominator`, to the nearest thousandth.
 spec fn is_nearest(figure: Figure, numerator: Int, denominator: Int) -> Bool {
   -denominator <= 2 * (figure.units * denominator - 1000 * numerator) <= denominator

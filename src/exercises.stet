@@ -1,0 +1,114 @@
+// The builders' ranking of the exercises, each of which is one maneuver on one simulator version.
+// It's made from the maneuvers' reports, so that it can't disagree with them.
+import json { Json }
+import settings
+import server/db
+import server/http
+import server/verbs { Verbs }
+import ./access { Builder }
+import ./histories { Attempted }
+import ./maneuvers { Maneuver }
+import ./report { BandReport, Headcount, Logbook, Policy, VersionReport, report_version }
+import ./savings { Figure, GroupSize, Saving }
+import ./simulators { SimulatorVersion }
+
+pub fn add_routes(edit router: http.Router<access.Token>) {
+  router.read("GET /exercises", list_exercises)
+}
+
+data Ranking is Json { minimum_group_size: Int, exercises: List<Exercise> }
+
+data Exercise {
+  maneuver: Maneuver,
+  version: SimulatorVersion,
+  with_simulator: Headcount,
+  saving: Saving?,
+  verdict: Verdict,
+  students_needed: u64,  // Up to twice the minimum, which may be any Int.
+}
+
+Exercise is Json { writes_null = true }
+
+type Verdict = too_few | saves_time | costs_time | unclear
+
+fn list_exercises(_: Builder) -> Ranking {
+  minimum = settings.Given<Policy>.get().minimum_group_size
+  logbooks = read_logbooks()
+
+  // Versions are never deleted, so reading them last finds each one that the logbooks mention.
+  versions = db.all<SimulatorVersion>("select * from {access.simulator_versions()}")
+  versions_by_id = Map.of(versions, version => (version.id.value, version))
+  var exercises = List<Exercise>()
+  for _, logbook in logbooks {
+    used = logbook.cohort.version_ids().map(id => versions_by_id[id])
+    exercises.append(exercises_of(logbook, used, minimum))
+  }
+
+  Ranking { minimum_group_size: minimum, exercises: ranked(exercises) }
+}
+
+// One statement reads every maneuver's standard and attempts, so that they're from the same moment.
+fn read_logbooks() -> Map<Int, Logbook> {
+  var logbooks = Map<Int, Logbook>()
+  db.each_batch<Attempted>(
+    "select * from {histories.with_maneuvers()} as attempted",
+    batch => for each in batch {
+      edit logbook = logbooks.get_or_insert_by(each.maneuver.id.value, () => Logbook(each.maneuver))
+      logbook.add(each.history)
+    },
+  )
+
+  logbooks
+}
+
+fn exercises_of(
+  logbook: Logbook,
+  versions: [SimulatorVersion],
+  minimum: GroupSize,
+) -> List<Exercise> {
+  all = logbook.cohort.groups()
+  versions.map(
+    version => Exercise(logbook.maneuver, report_version(all, version, minimum), minimum)
+  )
+}
+
+fn Exercise.new(maneuver: Maneuver, reported: VersionReport, minimum: GroupSize) -> Exercise {
+  Exercise {
+    maneuver,
+    version: reported.version,
+    with_simulator: reported.with_simulator,
+    saving: reported.saving,
+    verdict: verdict_on(reported.saving),
+    students_needed: reported.by_experience.map(band => shortfall(band, minimum)).min()
+      else panic("a report has every band"),
+  }
+}
+
+// How many more proficient students would give this band a saving.
+fn shortfall(band: BandReport, minimum: GroupSize) -> u64 {
+  u64(max(minimum - band.with_simulator.proficient, 0))
+    + u64(max(minimum - band.without_simulator.proficient, 0))
+}
+
+fn verdict_on(measured: Saving?) -> Verdict {
+  saving = measured else return :too_few
+  if saving.low_end() > 0 { return :saves_time }
+
+  // Students who were sent to practice because they were failing would have flown longer anyway.
+  is_seldom_remedial = 4 * saving.remedial_students < saving.students
+  if saving.high_end() < 0 and is_seldom_remedial { :costs_time } else { :unclear }
+}
+
+fn ranked(take exercises: List<Exercise>) -> List<Exercise> {
+  exercises.sort_by(
+    each => (
+      each.saving is none,
+      if each.saving is some(saving) { -saving.low_end().units } else { 0 },
+      each.students_needed,
+      each.maneuver.id.value,
+      each.version.id.value,
+    )
+  )
+
+  exercises
+}
