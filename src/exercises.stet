@@ -6,6 +6,7 @@ import server/db
 import server/http
 import server/verbs { Verbs }
 import ./access { Builder }
+import ./groups { Experience }
 import ./histories { Attempted }
 import ./maneuvers { Maneuver }
 import ./report { BandReport, Headcount, Logbook, Policy, VersionReport, report_version }
@@ -31,7 +32,10 @@ Exercise is Json { writes_null = true }
 
 type Verdict = too_few | saves_time | costs_time | unclear
 
-fn list_exercises(_: Builder) -> Ranking {
+data Filter { experience: Experience? = none }
+Filter is http.Query { null_is_none = false }
+
+fn list_exercises(_: Builder, filter: Filter) -> Ranking {
   minimum = settings.Given<Policy>.get().minimum_group_size
   logbooks = read_logbooks()
 
@@ -41,7 +45,7 @@ fn list_exercises(_: Builder) -> Ranking {
   var exercises = List<Exercise>()
   for _, logbook in logbooks {
     used = logbook.cohort.version_ids().map(id => versions_by_id[id])
-    exercises.append(exercises_of(logbook, used, minimum))
+    exercises.append(exercises_of(logbook, used, filter.experience, minimum))
   }
 
   Ranking { minimum_group_size: minimum, exercises: ranked(exercises) }
@@ -64,24 +68,34 @@ fn read_logbooks() -> Map<Int, Logbook> {
 fn exercises_of(
   logbook: Logbook,
   versions: [SimulatorVersion],
+  experience: Experience?,
   minimum: GroupSize,
 ) -> List<Exercise> {
   all = logbook.cohort.groups()
-  versions.map(
-    version => Exercise(logbook.maneuver, report_version(all, version, minimum), minimum)
-  )
+  versions
+    .map(
+      each => Exercise(logbook.maneuver, report_version(all, each, minimum), experience, minimum)
+    )
+    .filter(each => each.with_simulator.proficient + each.with_simulator.still_learning > 0)
 }
 
-fn Exercise.new(maneuver: Maneuver, reported: VersionReport, minimum: GroupSize) -> Exercise {
-  Exercise {
-    maneuver,
-    version: reported.version,
-    with_simulator: reported.with_simulator,
-    saving: reported.saving,
-    verdict: verdict_on(reported.saving),
-    students_needed: reported.by_experience.map(band => shortfall(band, minimum)).min()
-      else panic("a report has every band"),
+// With an `experience`, it's made from that band alone.
+fn Exercise.new(
+  maneuver: Maneuver,
+  reported: VersionReport,
+  experience: Experience?,
+  minimum: GroupSize,
+) -> Exercise {
+  (with_simulator, saving, students_needed) = if experience is some(chosen) {
+    band = reported.by_experience[Int(chosen)]
+    (band.with_simulator, band.saving, shortfall(band, minimum))
+  } else {
+    fewest = reported.by_experience.map(band => shortfall(band, minimum)).min()
+    (reported.with_simulator, reported.saving, fewest else panic("a report has every band"))
   }
+
+  verdict = verdict_on(saving)
+  Exercise { maneuver, version: reported.version, with_simulator, saving, verdict, students_needed }
 }
 
 // How many more proficient students would give this band a saving.

@@ -1015,6 +1015,33 @@ test "a version's margin comes from just the bands that have a saving" {
   })
 }
 
+test "the list can be made from one band alone" {
+  with_one_pass_school(5, () => {
+    add_three_bands()
+    middle = admin().get("/exercises?experience=hours_50_to_249")
+    expect middle.int_at("exercises.0.with_simulator.proficient") == 6
+    expect lines_of(middle) == ["1 on 1: 0.167 ± 0.201, 0 remedial, unclear"]
+
+    top = admin().get("/exercises?experience=hours_250_and_up")
+    expect top.int_at("exercises.0.with_simulator.proficient") == 4
+    expect lines_of(top) == ["1 on 1: too_few, needs 3"]
+    expect lines_of(admin().get("/exercises?experience=hours_10_to_49")) == []
+  })
+}
+
+test "an experience that isn't one band's name is refused" {
+  with_server(() => {
+    for value in [
+      "beginner", "", "0", "HOURS_0_TO_9", "hours_0_to_9%20", "%ff", "hours_0_to_9&experience=x",
+    ] {
+      reply = admin().get("/exercises?experience={value}")
+      expect reply.status() == 400 and reply.contains("experience")
+    }
+
+    expect anonymous().get("/exercises?experience=beginner").status() == 401
+  })
+}
+
 test "a student is remedial if they failed in an aircraft before any practice, until that's voided" {
   with_one_pass_school(5, () => {
     add_group([early_failure, hour_on(1)], [100, 100])
