@@ -1164,6 +1164,54 @@ test "every role gets the same list, which has no student's name" {
   })
 }
 
+fn with_two_exercises(scene: fn()) {
+  with_server(() => {
+    for name in ["Stall", "Spin"] { _ = post_maneuver(admin(), name, 3, 1) }
+    _ = post_version(admin(), "v1")
+    for maneuver in [1, 2] { add_group([hour_on(1)], [70], maneuver: maneuver) }
+    add_group([], [100])
+    scene()
+  })
+}
+
+// The changes go from one maneuver to the other and back, so a list that read them apart, in either
+// order, could show a school that never was.
+test "whatever is held up, the list shows all of its maneuvers as they were at one moment" {
+  set_time_limit(5m)
+  changes: List<(Text, Text, Text)> = [
+    ("PATCH", "/students/3", `{"prior_hours":10}`),
+    ("PATCH", "/maneuvers/2", `{"required_run":2}`),
+    ("POST", "/attempts/1/void", ""),
+    ("POST", "/simulator-versions", `{"name":"v2"}`),
+    ("POST", "/students/3/attempts", hour_on(2).body()),
+  ]
+
+  var seen = Set<Text>()
+  with_two_exercises(() => {
+    seen.add(ranking().body)
+    for (method, target, body) in changes {
+      expect admin().call(method, target, body).status() is 200 | 201
+      seen.add(ranking().body)
+    }
+  })
+
+  expect seen.size == 5
+  with_two_exercises(() => {
+    (list, _) = simulate(
+      only: [:slow],
+      () => tasks.all(
+        () => retried(ranking),
+        () => for (method, target, body) in changes {
+          wait(1ms)
+          expect retried(() => admin().call(method, target, body)).status() is 200 | 201
+        },
+      ),
+    )
+
+    expect seen.has(list.body)
+  })
+}
+
 // ## Random schools against the plain model
 
 // Either limit of one of these bands, or anything between.
@@ -1222,6 +1270,11 @@ fn correct_at_random(edit rng: random.Rng, edit school: School, bands: [Int]) {
 fn expect_reports(builder: TestClient, school: School) {
   for maneuver in school.maneuvers {
     expect builder.get("/maneuvers/{maneuver.id}/savings").body == school.report(maneuver)
+  }
+
+  expect builder.get("/exercises").body == school.exercises(none)
+  for (band, _, _) in model.bands {
+    expect builder.get("/exercises?experience={band}").body == school.exercises(band)
   }
 }
 

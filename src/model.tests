@@ -1,6 +1,6 @@
-// A plain model of a school, which says exactly what its reports and progress pages have to be.
-// It's written from the words of SPEC.md, NOTES.md and README.md, and calls none of the program's
-// code.
+// A plain model of a school, which says exactly what its reports, lists of exercises and progress
+// pages have to be. It's written from the words of SPEC.md, NOTES.md and README.md, and calls none
+// of the program's code.
 import big { Integer }
 import json { Json }
 import time
@@ -295,4 +295,66 @@ pub fn School.report(self, maneuver: Maneuver) -> Text {
     several_versions: headcount(courses.filter(each => each.versions().size > 1)),
     versions: [1, 2].map(id => @version_entry(courses, id)),
   })
+}
+
+// ## The list of exercises
+
+data Exercise {
+  maneuver: Maneuver,
+  version: Version,
+  with_simulator: Headcount,
+  saving: Saving?,
+  verdict: Text,
+  students_needed: Int,
+}
+
+Exercise is Json { writes_null = true }
+
+fn Saving.low_end(self) -> Int { @saved_per_simulator_minute.units - @margin.units }
+
+fn Saving.verdict(self) -> Text {
+  if @low_end() > 0 { return "saves_time" }
+  if @saved_per_simulator_minute + @margin >= 0 { return "unclear" }
+  if 100 * @remedial_students / @students < 25 { "costs_time" } else { "unclear" }
+}
+
+// Adds a student to the smaller group until there would be a saving.
+fn School.students_needed(self, band: BandEntry) -> Int {
+  var sizes = [band.with_simulator.proficient, band.without_simulator.proficient], added = 0
+  loop {
+    sizes.sort()
+    if sizes[0] >= @minimum { return added }
+    sizes[0] += 1
+    added += 1
+  }
+}
+
+// With a band's name, it's as if the school had no other band, and none of their students.
+pub fn School.exercises(self, only: Text?) -> Text {
+  chosen = bands.filter(band => only is none or only == band.0)
+  students = @students.filter(each => chosen.any(band => band.1 <= each.prior_hours <= band.2))
+  var measured = List<Exercise>(), waiting = List<Exercise>()
+  for maneuver in @maneuvers {
+    courses = students.filter_map(student => student.course(maneuver))
+    for id in [1, 2] {
+      if not courses.any(each => each.versions() == [id]) { continue }
+      entry = @version_entry(courses, id)
+      in_chosen = entry.by_experience.filter(each => chosen.any(band => band.0 == each.experience))
+      exercise = Exercise {
+        maneuver,
+        version: entry.version,
+        with_simulator: entry.with_simulator,
+        saving: entry.saving,
+        verdict: entry.saving?.verdict() else "too_few",
+        students_needed: in_chosen.map(band => @students_needed(band)).sorted()[0],
+      }
+
+      if entry.saving is none { waiting.push(exercise) } else { measured.push(exercise) }
+    }
+  }
+
+  // They were added in the order of their ids, which ties keep.
+  measured.sort_by(each => -(each.saving?.low_end() else panic("it has a saving")))
+  waiting.sort_by(each => each.students_needed)
+  json.object().put("minimum_group_size", @minimum).put("exercises", measured + waiting).finish()
 }
