@@ -8,6 +8,7 @@ import time
 import urllib.error
 import urllib.request
 from concurrent.futures import ThreadPoolExecutor
+from statistics import variance
 
 TOKEN = secrets.token_hex(16)
 ENV = {**os.environ, "ADMIN_TOKEN": TOKEN}
@@ -106,6 +107,22 @@ def check_school():
     timed("PATCH", "/simulator-versions/1", {"name": "b" * 200})
 
 
+def check_huge_margin():
+    """The student with 50,000 attempts passes at last, so the margin's products outgrow 64 bits."""
+    for day in range(1, 4):
+        call("POST", "/students/20001/attempts", {
+            "maneuver_id": 1, "device": "aircraft", "started_at": f"2021-02-{day:02}T08:00:00Z",
+            "minutes": 1440, "grade": 4,
+        })
+
+    # No other group's minutes vary.
+    control = [430] * 2500 + [1440 * 50004]
+    v, d = 2500 * 2500 * variance(control) / 2501, 20001 - 8
+    saving = timed("GET", "/maneuvers/1/savings")["versions"][0]["saving"]
+    assert saving["margin"] == round(2 * d / (d - 1) * v**0.5 / 200000, 3)
+    assert [each["saving"] for each in timed("GET", "/exercises")["exercises"]] == [saving]
+
+
 refused = subprocess.run([os.environ["PROGRAM"]], env={**ENV, "MIN_GROUP_SIZE": "1"}, timeout=30)
 assert refused.returncode == 2, "a minimum of one student has to be refused"
 
@@ -113,6 +130,7 @@ server = subprocess.Popen([os.environ["PROGRAM"]], env=ENV)
 try:
     wait_until_up()
     check_school()
+    check_huge_margin()
 finally:
     server.terminate()
     server.wait()

@@ -1,0 +1,76 @@
+#!/usr/bin/env python3
+"""Times the built program's list of exercises, for 30 maneuvers with 2,000 students at each."""
+import json
+import os
+import secrets
+import subprocess
+import time
+import urllib.error
+import urllib.request
+
+TOKEN = secrets.token_hex(16)
+
+# Students 1 to 1,000 begin with an hour on version 1. Everyone then passes on their tenth flight.
+SCHOOL = """
+insert into maneuver (name, passing_grade, required_run)
+  select 'Maneuver ' || n, 3, 1 from generate_series(1, 30) n;
+insert into simulator_version (name) values ('v1');
+insert into student (name, prior_hours) select 'Student ' || n, 0 from generate_series(1, 2000) n;
+insert into attempt
+    (student_id, maneuver_id, device, simulator_version_id, started_at, minutes, grade, logged_by)
+  select s, m, 'simulator', 1, '2020-01-01Z', 60, 3, 1
+  from generate_series(1, 1000) s, generate_series(1, 30) m;
+insert into attempt (student_id, maneuver_id, device, started_at, minutes, grade, logged_by)
+  select s, m, 'aircraft', timestamptz '2020-01-01Z' + n * interval '1 day',
+    (case when s <= 1000 then array[8, 130] else array[10, 140] end)[s % 2 + 1],
+    case when n = 10 then 4 else 2 end, 1
+  from generate_series(1, 10) n, generate_series(1, 2000) s, generate_series(1, 30) m;
+"""
+
+
+def exercises():
+    request = urllib.request.Request(
+        os.environ["URL"] + "/exercises", headers={"Authorization": f"Bearer {TOKEN}"}
+    )
+    with urllib.request.urlopen(request, timeout=60) as reply:
+        return json.load(reply)["exercises"]
+
+
+def wait_until_up():
+    for _ in range(300):
+        try:
+            return exercises()
+        except (urllib.error.URLError, ConnectionError):
+            time.sleep(0.1)
+    raise SystemExit("the server didn't start")
+
+
+def check_list():
+    subprocess.run(
+        ["psql", "-q", "-v", "ON_ERROR_STOP=1", os.environ["DATABASE_URL"]],
+        input=SCHOOL, text=True, check=True,
+    )
+
+    began = time.monotonic()
+    listed = exercises()
+    took = time.monotonic() - began
+    print(f"GET /exercises took {took:.2f} s")
+    assert took < 10
+
+    assert [each["maneuver"]["id"] for each in listed] == list(range(1, 31))
+    for each in listed:
+        assert each["verdict"] == "saves_time"
+        assert each["saving"] == {
+            "students": 1000, "simulator_minutes": 60000, "aircraft_minutes": 690000,
+            "aircraft_minutes_saved": 60000, "saved_per_simulator_minute": 1,
+            "margin": 0.941, "remedial_students": 0,
+        }
+
+
+server = subprocess.Popen([os.environ["PROGRAM"]], env={**os.environ, "ADMIN_TOKEN": TOKEN})
+try:
+    wait_until_up()
+    check_list()
+finally:
+    server.terminate()
+    server.wait()
