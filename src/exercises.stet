@@ -1,7 +1,9 @@
 // The builders' ranking of the exercises, each of which is one maneuver on one simulator version.
 // It's made from the maneuvers' reports, so that it can't disagree with them.
+import error
 import json { Json }
 import settings
+import tasks
 import server/db
 import server/http
 import server/verbs { Verbs }
@@ -46,6 +48,9 @@ fn list_exercises(_: Builder, filter: Filter) -> Ranking {
   for _, logbook in logbooks {
     used = logbook.cohort.version_ids().map(id => versions_by_id[id])
     exercises.append(exercises_of(logbook, used, filter.experience, minimum))
+    if not tasks.yield_now() {
+      fail error.unavailable("The request ended before the list did.")
+    }
   }
 
   Ranking { minimum_group_size: minimum, exercises: ranked(exercises) }

@@ -44,8 +44,13 @@ fn add_routes(edit router: http.Router<access.Token>) {
   students.add_routes(edit router)
   attempts.add_routes(edit router)
   progress.add_routes(edit router)
-  report.add_routes(edit router)
-  exercises.add_routes(edit router)
+
+  // These replies aren't paged, and each saving in them has a margin to work out.
+  router.with(http.Options { cpu: 2s, memory: 512 << 20 }, reports => {
+    report.add_routes(edit reports)
+    exercises.add_routes(edit reports)
+  })
+
   router.health("/healthz", () => true)
 }
 
