@@ -1,7 +1,7 @@
 // Works out how far chance may have moved a saving. The products outgrow an Int long before a
 // school's totals do, so they're big integers, and nothing is rounded until the end.
 import big { Integer }
-import ./groups { Group }
+import ./groups { Group, square }
 
 // README.md's V and d, for one band or several. V is `numerator / denominator`.
 pub type Spread { numerator: Integer, denominator: Integer, degrees_of_freedom: Int }
@@ -39,14 +39,46 @@ pub fn Spread.plus(self, other: Spread) -> Spread {
 
 // 2d / (d − 1) × √V / simulator_minutes, to the nearest thousandth.
 pub fn Spread.margin_in_thousandths(self, simulator_minutes: Int) -> Int {
-  // With everything under the root, rounding down gives the exact number of whole half thousandths.
+  claim result >= 0
+
   d = @degrees_of_freedom
-  square = @numerator.mul(squared(2000 * 2 * d))
-      .div_rem_floor(@denominator.mul(squared(d - 1)).mul(squared(simulator_minutes)))
-    else panic("a saving has simulator minutes, and at least two students in each group")
-  halves = square.quotient.magnitude.sqrt().to_u64()
-    else panic("a margin is at most a few times one student's minutes")
-  Int((halves + 1) / 2)
+  nearest_root(
+    @numerator.mul(squared(1000 * 2 * d)),
+    @denominator.mul(squared(d - 1)).mul(squared(simulator_minutes)),
+  )
+}
+
+// The whole number that's nearest to √(above / below). A half goes up.
+fn nearest_root(above: Integer, below: Integer) -> Int {
+  claim result >= 0
+  claim result == 0 or square(2 * result - 1) * below.value() <= 4 * above.value()
+  claim 4 * above.value() < square(2 * result + 1) * below.value()
+
+  var low = 0, high = 1
+  while rounds_to_at_least(high, above, below) {
+    invariant 0 <= low < high and (low == 0 or rounds_to_at_least(low, above, below))
+    decreases Int.max_value() - high
+
+    low = high
+    high *= 2
+  }
+
+  while high - low > 1 {
+    invariant 0 <= low < high and (low == 0 or rounds_to_at_least(low, above, below))
+    invariant not rounds_to_at_least(high, above, below)
+    decreases high - low
+
+    middle = low + (high - low) / 2
+    if rounds_to_at_least(middle, above, below) { low = middle } else { high = middle }
+  }
+
+  low
+}
+
+fn rounds_to_at_least(n: Int, above: Integer, below: Integer) -> Bool {
+  claim result == (square(2 * n - 1) * below.value() <= 4 * above.value())
+
+  squared(2 * n - 1).mul(below).compare(above.mul_int(4)) <= 0
 }
 
 fn squared(n: Int) -> Integer { Integer.from_int(n).mul_int(n) }

@@ -65,6 +65,8 @@ spec fn is_saving_of(saving: Saving, practiced: Group, control: Group) -> Bool {
 fn compare(practiced: Group, control: Group, minimum: GroupSize) -> Saving? {
   proved require practiced.simulator_minutes >= practiced.proficient
 
+  claim if result is some(saving) { is_saving_of(saving, practiced, control) }
+
   if practiced.proficient < minimum or control.proficient < minimum { return none }
 
   // Each group's minutes are scaled by the other's size, so that this is exact until it's divided.
