@@ -1,5 +1,7 @@
 // The builders' ranking of the exercises, each of which is one maneuver on one simulator version.
 // It's made from the maneuvers' reports, so that it can't disagree with them.
+part exercise_rules, proofs/exercises
+
 import error
 import json { Json }
 import settings
@@ -8,6 +10,7 @@ import server/db
 import server/http
 import server/verbs { Verbs }
 import ./access { Builder }
+import ./cohorts { Cohort }
 import ./groups { Experience }
 import ./histories { Attempted }
 import ./maneuvers { Maneuver }
@@ -76,11 +79,20 @@ fn exercises_of(
   experience: Experience?,
   minimum: GroupSize,
 ) -> List<Exercise> {
+  // Each entry is made from its version's part of the maneuver's report.
+  claim every entry in result {
+    entry == Exercise(
+      logbook.maneuver,
+      report_version(logbook.cohort.groups(), entry.version, minimum),
+      experience,
+      minimum,
+    )
+  }
+
   all = logbook.cohort.groups()
   versions
-    .map(
-      each => Exercise(logbook.maneuver, report_version(all, each, minimum), experience, minimum)
-    )
+    .map(version => report_version(all, version, minimum))
+    .map(reported => Exercise(logbook.maneuver, reported, experience, minimum))
     .filter(each => each.with_simulator.proficient + each.with_simulator.still_learning > 0)
 }
 
@@ -91,6 +103,16 @@ fn Exercise.new(
   experience: Experience?,
   minimum: GroupSize,
 ) -> Exercise {
+  claim result.maneuver == maneuver and result.version == reported.version
+  claim if experience is some(asked) {
+    result.with_simulator == reported.by_experience[Int(asked)].with_simulator
+  } else {
+    result.with_simulator == reported.with_simulator
+  }
+
+  claim result.saving == saving_in(reported, experience)
+  claim result.verdict == verdict_on(result.saving)
+
   (with_simulator, saving, students_needed) = if experience is some(chosen) {
     band = reported.by_experience[Int(chosen)]
     (band.with_simulator, band.saving, shortfall(band, minimum))
@@ -103,6 +125,11 @@ fn Exercise.new(
   Exercise { maneuver, version: reported.version, with_simulator, saving, verdict, students_needed }
 }
 
+spec fn saving_in(reported: VersionReport, experience: Experience?) -> Saving? {
+  asked = experience else return reported.saving
+  try reported.by_experience.map(band => band.saving).get(Int(asked))
+}
+
 // How many more proficient students would give this band a saving.
 fn shortfall(band: BandReport, minimum: GroupSize) -> u64 {
   u64(max(minimum - band.with_simulator.proficient, 0))
@@ -110,6 +137,14 @@ fn shortfall(band: BandReport, minimum: GroupSize) -> u64 {
 }
 
 fn verdict_on(measured: Saving?) -> Verdict {
+  claim (result is :too_few) == (measured is none)
+  claim if measured is some(shown) {
+    (ratio, margin) = (shown.saved_per_simulator_minute.units, shown.margin.units)
+    (result is :saves_time) == (ratio > margin)
+      and (result is :costs_time)
+        == (-ratio > margin and 4 * shown.remedial_students < shown.students)
+  }
+
   saving = measured else return :too_few
   if saving.low_end() > 0 { return :saves_time }
 
@@ -119,6 +154,8 @@ fn verdict_on(measured: Saving?) -> Verdict {
 }
 
 fn ranked(take exercises: List<Exercise>) -> List<Exercise> {
+  claim is_permutation(result, old exercises)
+
   exercises.sort_by(
     each => (
       each.saving is none,

@@ -53,7 +53,7 @@ pub proof fn learners_never_move_a_saving(
   }
 }
 
-spec fn same_savings(ours: VersionReport, theirs: VersionReport) -> Bool {
+pub spec fn same_savings(ours: VersionReport, theirs: VersionReport) -> Bool {
   ours.saving == theirs.saving
     and ours.by_experience.map(band => band.saving) == theirs.by_experience.map(band => band.saving)
 }

@@ -19,7 +19,7 @@ pub data Saving {
   margin: Figure,  // How far chance may have moved `saved_per_simulator_minute`.
   remedial_students: Int,
   spread: Spread = Spread.zero(),  // Margins can't be added up, so `combine` adds these.
-}
+} where margin >= 0
 
 pub Saving is Json { skip spread }
 
@@ -59,7 +59,6 @@ spec fn is_saving_of(saving: Saving, practiced: Group, control: Group) -> Bool {
       control.proficient,
     )
     and has_right_ratio(saving)
-    and saving.margin >= 0
 }
 
 fn compare(practiced: Group, control: Group, minimum: GroupSize) -> Saving? {
@@ -119,7 +118,6 @@ pub fn combine(bands: [Saving]) -> Saving? {
       and total.aircraft_minutes == bands.sum(band => band.aircraft_minutes)
       and total.aircraft_minutes_saved == bands.sum(band => band.aircraft_minutes_saved)
       and has_right_ratio(total)
-      and total.margin >= 0
   }
 
   if bands.is_empty() { return none }

@@ -1,7 +1,7 @@
-// Steps toward the claims in report_rules.stet.
+// Steps toward the claims in report_rules.stet and exercise_rules.stet.
 part of report
 
-proof fn same_graduates_same_savings(
+pub proof fn same_graduates_same_savings(
   ours: Groups,
   theirs: Groups,
   version: SimulatorVersion,

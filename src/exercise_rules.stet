@@ -1,0 +1,85 @@
+// The rules about verdicts, proved all the way from the students' attempts to a maneuver's entries.
+part of exercises
+
+// No exercise is said to save or cost time unless the logbook has enough proficient students on
+// both sides of it, in a band that was asked for, and its whole range is on that side of zero.
+pub proof fn verdicts_need_evidence(
+  logbook: Logbook,
+  versions: [SimulatorVersion],
+  experience: Experience?,
+  minimum: GroupSize,
+) {
+  claim every entry in exercises_of(logbook, versions, experience, minimum) {
+    if entry.verdict is not :too_few {
+      has_full_groups(logbook.cohort, entry.version, experience, minimum)
+    }
+  }
+
+  claim every entry in exercises_of(logbook, versions, experience, minimum) {
+    every thousandths: Int {
+      if may_be(entry.saving, thousandths) {
+        (entry.verdict is not :saves_time or thousandths > 0)
+          and (entry.verdict is not :costs_time or thousandths < 0)
+      }
+    }
+  }
+
+  prove every entry in exercises_of(logbook, versions, experience, minimum) {
+    if entry.saving is not none {
+      has_full_groups(logbook.cohort, entry.version, experience, minimum)
+    }
+  } by {
+    saving_has_full_groups(logbook.cohort, entry.version, experience, minimum)
+  }
+}
+
+spec fn has_full_groups(
+  cohort: Cohort,
+  version: SimulatorVersion,
+  experience: Experience?,
+  minimum: GroupSize,
+) -> Bool {
+  Experience.all.any(band => {
+    (experience is none or experience == some(band))
+      and cohort.proficient_in(:one_version(version.id.value), band) >= minimum
+      and cohort.proficient_in(:no_simulator, band) >= minimum
+  })
+}
+
+// Whether the minutes saved per simulator minute may really be this. With no saving, they may be
+// anything.
+spec fn may_be(measured: Saving?, thousandths: Int) -> Bool {
+  saving = measured else return true
+  -saving.margin.units
+    <= thousandths - saving.saved_per_simulator_minute.units
+    <= saving.margin.units
+}
+
+// Two cohorts that differ only in who is still learning, and in what was logged after a run, give
+// an exercise the same verdict and the same saving, which has its margin and its remedial count.
+pub proof fn only_graduates_move_a_verdict(
+  maneuver: Maneuver,
+  ours: Cohort,
+  theirs: Cohort,
+  version: SimulatorVersion,
+  experience: Experience?,
+  minimum: GroupSize,
+) {
+  require ours.standard == theirs.standard
+  require is_permutation(
+    cohorts.graduates(ours.counted(), ours.standard),
+    cohorts.graduates(theirs.counted(), theirs.standard),
+  )
+
+  spec our_report = report_version(ours.groups(), version, minimum)
+  spec their_report = report_version(theirs.groups(), version, minimum)
+  claim if Exercise(maneuver, our_report, experience, minimum) returns our_entry {
+    if Exercise(maneuver, their_report, experience, minimum) returns their_entry {
+      our_entry.saving == their_entry.saving and our_entry.verdict == their_entry.verdict
+    }
+  }
+
+  cohorts.only_graduates_matter(ours, theirs)
+  report.same_graduates_same_savings(ours.groups(), theirs.groups(), version, minimum)
+  same_saving_in(our_report, their_report, experience)
+}
