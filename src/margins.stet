@@ -64,6 +64,7 @@ fn nearest_root(above: Integer, below: Integer) -> Int {
   }
 
   while high - low > 1 {
+    // The answer is at least `low`, and less than `high`.
     invariant 0 <= low < high and (low == 0 or rounds_to_at_least(low, above, below))
     invariant not rounds_to_at_least(high, above, below)
     decreases high - low
