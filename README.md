@@ -4,6 +4,7 @@ An HTTP service on Postgres that measures how much aircraft time each simulator 
 Instructors log minutes and grades for each maneuver. The service finds when each student became
 proficient, and compares similar students with and without simulator practice. Builders get the
 aircraft minutes saved per simulator minute, by maneuver and version, and never a student's name.
+They also get the exercises ranked, with how sure each saving is.
 
 ## Running it
 
@@ -63,6 +64,7 @@ token.
 |-|-|-|
 | none | `GET /healthz` | Says whether the server is up |
 | builder | `GET /maneuvers/:id/savings` | The report, below |
+| builder | `GET /exercises` | The ranked list, below. It isn't paged, and takes `?experience=` |
 | builder | `GET /maneuvers`, `GET /simulator-versions` | Lists |
 | instructor | `POST /students`, `PATCH /students/:id` | `name`, `prior_hours` (whole hours flown before enrolling) |
 | instructor | `GET /students`, `GET /students/:id` | |
@@ -139,7 +141,49 @@ only its quicker students are in the figure. Students aren't assigned to groups 
 saving doesn't by itself show that the simulator caused it.
 
 **Reports are live, with exact headcounts.** A builder who compares two readings, from before and
-after a student becomes proficient, can work out that one unnamed student's minutes.
+after a student becomes proficient, can work out that one unnamed student's minutes. In very small
+groups, a margin also narrows down what each unnamed student flew.
+
+## Reading the list of exercises
+
+An exercise is one maneuver on one version. `GET /exercises` has an entry for each whose
+`with_simulator` group has anyone in it, proficient or still learning. For the ten beginners, it's:
+
+    {"minimum_group_size":5,"exercises":[
+      {"maneuver":{"id":1,"name":"Steep turn","passing_grade":3,"required_run":2},
+       "version":{"id":1,"name":"C172 trainer 2.0"},
+       "with_simulator":{"proficient":5,"still_learning":0},
+       "saving":{"students":5,"simulator_minutes":300,"aircraft_minutes":350,
+         "aircraft_minutes_saved":150.000,"saved_per_simulator_minute":0.500,
+         "margin":0.000,"remedial_students":0},
+       "verdict":"saves_time","students_needed":0}]}
+
+An entry's first four fields are as in the maneuver's report. Its `verdict` goes by the rounded
+figures. The low end is `saved_per_simulator_minute` minus `margin`, and the high end is their sum.
+
+| Verdict | When |
+|-|-|
+| `too_few` | There's no saving |
+| `saves_time` | The low end is above zero |
+| `costs_time` | The high end is below zero, and fewer than a quarter of its `students` are remedial |
+| `unclear` | Anything else |
+
+`students_needed` is the fewest further proficient students, in the two groups together, that would
+give some one band a saving. It's 0 if there's a saving already.
+
+Entries with a saving come first, highest low end first. The rest follow, fewest `students_needed`
+first. Ties go to the lower maneuver id, and then the lower version id.
+
+With `?experience=` and one of `hours_0_to_9`, `hours_10_to_49`, `hours_50_to_249` and
+`hours_250_and_up`, the whole list is made from that band alone. Any other value gets 400.
+
+### What it can't tell
+
+- The margin is roughly a 95% range, and covers only chance. It says nothing about who was sent to
+  the simulator, or about those who are still learning.
+- About one useless exercise in twenty will still seem to save or cost time.
+- Remedial practice understates a saving, since those students were struggling already. A helpful
+  simulator that goes only to them can look harmful.
 
 ## What's proved, and what's tested
 
@@ -152,21 +196,35 @@ before it's written as JSON. They hold whenever the calculation returns (see "Ch
   never without that many such passes. Their minutes and versions are exactly those up to the end of
   that run (src/proficiency.stet), and their standing on a maneuver shows just that
   (src/progress.stet).
+- A saving's remedial students are exactly those of its students who failed in an aircraft before
+  their first practice (src/proficiency.stet, src/cohorts.stet, src/savings.stet).
 - Each group has exactly the students whose prior hours are in its band, and who used its version
   alone, no simulator, or several. Its minutes are those of its proficient students, and the rest are
   counted as still learning (src/cohorts.stet).
 - The report lists each version that was read with all four bands, and each count and saving in it
   comes from its own groups. The route's handler returns that report, made with the standard and the
   minimum that it shows (src/report.stet).
-- A band's figures follow the formulas above, to the nearest thousandth, and show no gain if the
-  simulator's students flew as long as the others on average. A version's are its bands' sums, and
-  the ratio of those. Whoever practiced has simulator minutes, so that never divides by zero
-  (src/savings.stet).
+- A band's minutes saved, in all and per simulator minute, follow the formulas above, to the nearest
+  thousandth, and show no gain if the simulator's students flew as long as the others on average. A
+  version's are its bands' sums, and the ratio of those. Whoever practiced has simulator minutes, so
+  that never divides by zero (src/savings.stet).
 - Nothing that students do after their run changes any part of the report, and nor does the order in
-  which students are read. Those still learning never move a saving, or decide whether there is one
-  (src/report_rules.stet).
+  which students are read. Those still learning never move a saving, its margin or its remedial
+  count, or decide whether there is one (src/report_rules.stet).
 - A band has a saving just when both of its groups reach the minimum size, and a version just when
   one of its bands does (src/report_rules.stet, src/report.stet).
+
+### Proved, from the attempts to a maneuver's entries in the list
+
+These also hold whenever the calculation returns (src/exercises.stet, src/exercise_rules.stet).
+
+- An entry has the headcount and the saving that the report gives the same students, for its version
+  or for the band that was asked for. Its verdict follows the table above.
+- No exercise is said to save or cost time unless both groups reach the minimum size in some band
+  (the one that was asked for, if any), and its whole range is on that side of zero. That the margin
+  follows its formula is only tested.
+- Students still learning, and whatever is logged after a run, never move an entry's saving or its
+  verdict. A learner can add an entry, as `too_few`.
 
 ### Proved, about students' names
 
@@ -193,8 +251,12 @@ Nothing stops an admin from typing a student's name into a maneuver's or a versi
   are compared exactly with a plain model (src/model.tests), on random schools with all four bands,
   two maneuvers, various standards and minimums of 2 to 4. They're compared again after attempts are
   voided, and hours and a standard are corrected.
-- That a report or a progress page takes its standard, attempts and hours from one moment, while
-  they're being corrected.
+- Which exercises are listed, their order, `students_needed`, and reading `?experience=`. The whole
+  list and each band's are compared with the model on those same schools.
+- The margin's formula, on those schools and on groups with up to a trillion minutes a student. Only
+  the sums that go into it, and the rounding of its square root, are proved.
+- That a report, the list or a progress page takes its standards, attempts and hours from one moment,
+  while they're being corrected.
 - Which way a figure is rounded when it's exactly halfway.
 - That a token signs in with its account's role, and which roles may use the other routes.
 - That every route refuses a token that ended while the request was arriving, and that a revocation
@@ -208,4 +270,5 @@ Nothing stops an admin from typing a student's name into a maneuver's or a versi
 - That a token works until it's replaced or revoked, or for account 1, until `ADMIN_TOKEN` changes.
 - That an older database opens, and that its attempts and names still count and can be corrected.
 - Retries, a crash, and instructors who log or correct attempts at the same time.
-- Size. A script runs the built program on a million attempts.
+- Size. A script runs the built program on a million attempts. Another gets the list for 30 maneuvers
+  with 2,000 students at each, within 10 seconds.
