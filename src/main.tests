@@ -1175,40 +1175,43 @@ fn with_two_exercises(scene: fn()) {
 }
 
 // The changes go from one maneuver to the other and back, so a list that read them apart, in either
-// order, could show a school that never was.
-test "whatever is held up, the list shows all of its maneuvers as they were at one moment" {
-  set_time_limit(5m)
+// order, could show a school that never was. Returns the version that's added, as JSON.
+fn change_both_exercises(after_each: fn()) -> Text {
   changes: List<(Text, Text, Text)> = [
     ("PATCH", "/students/3", `{"prior_hours":10}`),
     ("PATCH", "/maneuvers/2", `{"required_run":2}`),
     ("POST", "/attempts/1/void", ""),
-    ("POST", "/simulator-versions", `{"name":"v2"}`),
-    ("POST", "/students/3/attempts", hour_on(2).body()),
   ]
 
+  for (method, target, body) in changes {
+    wait(1ms)
+    expect retried(() => admin().call(method, target, body)).status() == 200
+    after_each()
+  }
+
+  added = retried(() => post_version(admin(), "v2"))
+  expect retried(() => post_attempt(admin(), 3, hour_on(added.int_at("id")))).status() == 201
+  after_each()
+  added.body
+}
+
+test "whatever is held up, the list shows all of its maneuvers as they were at one moment" {
+  set_time_limit(5m)
   var seen = Set<Text>()
   with_two_exercises(() => {
     seen.add(ranking().body)
-    for (method, target, body) in changes {
-      expect admin().call(method, target, body).status() is 200 | 201
-      seen.add(ranking().body)
-    }
+    _ = change_both_exercises(() => { seen.add(ranking().body) })
   })
 
   expect seen.size == 5
   with_two_exercises(() => {
-    (list, _) = simulate(
+    (list, added) = simulate(
       only: [:slow],
-      () => tasks.all(
-        () => retried(ranking),
-        () => for (method, target, body) in changes {
-          wait(1ms)
-          expect retried(() => admin().call(method, target, body)).status() is 200 | 201
-        },
-      ),
+      () => tasks.all(() => retried(ranking), () => change_both_exercises(() => {})),
     )
 
-    expect seen.has(list.body)
+    // A try that's rolled back uses up an id, so here the new version's may be higher.
+    expect seen.has(list.body.replace(added, `{"id":2,"name":"v2"}`))
   })
 }
 
