@@ -2,7 +2,11 @@
 
 ## Open questions for the owner
 
-None.
+- With `?since=`, what about a student who began a maneuver before the date, and flew it after the
+  date too? The ticket has no such case. They're left out of that maneuver altogether. Keeping them
+  whole would count older training. Keeping just their later attempts would break rules 1, 2 and 14:
+  a refresher flight would pass for a whole training, and someone who practiced the day before would
+  seem to have used no simulator.
 
 ## Rules that must always hold
 
@@ -26,10 +30,12 @@ None.
     race.
 12. No exercise is said to save or cost time unless both groups reach the minimum size, and its whole
     range is on that side of zero.
-13. The list of exercises agrees with the maneuvers' reports, and all of it comes from the standards,
-    attempts and prior hours of one moment.
+13. The list of exercises agrees with the maneuvers' reports for the same `since`, and all of it
+    comes from the standards, attempts and prior hours of one moment.
 14. Students still learning, and whatever is logged after a student's run, never move a margin, a
     remedial count or a verdict.
+15. With `since`, no group, headcount or figure rests on training from before 00:00:00 UTC on that
+    day. Without it, no training is left out for its age.
 
 ## Other rules
 
@@ -56,6 +62,9 @@ None.
   Each band's minutes saved are rounded before they're added up or divided by the simulator minutes.
   A margin is rounded only once, at the end.
 - `students_needed` may come from a band in which nobody has used the version yet.
+- `since` goes by the start of a student's first unvoided attempt at each maneuver, on any device. So
+  one that starts before midnight is old even if it ends after it, and a student can be recent at one
+  maneuver and not at another.
 - An empty `?experience=` isn't a band's name, so it gets 400.
 - A name has 1 to 200 characters. Students' names needn't be unique.
 - Every instructor reaches every student, since the service holds one school.
