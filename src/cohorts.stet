@@ -1,7 +1,8 @@
-// All the students of one maneuver. The claims here tie each comparison group to the attempts that
-// its students logged, though the program only keeps an Outcome for each of them.
+// The students who are compared at one maneuver. The claims here tie each comparison group to the
+// attempts that its students logged, though the program only keeps an Outcome for each of them.
 part proofs/cohorts
 
+import time
 import ./groups { Experience, Group, Groups, Outcome, Practice, PriorHours, square }
 import ./histories { History }
 import ./proficiency {
@@ -14,6 +15,7 @@ pub spec data Training { prior_hours: PriorHours, attempts: List<Attempt> }
 
 pub type Cohort {
   pub readonly standard: Standard,
+  pub readonly since: time.Date?,
   outcomes: List<Outcome> = [],
   logged: ProofOnly<List<Training>> = proof_only([]),
 }
@@ -22,18 +24,25 @@ pub type Cohort {
     is_outcome_of(outcome, @logged[i].counted(@standard), @standard)
   }
 
-pub fn Cohort.new(standard: Standard) -> Cohort {
-  claim result.standard == standard and result.logged.is_empty()
+pub fn Cohort.new(standard: Standard, since: time.Date?) -> Cohort {
+  claim result.standard == standard and result.since == since and result.logged.is_empty()
 
-  Cohort { standard }
+  Cohort { standard, since }
 }
 
+// A student who began before `since` is left out altogether. Their later attempts alone would pass
+// for a whole training, with too few minutes and perhaps in the wrong group.
 pub fn Cohort.add(edit self, history: History) {
-  claim @standard == old @standard
-  claim @logged
-    == old @logged + [Training { prior_hours: history.prior_hours, attempts: history.attempts() }]
+  spec training = Training { prior_hours: history.prior_hours, attempts: history.attempts() }
+  claim @standard == old @standard and @since == old @since
+  claim @logged == if training.is_recent(@since) { old @logged + [training] } else { old @logged }
 
   attempts = history.attempts()
+  if @since is some(date) {
+    cutoff = date.start_of_day()
+    if attempts.any(each => each.started_at < cutoff) { return }
+  }
+
   @outcomes.push(Outcome(history.prior_hours, proficiency.assess(attempts, @standard)))
   @logged = proof_only(@logged + [Training { prior_hours: history.prior_hours, attempts }])
 }
@@ -75,6 +84,12 @@ pub fn Cohort.groups(self) -> Groups {
 }
 
 // ## The terms of the claims
+
+// Whether all of it took place on that day in UTC, or later.
+spec fn Training.is_recent(self, since: time.Date?) -> Bool {
+  date = since else return true
+  every attempt in @attempts { attempt.started_at >= date.start_of_day() }
+}
 
 spec fn Training.counted(self, standard: Standard) -> Training {
   Training { ..self, attempts: until_proficient(@attempts, standard) }

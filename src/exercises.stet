@@ -6,6 +6,7 @@ import error
 import json { Json }
 import settings
 import tasks
+import time
 import server/db
 import server/http
 import server/verbs { Verbs }
@@ -37,12 +38,12 @@ Exercise is Json { writes_null = true }
 
 type Verdict = too_few | saves_time | costs_time | unclear
 
-data Filter { experience: Experience? = none }
+data Filter { experience: Experience? = none, since: time.Date? = none }
 Filter is http.Query { null_is_none = false }
 
 fn list_exercises(_: Builder, filter: Filter) -> Ranking {
   minimum = settings.Given<Policy>.get().minimum_group_size
-  logbooks = read_logbooks()
+  logbooks = read_logbooks(filter.since)
 
   // Versions are never deleted, so reading them last finds each one that the logbooks mention.
   versions = db.all<SimulatorVersion>("select * from {access.simulator_versions()}")
@@ -60,12 +61,13 @@ fn list_exercises(_: Builder, filter: Filter) -> Ranking {
 }
 
 // One statement reads every maneuver's standard and attempts, so that they're from the same moment.
-fn read_logbooks() -> Map<Int, Logbook> {
+fn read_logbooks(since: time.Date?) -> Map<Int, Logbook> {
   var logbooks = Map<Int, Logbook>()
   db.each_batch<Attempted>(
     "select * from {histories.with_maneuvers()} as attempted",
     batch => for each in batch {
-      edit logbook = logbooks.get_or_insert_by(each.maneuver.id.value, () => Logbook(each.maneuver))
+      edit logbook =
+        logbooks.get_or_insert_by(each.maneuver.id.value, () => Logbook(each.maneuver, since))
       logbook.add(each.history)
     },
   )

@@ -1215,6 +1215,164 @@ test "whatever is held up, the list shows all of its maneuvers as they were at o
   })
 }
 
+// ## Recent training
+
+const old_year = 2024
+const new_year = 2025
+
+// Enrolls a student with these flights, each of which starts at the time beside it.
+fn enroll_at(flights: [(Text, Flight)], prior_hours: Int = 0) -> Int {
+  id = enroll(admin(), prior_hours)
+  for (at, flight) in flights { expect post_at(admin(), id, at, flight).status() == 201 }
+  id
+}
+
+// Enrolls a student who has one of these flights each day, from June 1.
+fn train_in(year: Int, flights: [Flight], prior_hours: Int = 0) {
+  dated = List.filled_by(flights.size, i => ("{year}-06-0{i + 1}T09:00:00Z", flights[i]))
+  _ = enroll_at(dated, prior_hours)
+}
+
+fn add_class(year: Int, before: [Flight], flown: [Int], prior_hours: Int = 0) {
+  for minutes in flown { train_in(year, before + [pass_in(minutes)], prior_hours) }
+}
+
+// The teaching got better between the two years, and the new version 2 is useless.
+fn with_improved_school(new_without_simulator: [Int], scene: fn()) {
+  test_db.run(main, database.Migrations.steps, () => {
+    _ = post_maneuver(admin(), "Stall", 3, 1)
+    for name in ["v1", "v2"] { _ = post_version(admin(), name) }
+    for _ in 0..2 { add_class(old_year, [], [160, 170, 180, 190, 200]) }
+    add_class(old_year, [hour_on(1)], [130, 140, 150, 160, 170])
+    add_class(new_year, [], new_without_simulator)
+    add_class(new_year, [hour_on(2)], usual_five)
+    scene()
+  })
+}
+
+fn savings_since(date: Str) -> Reply { admin().get("/maneuvers/1/savings?since={date}") }
+fn ranking_since(date: Str) -> Reply { admin().get("/exercises?since={date}") }
+
+fn headcount(proficient: Int, still_learning: Int) -> Text {
+  json.object().put("proficient", proficient).put("still_learning", still_learning).finish()
+}
+
+test "on recent training alone, a version gets no credit for better teaching" {
+  with_improved_school(usual_five, () => {
+    for list in [ranking(), ranking_since("2024-01-01")] {
+      expect lines_of(list) == [
+        "1 on 2: 0.889 ± 0.455, 0 remedial, saves_time",
+        "1 on 1: 0.056 ± 0.455, 0 remedial, unclear",
+      ]
+    }
+
+    (recent, listed) = (savings_since("2025-01-01"), ranking_since("2025-01-01"))
+    expect lines_of(listed) == ["1 on 2: 0.000 ± 0.381, 0 remedial, unclear"]
+    expect recent.json_at("versions.1.saving") == listed.json_at("exercises.0.saving")
+    expect recent.json_at("without_simulator") == headcount(5, 0)
+    expect recent.json_at("versions.0.with_simulator") == headcount(0, 0)
+    expect recent.json_at("versions.0.saving") == "null"
+
+    for caller in [add_account("bo", :builder), add_account("ann", :instructor)] {
+      expect caller.get("/maneuvers/1/savings?since=2025-01-01").body == recent.body
+      expect caller.get("/exercises?since=2025-01-01").body == listed.body
+    }
+  })
+}
+
+test "older students don't fill a recent group" {
+  with_improved_school([80, 90, 100], () => {
+    expect lines_of(ranking_since("2025-01-01")) == ["1 on 2: too_few, needs 2"]
+    expect savings_since("2025-01-01").json_at("versions.1.saving") == "null"
+    expect figures_at(savings(), "versions.1.saving") == "0.987 ± 0.482, 0 remedial"
+  })
+}
+
+test "only recent learners and recent students of several versions are counted" {
+  with_improved_school(usual_five, () => {
+    before = [ranking(), ranking_since("2025-01-01")].map(list => lines_of(list))
+    for year in [old_year, new_year] {
+      train_in(year, [early_failure])
+      train_in(year, [hour_on(2)])
+      train_in(year, [hour_on(1), hour_on(2), pass_in(70)])
+    }
+
+    for (shown, count) in [(savings_since("2025-01-01"), 1), (savings(), 2)] {
+      expect shown.int_at("without_simulator.still_learning") == count
+      expect shown.int_at("versions.1.with_simulator.still_learning") == count
+      expect shown.int_at("several_versions.proficient") == count
+    }
+
+    expect [ranking(), ranking_since("2025-01-01")].map(list => lines_of(list)) == before
+  })
+}
+
+test "recent training begins at midnight in UTC, and includes that moment" {
+  with_improved_school(usual_five, () => {
+    _ = enroll_at([("2025-01-01T00:00:00Z", pass_in(100))])
+    _ = enroll_at([("2025-01-01T01:00:00+03:00", pass_in(100))])
+    cases = [("2025-01-01", 6, "0.342"), ("2024-12-31", 7, "0.318"), ("2025-01-02", 5, "0.381")]
+    for (date, proficient, margin) in cases {
+      shown = savings_since(date)
+      expect shown.int_at("without_simulator.proficient") == proficient
+      expect figures_at(shown, "versions.1.saving") == "0.000 ± {margin}, 0 remedial"
+    }
+  })
+}
+
+test "the list can be made from one band's recent training" {
+  with_improved_school(usual_five, () => {
+    add_class(old_year, [], [300], prior_hours: 50)
+    add_class(new_year, [], usual_five, prior_hours: 50)
+    add_class(new_year, [hour_on(2)], [50, 60, 70, 80, 90], prior_hours: 50)
+
+    whole = ranking_since("2025-01-01")
+    expect whole.int_at("exercises.0.with_simulator.proficient") == 10
+    expect lines_of(whole) == ["1 on 2: 0.250 ± 0.251, 0 remedial, unclear"]
+
+    band = admin().get("/exercises?since=2025-01-01&experience=hours_50_to_249")
+    expect band.int_at("exercises.0.with_simulator.proficient") == 5
+    expect lines_of(band) == ["1 on 2: 0.500 ± 0.381, 0 remedial, saves_time"]
+  })
+}
+
+test "everyone is recent for a date before all training, and nobody for one after it" {
+  with_improved_school(usual_five, () => {
+    for date in ["1999-01-01", "2024-02-29", "0000-01-01"] {
+      expect savings_since(date).body == savings().body
+      expect ranking_since(date).body == ranking().body
+    }
+
+    stall = model.Maneuver { id: 1, name: "Stall", passing_grade: 3, required_run: 1 }
+    for date in ["2025-07-01", "2999-01-01", "9999-12-31"] {
+      expect savings_since(date).body == School { minimum: 5 }.report(stall)
+      expect ranking_since(date).body == `{"minimum_group_size":5,"exercises":[]}`
+    }
+
+    expect admin().get("/maneuvers/2/savings?since=2999-01-01").status() == 404
+  })
+}
+
+test "recent training is asked for by a real date as YYYY-MM-DD, and nothing else" {
+  with_server(() => {
+    _ = open_school()
+    values = [
+      "2025-02-29", "2025-1-1", "2025-01-01T00:00:00Z", "yesterday", "", "2100-02-29", "2025-13-01",
+      "2025-01-00", "20250101", "20089", "2025/01/01", "2025-01-01%20", "%202025-01-01",
+      "-025-01-01", "2025-%2B1-01", "%ff", "null", "2025-01-01&since=2024-01-01",
+    ]
+
+    for path in ["/maneuvers/1/savings", "/exercises"] {
+      for value in values {
+        reply = admin().get("{path}?since={value}")
+        expect reply.status() == 400 and reply.contains("since")
+      }
+
+      expect anonymous().get("{path}?since=yesterday").status() == 401
+    }
+  })
+}
+
 // ## Random schools against the plain model
 
 // Either limit of one of these bands, or anything between.

@@ -5,6 +5,7 @@ part report_rules, proofs/report
 import error
 import json { Json }
 import settings
+import time
 import server/db
 import server/http
 import server/verbs { Verbs }
@@ -50,18 +51,21 @@ BandReport is Json { writes_null = true }
 // A group's minutes are only shown in a Saving, so those of a small group never are.
 pub data Headcount { proficient: Int, still_learning: Int }
 
-fn show_savings(_: Builder, id: Int) -> Report {
+data Filter { since: time.Date? = none }
+Filter is http.Query { null_is_none = false }
+
+fn show_savings(_: Builder, id: Int, filter: Filter) -> Report {
   // The reply is the report on the maneuver and cohort that were read, under the school's minimum.
   claim if succeeds { last Report.new returned made and result == made }
   claim before Report.new(shown, students, _, least) {
-    (last read_logbook(id) returned found
+    (last read_logbook(id, filter.since) returned found
         and shown == found.maneuver
         and identical(students, found.cohort))
       and (last settings.Given<Policy>.get returned policy and least == policy.minimum_group_size)
   }
 
   minimum = settings.Given<Policy>.get().minimum_group_size
-  logbook = read_logbook(id)
+  logbook = read_logbook(id, filter.since)
 
   // Versions are never deleted, so reading them last finds each one that the outcomes mention.
   versions = db.all<SimulatorVersion>("select * from {access.simulator_versions()} order by id")
@@ -71,26 +75,26 @@ fn show_savings(_: Builder, id: Int) -> Report {
 pub type Logbook { pub readonly maneuver: Maneuver, pub readonly cohort: Cohort }
   claim @cohort.standard == @maneuver.standard()
 
-pub fn Logbook.new(maneuver: Maneuver) -> Logbook {
-  Logbook { maneuver, cohort: Cohort(maneuver.standard()) }
+pub fn Logbook.new(maneuver: Maneuver, since: time.Date?) -> Logbook {
+  Logbook { maneuver, cohort: Cohort(maneuver.standard(), since) }
 }
 
 pub fn Logbook.add(edit self, history: History) { @cohort.add(history) }
 
 // The standard comes in the same statement as the attempts, so that they're from the same moment.
 // That's read in batches, so the attempts never have to fit in memory.
-fn read_logbook(maneuver_id: Int) -> Logbook {
+fn read_logbook(maneuver_id: Int, since: time.Date?) -> Logbook {
   var logbook: Logbook? = none
   db.each_batch<Attempted>(
     "select * from {histories.with_maneuvers()} as attempted where maneuver_id = {maneuver_id}",
     batch => for each in batch {
-      if logbook is none { logbook = Logbook(each.maneuver) }
+      if logbook is none { logbook = Logbook(each.maneuver, since) }
       if edit logbook is some(found) { found.add(each.history) }
     },
   )
 
   // With no attempts there's nobody to judge, so the maneuver can be read by itself.
-  logbook else Logbook(error.found(db.find<Maneuver>(access.maneuvers(), maneuver_id)))
+  logbook else Logbook(error.found(db.find<Maneuver>(access.maneuvers(), maneuver_id)), since)
 }
 
 fn Report.new(
