@@ -1373,6 +1373,44 @@ test "recent training is asked for by a real date as YYYY-MM-DD, and nothing els
   })
 }
 
+test "a student who began before the date is left out, whatever they did after it" {
+  with_improved_school(usual_five, () => {
+    before = (savings_since("2025-01-01").body, ranking_since("2025-01-01").body)
+    earlier_and_later = [
+      (pass_in(200), pass_in(5)),     // A refresher isn't a whole training.
+      (pass_in(200), early_failure),  // A failure doesn't take proficiency away.
+      (pass_in(200), hour_on(1)),     // Practice after the run adds no exercise.
+      (hour_on(2), pass_in(5)),       // They did use a simulator.
+      (early_failure, pass_in(5)),    // It took them longer than that.
+      (early_failure, hour_on(2)),    // A learner is left out too.
+    ]
+
+    // The earlier attempt is still under way at midnight, and is logged last.
+    for (earlier, later) in earlier_and_later {
+      _ = enroll_at([("2025-01-02T09:00:00Z", later), ("2024-12-31T23:59:59.999999Z", earlier)])
+      expect (savings_since("2025-01-01").body, ranking_since("2025-01-01").body) == before
+    }
+  })
+}
+
+test "an old attempt doesn't leave a student out if it's voided, or at another maneuver" {
+  with_one_pass_school(5, () => {
+    id = enroll_at([
+      ("2024-06-01T09:00:00Z", early_failure),
+      ("2024-06-01T09:00:00Z", Flight { ..early_failure, maneuver: 2 }),
+      ("2025-06-01T09:00:00Z", pass_in(80)),
+    ])
+
+    for page in ["/students/{id}/progress", "/students/{id}/attempts"] {
+      expect admin().get("{page}?since=2025-01-01").body == admin().get(page).body
+    }
+
+    expect savings_since("2025-01-01").json_at("without_simulator") == headcount(0, 0)
+    expect admin().post("/attempts/1/void", "").status() == 200
+    expect savings_since("2025-01-01").json_at("without_simulator") == headcount(1, 0)
+  })
+}
+
 // ## Random schools against the plain model
 
 // Either limit of one of these bands, or anything between.
@@ -1390,8 +1428,9 @@ fn draw_standard(edit rng: random.Rng, edit maneuver: model.Maneuver) {
   expect admin().patch("/maneuvers/{maneuver.id}", body.finish()).status() == 200
 }
 
-// Logs up to six flights, in a random order.
+// Logs up to six flights, in a random order. The earliest is on one of the days 0 to 3.
 fn log_at_random(edit rng: random.Rng, edit student: model.Student, maneuver: Int) {
+  first_day = (student.id + maneuver) % 4
   usual_version = [none, some(1), some(1), none, some(2)][rng.below(5)]
   var days = List.filled_by([0, 1, 4, 5, 6, 6, 6, 6][rng.below(8)], day => day)
   rng.shuffle(edit days)
@@ -1406,7 +1445,7 @@ fn log_at_random(edit rng: random.Rng, edit student: model.Student, maneuver: In
 
     minutes = if rng.below(30) == 0 { 1440 } else { 1 + rng.below(90) }
     grade = [0, 2, 3, 4, 69, 70, 70, 100, 100, 100][rng.below(10)]
-    flight = Flight { day, version, minutes, grade, maneuver }
+    flight = Flight { day: first_day + day, version, minutes, grade, maneuver }
     student.flights_by_id[post_attempt(admin(), student.id, flight).int_at("id")] = flight
   }
 }
@@ -1428,6 +1467,19 @@ fn correct_at_random(edit rng: random.Rng, edit school: School, bands: [Int]) {
   }
 }
 
+fn expect_reports_since(builder: TestClient, school: School, day: Int) {
+  (recent, date) = (school.since(day), time.date(Flight { day }.started_at()))
+  for maneuver in school.maneuvers {
+    expect builder.get("/maneuvers/{maneuver.id}/savings?since={date}").body
+      == recent.report(maneuver)
+  }
+
+  expect builder.get("/exercises?since={date}").body == recent.exercises(none)
+  for (band, _, _) in model.bands {
+    expect builder.get("/exercises?experience={band}&since={date}").body == recent.exercises(band)
+  }
+}
+
 fn expect_reports(builder: TestClient, school: School) {
   for maneuver in school.maneuvers {
     expect builder.get("/maneuvers/{maneuver.id}/savings").body == school.report(maneuver)
@@ -1437,6 +1489,8 @@ fn expect_reports(builder: TestClient, school: School) {
   for (band, _, _) in model.bands {
     expect builder.get("/exercises?experience={band}").body == school.exercises(band)
   }
+
+  for day in [1, 3] { expect_reports_since(builder, school, day) }
 }
 
 // Fills a school and then corrects it, and compares it with the model both times. It has about
@@ -1489,6 +1543,9 @@ test "they agree on a school that has a saving in all four bands" {
     for band in 0..4 {
       expect savings().int_at("versions.0.by_experience.{band}.saving.students") >= 3
     }
+
+    recent = savings_since("2027-01-02").int_at("versions.0.saving.students")
+    expect 3 <= recent < savings().int_at("versions.0.saving.students")
   })
 }
 

@@ -103,6 +103,21 @@ pub fn School.progress(self, student: Student) -> Text {
   json.object().put("maneuvers", standings).finish()
 }
 
+// ## Recent training
+
+// The school as `?since=` sees it, for this day's date. Whoever had begun a maneuver on an earlier
+// day has never attempted it.
+pub fn School.since(self, day: Int) -> School {
+  students = @students.map(student => {
+    begun = student.flights_by_id.values().filter(each => each.day < day).map(each => each.maneuver)
+    var recent = student
+    recent.flights_by_id.retain((_, flight) => not begun.has(flight.maneuver))
+    recent
+  })
+
+  School { ..self, students }
+}
+
 // ## The report
 
 pub type Thousandths = Decimal(3)
