@@ -24,6 +24,9 @@ pub type Cohort {
     is_outcome_of(outcome, @logged[i].counted(@standard), @standard)
   }
 
+  // No group rests on older training.
+  claim every training in @logged { training.is_recent(@since) }
+
 pub fn Cohort.new(standard: Standard, since: time.Date?) -> Cohort {
   claim result.standard == standard and result.since == since and result.logged.is_empty()
 
@@ -45,6 +48,19 @@ pub fn Cohort.add(edit self, history: History) {
 
   @outcomes.push(Outcome(history.prior_hours, proficiency.assess(attempts, @standard)))
   @logged = proof_only(@logged + [Training { prior_hours: history.prior_hours, attempts }])
+}
+
+// Nothing that a student does once they're proficient decides whether they're in a cohort.
+pub proof fn later_attempts_never_decide_who_is_recent(
+  training: Training,
+  standard: Standard,
+  since: time.Date?,
+) {
+  require every attempt in training.attempts {
+    training.attempts[0].started_at <= attempt.started_at
+  }
+
+  claim training.is_recent(since) == training.counted(standard).is_recent(since)
 }
 
 // The versions whose groups have anyone in them.

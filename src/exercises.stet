@@ -42,6 +42,8 @@ data Filter { experience: Experience? = none, since: time.Date? = none }
 Filter is http.Query { null_is_none = false }
 
 fn list_exercises(_: Builder, filter: Filter) -> Ranking {
+  claim before Cohort.new(_, date) { date == filter.since }
+
   minimum = settings.Given<Policy>.get().minimum_group_size
   logbooks = read_logbooks(filter.since)
 

@@ -64,6 +64,8 @@ fn show_savings(_: Builder, id: Int, filter: Filter) -> Report {
       and (last settings.Given<Policy>.get returned policy and least == policy.minimum_group_size)
   }
 
+  claim before Cohort.new(_, date) { date == filter.since }
+
   minimum = settings.Given<Policy>.get().minimum_group_size
   logbook = read_logbook(id, filter.since)
 
