@@ -63,8 +63,8 @@ token.
 | Role | Route | Body, or what it does |
 |-|-|-|
 | none | `GET /healthz` | Says whether the server is up |
-| builder | `GET /maneuvers/:id/savings` | The report, below |
-| builder | `GET /exercises` | The ranked list, below. It isn't paged, and takes `?experience=` |
+| builder | `GET /maneuvers/:id/savings` | The report, below. It takes `?since=` |
+| builder | `GET /exercises` | The ranked list, below. It isn't paged, and takes `?experience=` and `?since=` |
 | builder | `GET /maneuvers`, `GET /simulator-versions` | Lists |
 | instructor | `POST /students`, `PATCH /students/:id` | `name`, `prior_hours` (whole hours flown before enrolling) |
 | instructor | `GET /students`, `GET /students/:id` | |
@@ -185,6 +185,25 @@ With `?experience=` and one of `hours_0_to_9`, `hours_10_to_49`, `hours_50_to_24
 - Remedial practice understates a saving, since those students were struggling already. A helpful
   simulator that goes only to them can look harmful.
 
+## Comparing only recent training
+
+If the teaching has improved, a new version can get the credit for that, since it's compared with
+everyone who ever trained without a simulator. To leave older training out, give the report or the
+list a date:
+
+    GET /maneuvers/1/savings?since=2025-01-01
+    GET /exercises?since=2025-01-01&experience=hours_0_to_9
+
+The date stands for 00:00:00 UTC on that day. A student counts at a maneuver only if their first
+unvoided attempt at it started at that moment or later, whenever it was logged. One who began earlier
+is left out of all of that maneuver's groups, headcounts and figures, even if they flew it later too.
+
+The replies keep their form, and a date after all training gives one with nobody in it. Anything but
+a real date written as YYYY-MM-DD gets 400.
+
+**Comparing two dates can reveal one unnamed student's minutes,** as comparing two readings can. It
+can also show on which day that student began the maneuver.
+
 ## What's proved, and what's tested
 
 ### Proved, from the attempts to the report
@@ -198,9 +217,13 @@ before it's written as JSON. They hold whenever the calculation returns (see "Ch
   (src/progress.stet).
 - A saving's remedial students are exactly those of its students who failed in an aircraft before
   their first practice (src/proficiency.stet, src/cohorts.stet, src/savings.stet).
-- Each group has exactly the students whose prior hours are in its band, and who used its version
-  alone, no simulator, or several. Its minutes are those of its proficient students, and the rest are
-  counted as still learning (src/cohorts.stet).
+- With `since`, a student is compared just when none of their attempts at the maneuver started before
+  that day, and nothing after their run decides that. Without it, they all are (src/cohorts.stet).
+  The report and the list both use the date that their handler was given (src/report.stet,
+  src/exercises.stet).
+- Each group has exactly the compared students whose prior hours are in its band, and who used its
+  version alone, no simulator, or several. Its minutes are those of its proficient students, and the
+  rest are counted as still learning (src/cohorts.stet).
 - The report lists each version that was read with all four bands, and each count and saving in it
   comes from its own groups. The route's handler returns that report, made with the standard and the
   minimum that it shows (src/report.stet).
@@ -253,6 +276,8 @@ Nothing stops an admin from typing a student's name into a maneuver's or a versi
   voided, and hours and a standard are corrected.
 - Which exercises are listed, their order, `students_needed`, and reading `?experience=`. The whole
   list and each band's are compared with the model on those same schools.
+- Reading `?since=`, and that the list agrees with the reports for the same date. Both are compared
+  with the model on those schools, for two dates that fall in the middle of some students' training.
 - The margin's formula, on those schools and on groups with up to a trillion minutes a student. Only
   the sums that go into it, and the rounding of its square root, are proved.
 - That a report, the list or a progress page takes its standards, attempts and hours from one moment,
@@ -271,4 +296,4 @@ Nothing stops an admin from typing a student's name into a maneuver's or a versi
 - That an older database opens, and that its attempts and names still count and can be corrected.
 - Retries, a crash, and instructors who log or correct attempts at the same time.
 - Size. A script runs the built program on a million attempts. Another gets the list for 30 maneuvers
-  with 2,000 students at each, within 10 seconds.
+  with 2,000 students at each, within 10 seconds. Both also ask with `since`.
