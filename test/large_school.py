@@ -89,6 +89,12 @@ def check_school():
         "margin": 0, "remedial_students": 0,
     }
 
+    # Only the student with 50,000 attempts began before 2020. The rest began on its first day.
+    recent = timed("GET", "/maneuvers/1/savings?since=2020-01-01")
+    assert recent["without_simulator"] == {"proficient": 10000, "still_learning": 0}
+    assert recent["versions"][0]["saving"] == report["versions"][0]["saving"]
+    assert timed("GET", "/exercises?since=2020-01-02")["exercises"] == []
+
     for student in range(1, 9):
         standings = call("GET", f"/students/{student}/progress")["maneuvers"]
         assert standings[1]["aircraft_minutes"] == 250

@@ -28,9 +28,9 @@ insert into attempt (student_id, maneuver_id, device, started_at, minutes, grade
 """
 
 
-def exercises():
+def exercises(query=""):
     request = urllib.request.Request(
-        os.environ["URL"] + "/exercises", headers={"Authorization": f"Bearer {TOKEN}"}
+        os.environ["URL"] + "/exercises" + query, headers={"Authorization": f"Bearer {TOKEN}"}
     )
     with urllib.request.urlopen(request, timeout=60) as reply:
         return json.load(reply)["exercises"]
@@ -45,18 +45,23 @@ def wait_until_up():
     raise SystemExit("the server didn't start")
 
 
+def timed_exercises(query=""):
+    began = time.monotonic()
+    listed = exercises(query)
+    took = time.monotonic() - began
+    print(f"GET /exercises{query} took {took:.2f} s")
+    assert took < 10
+    return listed
+
+
 def check_list():
     subprocess.run(
         ["psql", "-q", "-v", "ON_ERROR_STOP=1", os.environ["DATABASE_URL"]],
         input=SCHOOL, text=True, check=True,
     )
 
-    began = time.monotonic()
-    listed = exercises()
-    took = time.monotonic() - began
-    print(f"GET /exercises took {took:.2f} s")
-    assert took < 10
-
+    listed = timed_exercises()
+    assert timed_exercises("?since=2020-01-01") == listed
     assert [each["maneuver"]["id"] for each in listed] == list(range(1, 31))
     for each in listed:
         assert each["verdict"] == "saves_time"
