@@ -211,6 +211,8 @@ can also show on which day that student began the maneuver.
 These start from the attempts that the database returns, and end at the report or the standing just
 before it's written as JSON. They hold whenever the calculation returns (see "Checked at run time").
 
+- A student's attempts are put in the order of their starts, with none lost or added
+  (src/histories.stet).
 - A student is proficient at the end of their first run of consecutive passes in an aircraft, and
   never without that many such passes. Their minutes and versions are exactly those up to the end of
   that run (src/proficiency.stet), and their standing on a maneuver shows just that
@@ -261,8 +263,8 @@ Nothing stops an admin from typing a student's name into a maneuver's or a versi
 
 ### Checked at run time
 
-- On every call, that a student's attempts arrive in order and that no total overflows. Otherwise the
-  request fails.
+- On every call, that no two attempts in a student's history have the same start, and that no total
+  overflows. Otherwise the request fails.
 - By the database, whichever route writes: that no two of a student's unvoided attempts at a maneuver
   have the same start, that an attempt isn't deleted or rewritten, that a voided one stays void, and
   that no token is stored for account 1.

@@ -5,7 +5,8 @@ import ./maneuvers { Maneuver }
 import ./proficiency { Attempt, Grade, Minutes }
 import ./access
 
-// The lists have one item for each attempt that isn't void, oldest first.
+// The lists have one item for each attempt that isn't void. They're all in the same order, which
+// may be any.
 pub data History is Row {
   student_id: Int,
   maneuver_id: Int,
@@ -16,13 +17,14 @@ pub data History is Row {
   grades: List<Grade>,
 }
 
+// With an `order by` in each list, Postgres would sort every history four times.
 fn all() -> sql.Rows<History> {
   """
     select student_id, maneuver_id, prior_hours,
-      array_agg(started_at order by started_at) as started_at,
-      array_agg(simulator_version_id order by started_at) as simulator_version_ids,
-      array_agg(minutes order by started_at) as minutes,
-      array_agg(grade order by started_at) as grades
+      array_agg(started_at) as started_at,
+      array_agg(simulator_version_id) as simulator_version_ids,
+      array_agg(minutes) as minutes,
+      array_agg(grade) as grades
     from {access.nameless_attempts()} as logged
     group by maneuver_id, student_id, prior_hours
     """
@@ -38,7 +40,15 @@ pub fn with_maneuvers() -> sql.Rows<Attempted> {
     """
 }
 
+// Oldest first.
 pub fn History.attempts(self) -> List<Attempt> {
+  claim is_permutation(result, @unsorted_attempts())
+  claim every i in 1..result.size { result[i - 1].started_at <= result[i].started_at }
+
+  @unsorted_attempts().sorted_by(each => each.started_at)
+}
+
+fn History.unsorted_attempts(self) -> List<Attempt> {
   claim result.size == @started_at.size
   claim every i, attempt in result {
     attempt.started_at == @started_at[i]
