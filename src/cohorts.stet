@@ -46,7 +46,11 @@ pub fn Cohort.add(edit self, history: History) {
     if attempts.any(each => each.started_at < cutoff) { return }
   }
 
-  @outcomes.push(Outcome(history.prior_hours, proficiency.assess(attempts, @standard)))
+  outcome = Outcome(history.prior_hours, proficiency.assess(attempts, @standard))
+
+  // This spares the prover a long search for the Cohort's claim.
+  prove is_outcome_of(outcome, training.counted(@standard), @standard)
+  @outcomes.push(outcome)
   @logged = proof_only(@logged + [Training { prior_hours: history.prior_hours, attempts }])
 }
 
