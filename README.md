@@ -206,59 +206,71 @@ can also show on which day that student began the maneuver.
 
 ## What's proved, and what's tested
 
-### Proved, from the attempts to the report
+### Proved, about the figures
 
-These start from the attempts that the database returns, and end at the report or the standing just
-before it's written as JSON. They hold whenever the calculation returns (see "Checked at run time").
+These rules cover the calculation, from the attempts that it's given to the figures that it returns.
+They hold whenever it gives an answer (see "Checked at run time" for when it doesn't). Three things
+around it are only tested:
 
-- A student's attempts are put in the order of their starts, with none lost or added
-  (src/histories.stet).
-- A student is proficient at the end of their first run of consecutive passes in an aircraft, and
-  never without that many such passes. Their minutes and versions are exactly those up to the end of
-  that run (src/proficiency.stet), and their standing on a maneuver shows just that
-  (src/progress.stet).
-- A saving's remedial students are exactly those of its students who failed in an aircraft before
-  their first practice (src/proficiency.stet, src/cohorts.stet, src/savings.stet).
-- With `since`, a student is compared just when none of their attempts at the maneuver started before
-  that day, and nothing after their run decides that. Without it, they all are (src/cohorts.stet).
-  The report and the list both use the date that their handler was given (src/report.stet,
-  src/exercises.stet).
-- Each group has exactly the compared students whose prior hours are in its band, and who used its
-  version alone, no simulator, or several. Its minutes are those of its proficient students, and the
-  rest are counted as still learning (src/cohorts.stet).
-- The report lists each version that was read with all four bands, and each count and saving in it
-  comes from its own groups. The route's handler returns that report, made with the standard and the
-  minimum that it shows (src/report.stet).
+- Reading the right students, attempts and versions from the database, handing all of them to the
+  calculation, and writing the JSON.
+- That a `margin` follows its formula. The rules below take the margin as it's shown.
+- That the list and the progress page show just what was calculated, and that the list goes by the
+  school's minimum and the band that was asked for. The report is proved to show what was calculated,
+  by the standard and the minimum that it gives.
+
+**Each student** (src/histories.stet, src/proficiency.stet, src/progress.stet)
+
+- Their attempts are put in the order of their starts, with none lost or added.
+- They're proficient once they first have the required run of consecutive passes in an aircraft, and
+  never without it. `proficient_at` is the start of the attempt that completed the run.
+- Their minutes and simulator versions are exactly those up to the end of that run, or all so far if
+  they're still learning.
+
+**Who is compared** (src/cohorts.stet, src/report.stet, src/exercises.stet)
+
+- With `since`, a student is left out of a maneuver if any of their attempts at it started before that
+  day, and otherwise they're kept. Without it, everyone is kept. The report and the list both go by
+  the date that was asked for, though reading it from the URL is only tested.
+- Each student who is kept is in exactly one group. That goes by their band of prior hours, and by
+  whether they used no simulator, one version alone, or several.
+- A group's minutes are those of its proficient students. The rest are counted as still learning.
+
+**The report** (src/savings.stet, src/report.stet, src/report_rules.stet)
+
+- Each version has all four bands, and each headcount and saving comes from its own groups.
+- A band has a saving if both of its groups reach the minimum size, and never otherwise. A version has
+  one if any of its bands does, and never otherwise.
 - A band's minutes saved, in all and per simulator minute, follow the formulas above, to the nearest
-  thousandth, and show no gain if the simulator's students flew as long as the others on average. A
-  version's are its bands' sums, and the ratio of those. Whoever practiced has simulator minutes, so
-  that never divides by zero (src/savings.stet).
-- Nothing that students do after their run changes any part of the report, and nor does the order in
-  which students are read. Those still learning never move a saving, its margin or its remedial
-  count, or decide whether there is one (src/report_rules.stet).
-- A band has a saving just when both of its groups reach the minimum size, and a version just when
-  one of its bands does (src/report_rules.stet, src/report.stet).
+  thousandth. They show no gain if the simulator's students flew at least as long as the others on
+  average.
+- A version's minutes saved are the sum of its bands'. Its figure per simulator minute divides that by
+  those bands' simulator minutes, which are never zero.
+- A saving's remedial students are exactly those of its students who failed in an aircraft before
+  their first practice.
+- Students still learning never move a saving, its margin or its remedial count, or decide whether
+  there is one.
+- An attempt that starts after a student's run changes nothing in the report. One that started
+  earlier still counts, however late it's logged.
+- The order in which students are read changes nothing.
 
-### Proved, from the attempts to a maneuver's entries in the list
+**The list's entries** (src/exercises.stet, src/exercise_rules.stet)
 
-These also hold whenever the calculation returns (src/exercises.stet, src/exercise_rules.stet).
-
-- An entry has the headcount and the saving that the report gives the same students, for its version
-  or for the band that was asked for. Its verdict follows the table above.
+- An entry has the headcount and the saving that the report gives the same students, for the whole
+  version or for the chosen band. Its verdict follows the table above.
 - No exercise is said to save or cost time unless both groups reach the minimum size in some band
-  (the one that was asked for, if any), and its whole range is on that side of zero. That the margin
-  follows its formula is only tested.
-- Students still learning, and whatever is logged after a run, never move an entry's saving or its
-  verdict. A learner can add an entry, as `too_few`.
+  (the chosen one, if any), and its whole range is on that side of zero.
+- Students still learning, and attempts that start after a student's run, never move an entry's saving
+  or its verdict. A learner can add an entry, as `too_few`.
 
 ### Proved, about students' names
 
-On every route, a request gets the students' rows from `access.students` only if its own caller
-signed in as an instructor or an admin (src/main.stet). The compiler checks that only that function
-and six others in src/access.stet take a table's rows by `rows()`.
+On every route, only a caller who signed in as an instructor or an admin can use `access.students`,
+the function that gives the students' rows with their names (src/main.stet). The compiler also checks
+that only src/access.stet gives out tables.
 
-A proof can't see what SQL returns, so it's only tested that the other functions in that file return
-no student's name. One of them, `nameless_attempts`, joins the students' table for the prior hours.
+A proof can't see what SQL returns, so it's only tested that the other functions in that file give
+out no student's name. One of them, `nameless_attempts`, reads the students' table for the prior hours.
 Nothing stops an admin from typing a student's name into a maneuver's or a version's.
 
 ### Checked at run time
