@@ -53,3 +53,58 @@ In "the small school", the required run is 1. Five students with no simulator fl
 Rule 14 says that "whatever is logged after a student's run" never moves a margin or a verdict. That
 holds for what's *flown* after it. In the small school, a late entry of a failed 200-minute flight
 before one student's run gives −0.167 ± 1.746 and `unclear`, as its "Other rules" intend.
+
+## 2027-01-07, again, at 7a79ee1
+
+**No bug found.** This review looked where the one above didn't, on the built program with Postgres.
+
+- A database filled by the build at 4b30cf1, with overlaps, alike names and years back to 0000, gave
+  the same reports, logbooks and progress pages after the upgrade, with the old copy still running.
+  A school also came back whole from `pg_dump`.
+- Settings: other time zones, date styles and isolation levels in Postgres, a pool of 2, and odd values
+  of `MIN_GROUP_SIZE` and `ADMIN_TOKEN`. README.md's example ran as it's written.
+- Paging through tied and microsecond starts; odd JSON numbers, times, repeated fields, methods and
+  paths; one `Idempotency-Key` across accounts and replaced tokens. The log had no name or token.
+- Lists that were cancelled in Postgres, abandoned by the caller or cut off by SIGTERM never gave a
+  partial answer. With 150 lists at once, 62 timed out, but logging an attempt took about 0.1 s at most.
+  Up to 128 writers logged 29,000 attempts with no refusal.
+- Other shapes of size each took under 3 s: 20,000 exercises with a saving, 20,000 versions, 500,000
+  students at one maneuver, and 2 million attempts by one student.
+- How often a useless version gets a verdict, in thousands of made-up exercises (9, below).
+
+### For the owner to decide
+
+Each of these was seen, and could hurt a user. In 9 to 11 the program follows the owner's formulas and
+rules exactly, and the verdict still misleads.
+
+9. **"One useless exercise in twenty" can be one in ten, or one in six.** README.md says that, and that
+   the margin is roughly a 95% range. Both fail when one group is small and the other is large, as
+   with any new version. Each row is 2,000 exercises whose two groups' minutes were drawn alike.
+
+   | On the version | No simulator | Aircraft minutes | `saves_time` | `costs_time` |
+   |-|-|-|-|-|
+   | 5 | 5 | Normal, mean 100, deviation 15 | 2.7% | 2.1% |
+   | 30 | 100 | The same | 2.6% | 2.4% |
+   | 5 | 100 | The same | 5.4% | 4.8% |
+   | 100 | 5 | The same | 4.8% | 5.2% |
+   | 5 | 100 | 60 a lesson, and each has a 60% chance of a pass | 15.0% | 0.8% |
+
+   For example, of 100 with no simulator, 70 need 60 minutes and 30 need 120. Five who practice for 60
+   all need 60, which luck alone would do one time in six. That gets 0.300 ± 0.093 and `saves_time`.
+10. **Remedial practice on one version can condemn another.** The required run is 1, and every attempt
+    takes 60 minutes. Twenty students use no simulator, and twenty practice once on version 1. In each
+    twenty, ten pass at once, and ten fail once and then pass. That gets 0.000 ± 0.333 and `unclear`.
+    Now let the ten who failed with no simulator practice on version 2 before their pass, so that they
+    leave the comparison group. Nobody's aircraft minutes change, but version 1 gets −0.500 ± 0.238
+    and `costs_time`, with `remedial_students: 0`.
+11. **A version looks good if its slower students move on to another.** In the same school, let
+    version 1's ten who failed practice on version 2 instead, as they would after an upgrade. They drop
+    out of its group, and it gets 0.500 ± 0.238 and `saves_time`, with `still_learning: 0`. The report
+    shows `several_versions`, but the list gives no sign of them.
+12. **Restoring a backup brings revoked tokens back.** Dump the database, revoke an admin, and restore
+    the dump: their token reads students' names again. README.md doesn't say to repeat revocations.
+13. **Nothing shows which tokens a revoked admin issued,** though README.md says to replace those (see
+    6). `GET /accounts` doesn't say who issued a token, or whether there is one. The log has a line for
+    `POST /accounts/:id/token`, but without the id.
+14. **An `ADMIN_TOKEN` that ends in a newline locks the admin out,** as one read from a secret's file
+    may. The server starts with no warning and `/healthz` says `ok`, but the token gets 401.
