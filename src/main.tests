@@ -1215,6 +1215,57 @@ test "whatever is held up, the list shows all of its maneuvers as they were at o
   })
 }
 
+// ## Verdicts that could mislead
+
+// Enrolls `count` students who each have these flights, a day apart.
+fn add_students(count: Int, flights: [Flight], prior_hours: Int = 0) {
+  daily = List.filled_by(flights.size, day => Flight { ..flights[day], day })
+  for _ in 0..count { _ = enroll(admin(), prior_hours, daily) }
+}
+
+// Version 1's entry in the list, whose saving has to be the report's.
+fn first_exercise() -> Text {
+  list = ranking()
+  line = lines_of(list).find_where(each => each.starts_with("1 on 1:")) else panic("it's listed")
+  at = "exercises.{line}"
+  expect list.json_at("{at}.saving") == savings().json_at("versions.0.saving")
+  "{figures_at(list, "{at}.saving")}, {list.text_at("{at}.verdict")}"
+}
+
+// Seven in ten of a hundred students need one lesson, and so do all of the other five.
+fn add_lucky_school(hundred_begin_with: [Flight], five_begin_with: [Flight]) {
+  add_students(70, hundred_begin_with + [pass_in(60)])
+  add_students(30, hundred_begin_with + [pass_in(120)])
+  add_students(5, five_begin_with + [pass_in(60)])
+}
+
+test "five lucky students don't make a version save time" {
+  with_one_pass_school(5, () => {
+    add_lucky_school([], [hour_on(1)])
+    expect first_exercise() == "0.300 ± 0.418, 0 remedial, unclear"
+  })
+}
+
+test "five lucky students with no simulator don't make a version cost time" {
+  with_one_pass_school(5, () => {
+    add_lucky_school([hour_on(1)], [])
+    expect first_exercise() == "-0.300 ± 0.418, 0 remedial, unclear"
+  })
+}
+
+test "a lucky band takes its wider margin before the bands are added up" {
+  with_one_pass_school(5, () => {
+    add_lucky_school([], [hour_on(1)])
+    for (count, minutes) in [(4, 95), (12, 100), (4, 105)] {
+      add_students(count, [pass_in(minutes)], prior_hours: 50)
+    }
+
+    add_group([hour_on(1)], [30, 50, 70, 90, 110], prior_hours: 50)
+    expect figures_at(savings(), "versions.0.by_experience.2.saving") == "0.500 ± 0.493, 0 remedial"
+    expect first_exercise() == "0.400 ± 0.316, 0 remedial, saves_time"
+  })
+}
+
 // ## Recent training
 
 const old_year = 2024
