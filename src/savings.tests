@@ -1,3 +1,5 @@
+import random
+
 // The students' aircraft minutes are as equal as they can be.
 fn group(proficient: Int, aircraft_minutes: Int, simulator_minutes: Int = 0) -> Group {
   flown = List.filled_by(proficient, i => (aircraft_minutes + i) / proficient)
@@ -55,4 +57,46 @@ test "a figure that's halfway between two thousandths goes to the even one" {
   expect saving_of(group(2, 203, 2000), group(2, 200)).saved_per_simulator_minute == -0.002
   expect saving_of(group(2, 200, 2), group(32, 3201)).aircraft_minutes_saved == 0.062
   expect saving_of(group(2, 200, 2), group(32, 3203)).aircraft_minutes_saved == 0.188
+}
+
+// ## Useless exercises
+
+// How a school's aircraft minutes vary. With `lessons`, each has that chance in ten of a pass.
+type Minutes = bell_curve | one_lesson_or_two | lessons(Int)
+
+fn Minutes.draw(self, edit rng: random.Rng) -> Int {
+  match self {
+    :bell_curve => 55 + rng.below(31) + rng.below(31) + rng.below(31)
+    :one_lesson_or_two => if rng.below(10) < 7 { 60 } else { 120 }
+    :lessons(chance) => {
+      var flown = 60
+      while rng.below(10) >= chance { flown += 60 }
+      flown
+    }
+  }
+}
+
+fn draw_group(edit rng: random.Rng, minutes: Minutes, proficient: Int) -> Group {
+  flown = List.filled_by(proficient, _ => minutes.draw(edit rng))
+  Group {
+    proficient,
+    aircraft_minutes: flown.sum(),
+    squared_aircraft_minutes: flown.sum(each => each * each),
+    simulator_minutes: 60 * proficient,
+  }
+}
+
+// Both groups' minutes are drawn alike. One in twenty would be 100, and the rest is room for the
+// luck of the draw, and for whole lessons, with which five against five comes to 6%.
+test "about one useless exercise in twenty seems to matter, whatever the groups' sizes" {
+  (practiced, control) = (each(5, 20, 100), each(5, 20, 100))
+  minutes: Minutes = each(:bell_curve, :one_lesson_or_two, :lessons(3), :lessons(6), :lessons(9))
+  var rng = random.new(1), fooled = 0
+  for _ in 0..2000 {
+    ours = draw_group(edit rng, minutes, practiced)
+    saving = saving_of(ours, draw_group(edit rng, minutes, control))
+    if saving.low_end() > 0 or saving.high_end() < 0 { fooled += 1 }
+  }
+
+  expect fooled <= 140
 }
