@@ -36,6 +36,7 @@
     remedial count or a verdict.
 15. With `since`, no group, headcount or figure rests on training from before 00:00:00 UTC on that
     day. Without it, no training is left out for its age.
+16. No margin is narrower than each group's own variance would make it. Pooling only widens one.
 
 ## Other rules
 

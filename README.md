@@ -126,11 +126,14 @@ minimum size. The version's own `saving` adds up the bands that have one.
 n proficient students, and the m who used no simulator. Let s and c be the variances of their aircraft
 minutes: the squared differences from the group's mean, summed, and divided by n − 1 and m − 1.
 
-    V      = n × s + n × n × c / m
     d      = n + m − 2
+    p      = ((n − 1) × s + (m − 1) × c) / d
+    V      = the larger of  n × s + n × n × c / m  and  n × p + n × n × p / m
     margin = 2d / (d − 1) × √V / simulator_minutes
 
-For a version, V, d and the simulator minutes are first added up over the bands that have a saving.
+The second V keeps a small group whose minutes are alike by luck from getting a narrow margin. For a
+version, each band chooses its V, and then V, d and the simulator minutes are added up over the bands
+that have a saving.
 
 `remedial_students` counts the saving's `students` who had a failing aircraft grade at the maneuver
 before their first simulator attempt at it. They stay in all the figures.
@@ -181,7 +184,8 @@ With `?experience=` and one of `hours_0_to_9`, `hours_10_to_49`, `hours_50_to_24
 
 - The margin is roughly a 95% range, and covers only chance. It says nothing about who was sent to
   the simulator, or about those who are still learning.
-- About one useless exercise in twenty will still seem to save or cost time.
+- Up to about one useless exercise in twenty will still seem to save or cost time. With only two
+  students in each group, and minutes that come in whole lessons, it can be one in eight.
 - Remedial practice understates a saving, since those students were struggling already. A helpful
   simulator that goes only to them can look harmful.
 
@@ -293,7 +297,10 @@ Nothing stops an admin from typing a student's name into a maneuver's or a versi
 - Reading `?since=`, and that the list agrees with the reports for the same date. Both are compared
   with the model on those schools, for two dates that fall in the middle of some students' training.
 - The margin's formula, on those schools and on groups with up to a trillion minutes a student. Only
-  the sums that go into it, and the rounding of its square root, are proved.
+  the sums that go into it, and the rounding of its square root, are proved. The same test checks that
+  no margin is narrower than the first V alone would make it.
+- How often a useless exercise seems to save or cost time. It's at most 7% of 2,000 made-up exercises,
+  for groups of 5, 20 or 100 on either side, and five ways in which minutes may vary.
 - That a report, the list or a progress page takes its standards, attempts and hours from one moment,
   while they're being corrected.
 - Which way a figure is rounded when it's exactly halfway.

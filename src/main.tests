@@ -1010,8 +1010,8 @@ test "a version's margin comes from just the bands that have a saving" {
     add_three_bands()
     expect savings().int_at("versions.0.saving.students") == 11
     expect ranking().int_at("exercises.0.with_simulator.proficient") == 15
-    expect figures_at(savings(), "versions.0.saving") == "0.318 ± 0.191, 0 remedial"
-    expect lines_of(ranking()) == ["1 on 1: 0.318 ± 0.191, 0 remedial, saves_time"]
+    expect figures_at(savings(), "versions.0.saving") == "0.318 ± 0.192, 0 remedial"
+    expect lines_of(ranking()) == ["1 on 1: 0.318 ± 0.192, 0 remedial, saves_time"]
   })
 }
 
@@ -1020,7 +1020,7 @@ test "the list can be made from one band alone" {
     add_three_bands()
     middle = admin().get("/exercises?experience=hours_50_to_249")
     expect middle.int_at("exercises.0.with_simulator.proficient") == 6
-    expect lines_of(middle) == ["1 on 1: 0.167 ± 0.201, 0 remedial, unclear"]
+    expect lines_of(middle) == ["1 on 1: 0.167 ± 0.204, 0 remedial, unclear"]
 
     top = admin().get("/exercises?experience=hours_250_and_up")
     expect top.int_at("exercises.0.with_simulator.proficient") == 4
@@ -1312,8 +1312,8 @@ test "on recent training alone, a version gets no credit for better teaching" {
   with_improved_school(usual_five, () => {
     for list in [ranking(), ranking_since("2024-01-01")] {
       expect lines_of(list) == [
-        "1 on 2: 0.889 ± 0.455, 0 remedial, saves_time",
-        "1 on 1: 0.056 ± 0.455, 0 remedial, unclear",
+        "1 on 2: 0.889 ± 0.684, 0 remedial, saves_time",
+        "1 on 1: 0.056 ± 0.684, 0 remedial, unclear",
       ]
     }
 
@@ -1335,7 +1335,7 @@ test "older students don't fill a recent group" {
   with_improved_school([80, 90, 100], () => {
     expect lines_of(ranking_since("2025-01-01")) == ["1 on 2: too_few, needs 2"]
     expect savings_since("2025-01-01").json_at("versions.1.saving") == "null"
-    expect figures_at(savings(), "versions.1.saving") == "0.987 ± 0.482, 0 remedial"
+    expect figures_at(savings(), "versions.1.saving") == "0.987 ± 0.692, 0 remedial"
   })
 }
 

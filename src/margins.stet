@@ -10,23 +10,45 @@ pub fn Spread.zero() -> Spread {
   Spread { numerator: Integer.from_int(0), denominator: Integer.from_int(1), degrees_of_freedom: 0 }
 }
 
+// A small group's minutes may be alike by luck, and then its own variance is too low. But it may
+// also really vary more than the other group, and then the pooled one is. So the larger V counts.
 pub fn Spread.new(practiced: Group, control: Group) -> Spread {
-  share_of(practiced, practiced.proficient).plus(share_of(control, practiced.proficient))
+  apart = share_of(practiced, practiced.proficient).plus(share_of(control, practiced.proficient))
+  together = pooled(practiced, control)
+  if apart.is_below(together) { together } else { apart }
+}
+
+// The group's variance, times size × (size − 1).
+fn scatter(group: Group) -> Integer {
+  Integer.from_i128(group.squared_aircraft_minutes)
+    .mul_int(group.proficient)
+    .sub(squared(group.aircraft_minutes))
 }
 
 // The minutes saved count each group's mean `students` times. So a group adds
-// students² × variance / size to V, where
-//   variance = (size × the sum of the squares − the sum²) / (size × (size − 1))
+// students² × variance / size to V.
 fn share_of(group: Group, students: Int) -> Spread {
   size = group.proficient
-  scatter = Integer.from_i128(group.squared_aircraft_minutes)
-    .mul_int(size)
-    .sub(squared(group.aircraft_minutes))
   Spread {
-    numerator: squared(students).mul(scatter),
+    numerator: squared(students).mul(scatter(group)),
     denominator: squared(size).mul_int(size - 1),
     degrees_of_freedom: size - 1,
   }
+}
+
+// With one variance p for both groups, V = p × n × (n + m) / m, where
+//   p = (m × the first group's scatter + n × the second's) / (n × m × (n + m − 2))
+fn pooled(practiced: Group, control: Group) -> Spread {
+  (n, m) = (practiced.proficient, control.proficient)
+  Spread {
+    numerator: scatter(practiced).mul_int(m).add(scatter(control).mul_int(n)).mul_int(n + m),
+    denominator: squared(m).mul_int(n + m - 2),
+    degrees_of_freedom: n + m - 2,
+  }
+}
+
+fn Spread.is_below(self, other: Spread) -> Bool {
+  @numerator.mul(other.denominator).compare(other.numerator.mul(@denominator)) < 0
 }
 
 pub fn Spread.plus(self, other: Spread) -> Spread {

@@ -47,6 +47,11 @@ test "a margin agrees with the plain model, for one band or several, and minutes
   }
 
   simulator_minutes = 2 + rng.below(10.pow(simulator_digits))
-  expect spread.margin_in_thousandths(simulator_minutes)
-    == model.margin(bands, simulator_minutes).units
+  margin = spread.margin_in_thousandths(simulator_minutes)
+  expect margin == model.margin(bands, simulator_minutes).units
+
+  // Pooling never narrows a margin, and leaves those of equal groups alone.
+  unpooled = model.margin(bands, simulator_minutes, may_pool: false).units
+  expect margin >= unpooled
+  if bands.all(band => band.practiced.size == band.control.size) { expect margin == unpooled }
 }

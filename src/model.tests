@@ -165,13 +165,20 @@ fn variance(minutes: [Int]) -> Fraction {
 // The aircraft minutes of each proficient student in a band's two groups.
 pub data Flown { practiced: List<Int>, control: List<Int> }
 
-pub fn margin(compared: [Flown], simulator_minutes: Int) -> Thousandths {
+fn Flown.v(self, may_pool: Bool) -> Fraction {
+  (n, m) = (@practiced.size, @control.size)
+  (s, c) = (variance(@practiced), variance(@control))
+  p = s.times(fraction(n - 1, 1)).plus(c.times(fraction(m - 1, 1))).times(fraction(1, n + m - 2))
+  first = s.times(fraction(n, 1)).plus(c.times(fraction(n * n, m)))
+  second = p.times(fraction(n, 1)).plus(p.times(fraction(n * n, m)))
+  if may_pool and first.is_at_most(second) { second } else { first }
+}
+
+pub fn margin(compared: [Flown], simulator_minutes: Int, may_pool: Bool = true) -> Thousandths {
   var v = fraction(0, 1), d = 0
   for band in compared {
-    (n, m) = (band.practiced.size, band.control.size)
-    v = v.plus(variance(band.practiced).times(fraction(n, 1)))
-    v = v.plus(variance(band.control).times(fraction(n * n, m)))
-    d += n + m - 2
+    v = v.plus(band.v(may_pool))
+    d += band.practiced.size + band.control.size - 2
   }
 
   // Digit by digit, find the largest figure that's at most half a thousandth over the margin.

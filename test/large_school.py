@@ -121,9 +121,10 @@ def check_huge_margin():
             "minutes": 1440, "grade": 4,
         })
 
-    # No other group's minutes vary.
+    # No other group's minutes vary. This one is the larger of its two, so pooling gives a larger V.
     control = [430] * 2500 + [1440 * 50004]
-    v, d = 2500 * 2500 * variance(control) / 2501, 20001 - 8
+    p = 2500 * variance(control) / (2500 + 2501 - 2)
+    v, d = 2500 * p + 2500 * 2500 * p / 2501, 20001 - 8
     saving = timed("GET", "/maneuvers/1/savings")["versions"][0]["saving"]
     assert saving["margin"] == round(2 * d / (d - 1) * v**0.5 / 200000, 3)
     assert [each["saving"] for each in timed("GET", "/exercises")["exercises"]] == [saving]
