@@ -1266,6 +1266,53 @@ test "a lucky band takes its wider margin before the bands are added up" {
   })
 }
 
+const passes = Flight { day: 0, minutes: 60, grade: 4 }
+const flunks = Flight { day: 0, minutes: 60, grade: 2 }
+
+// One of the counts in version 1's saving.
+fn count_of(field: Str) -> Int { savings().int_at("versions.0.saving.{field}") }
+
+test "a useless version doesn't save time because its slower students moved on" {
+  with_one_pass_school(5, () => {
+    add_students(10, [passes])
+    add_students(10, [flunks, passes])
+    add_students(10, [hour_on(1), passes])
+    add_students(10, [hour_on(1), flunks, hour_on(2), passes])
+    expect first_exercise() == "0.500 ± 0.339, 0 remedial, unclear"
+    expect count_of("students") == 10 and count_of("moved_on") == 10
+  })
+}
+
+test "a version saves time until a quarter as many have moved on as have stayed" {
+  with_one_pass_school(5, () => {
+    add_students(8, [hour_on(1), pass_in(70)])
+    add_students(12, [pass_in(100)])
+    add_students(1, [hour_on(1), hour_on(2), passes])
+    expect first_exercise() == "0.500 ± 0.000, 0 remedial, saves_time"
+    expect count_of("moved_on") == 1
+
+    before = savings().json_at("versions.0.saving")
+    others: List<(Int, List<Flight>)> = [
+      (0, [hour_on(2), hour_on(1), passes]),   // They began on the other version.
+      (0, [hour_on(1), hour_on(2), flunks]),   // They're still learning.
+      (50, [hour_on(1), hour_on(2), passes]),  // Their band has no saving.
+    ]
+
+    for (prior_hours, flights) in others {
+      add_students(1, flights, prior_hours)
+      expect savings().json_at("versions.0.saving") == before
+    }
+
+    expect post_attempt(admin(), 1, hour_on(2)).status() == 201  // That's after their run.
+    expect savings().json_at("versions.0.saving") == before
+    expect first_exercise() == "0.500 ± 0.000, 0 remedial, saves_time"
+
+    add_students(1, [hour_on(1), hour_on(2), passes])
+    expect first_exercise() == "0.500 ± 0.000, 0 remedial, unclear"
+    expect count_of("moved_on") == 2
+  })
+}
+
 // ## Recent training
 
 const old_year = 2024
