@@ -128,6 +128,12 @@ pub spec fn Training.is_in(self, practice: Practice, band: Experience) -> Bool {
   @practice() == practice and band.covers(@prior_hours)
 }
 
+// Whether their first practice was on this version, and they also used another.
+spec fn Training.moved_on_from(self, version_id: Int) -> Bool {
+  used = @attempts.filter_map(each => each.simulator_version_id)
+  used.first() == some(version_id) and used.any(id => id != version_id)
+}
+
 spec fn is_outcome_of(outcome: Outcome, counted: Training, standard: Standard) -> Bool {
   outcome.experience.covers(counted.prior_hours)
     and outcome.practice == counted.practice()
@@ -144,6 +150,11 @@ pub spec fn graduates(counted: [Training], standard: Standard) -> [Training] {
 
 pub spec fn Cohort.proficient_in(self, practice: Practice, band: Experience) -> Int {
   graduates(@counted().filter(each => each.is_in(practice, band)), @standard).size
+}
+
+pub spec fn Cohort.moved_on_from(self, version_id: Int, band: Experience) -> Int {
+  graduates(@counted(), @standard)
+    .count(each => band.covers(each.prior_hours) and each.moved_on_from(version_id))
 }
 
 spec fn is_group_of(group: Group, members: [Training], standard: Standard) -> Bool {

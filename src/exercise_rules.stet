@@ -39,11 +39,46 @@ spec fn has_full_groups(
   experience: Experience?,
   minimum: GroupSize,
 ) -> Bool {
-  Experience.all.any(band => {
-    (experience is none or experience == some(band))
-      and cohort.proficient_in(:one_version(version.id.value), band) >= minimum
-      and cohort.proficient_in(:no_simulator, band) >= minimum
-  })
+  Experience.all.any(band => is_compared(band, cohort, version, experience, minimum))
+}
+
+// Whether the band was asked for, and has enough proficient students on both sides.
+spec fn is_compared(
+  band: Experience,
+  cohort: Cohort,
+  version: SimulatorVersion,
+  experience: Experience?,
+  minimum: GroupSize,
+) -> Bool {
+  (experience is none or experience == some(band))
+    and cohort.proficient_in(:one_version(version.id.value), band) >= minimum
+    and cohort.proficient_in(:no_simulator, band) >= minimum
+}
+
+// However the students are grouped, no version is praised on a figure that many of its own students
+// are missing from. In the bands that are compared, over four stayed for each one who moved on.
+pub proof fn praise_needs_students_who_stayed(
+  logbook: Logbook,
+  versions: [SimulatorVersion],
+  experience: Experience?,
+  minimum: GroupSize,
+) {
+  claim every entry in exercises_of(logbook, versions, experience, minimum) {
+    if entry.verdict is :saves_time {
+      few_moved_on(logbook.cohort, entry.version, experience, minimum)
+    }
+  }
+}
+
+spec fn few_moved_on(
+  cohort: Cohort,
+  version: SimulatorVersion,
+  experience: Experience?,
+  minimum: GroupSize,
+) -> Bool {
+  bands = Experience.all.filter(band => is_compared(band, cohort, version, experience, minimum))
+  bands.sum(band => cohort.proficient_in(:one_version(version.id.value), band))
+    > 4 * bands.sum(band => cohort.moved_on_from(version.id.value, band))
 }
 
 // Whether the minutes saved per simulator minute may really be this. With no saving, they may be
