@@ -32,11 +32,13 @@
     range is on that side of zero.
 13. The list of exercises agrees with the maneuvers' reports for the same `since`, and all of it
     comes from the standards, attempts and prior hours of one moment.
-14. Students still learning, and whatever is logged after a student's run, never move a margin, a
-    remedial count or a verdict.
+14. Students still learning, and attempts that start after a student's run, never move a margin, a
+    count in a saving or a verdict.
 15. With `since`, no group, headcount or figure rests on training from before 00:00:00 UTC on that
     day. Without it, no training is left out for its age.
 16. No margin is narrower than each group's own variance would make it. Pooling only widens one.
+17. No exercise is said to save time if a quarter as many of its students moved on to another version
+    as stayed, or more.
 
 ## Other rules
 

@@ -51,7 +51,7 @@ The last reply, which Bo's token also gets, has this under `versions[0].saving`:
 
     {"students":5,"simulator_minutes":300,"aircraft_minutes":350,
      "aircraft_minutes_saved":150.000,"saved_per_simulator_minute":0.500,
-     "margin":0.000,"remedial_students":0}
+     "margin":0.000,"remedial_students":0,"moved_on":0}
 
 ## Routes
 
@@ -138,6 +138,9 @@ that have a saving.
 `remedial_students` counts the saving's `students` who had a failing aircraft grade at the maneuver
 before their first simulator attempt at it. They stay in all the figures.
 
+`moved_on` counts the proficient students whose first practice at the maneuver was on this version,
+and who also used another. They're in neither group.
+
 Each group also has a count of those `still_learning`, and `several_versions` counts the students who
 used more than one. Look at these before you trust a saving: if one group has many still learning,
 only its quicker students are in the figure. Students aren't assigned to groups at random, so a
@@ -158,7 +161,7 @@ An exercise is one maneuver on one version. `GET /exercises` has an entry for ea
        "with_simulator":{"proficient":5,"still_learning":0},
        "saving":{"students":5,"simulator_minutes":300,"aircraft_minutes":350,
          "aircraft_minutes_saved":150.000,"saved_per_simulator_minute":0.500,
-         "margin":0.000,"remedial_students":0},
+         "margin":0.000,"remedial_students":0,"moved_on":0},
        "verdict":"saves_time","students_needed":0}]}
 
 An entry's first four fields are as in the maneuver's report. Its `verdict` goes by the rounded
@@ -167,7 +170,7 @@ figures. The low end is `saved_per_simulator_minute` minus `margin`, and the hig
 | Verdict | When |
 |-|-|
 | `too_few` | There's no saving |
-| `saves_time` | The low end is above zero |
+| `saves_time` | The low end is above zero, and `moved_on` is under a quarter of `students` |
 | `costs_time` | The high end is below zero, and fewer than a quarter of its `students` are remedial |
 | `unclear` | Anything else |
 

@@ -144,13 +144,15 @@ fn verdict_on(measured: Saving?) -> Verdict {
   claim (result is :too_few) == (measured is none)
   claim if measured is some(shown) {
     (ratio, margin) = (shown.saved_per_simulator_minute.units, shown.margin.units)
-    (result is :saves_time) == (ratio > margin)
+    (result is :saves_time) == (ratio > margin and 4 * shown.moved_on < shown.students)
       and (result is :costs_time)
         == (-ratio > margin and 4 * shown.remedial_students < shown.students)
   }
 
   saving = measured else return :too_few
-  if saving.low_end() > 0 { return :saves_time }
+
+  // Those who moved on to another version may well have been this one's slower students.
+  if saving.low_end() > 0 and 4 * saving.moved_on < saving.students { return :saves_time }
 
   // Students who were sent to practice because they were failing would have flown longer anyway.
   is_seldom_remedial = 4 * saving.remedial_students < saving.students

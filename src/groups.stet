@@ -46,6 +46,7 @@ fn practice_of(version_ids: Set<Int>) -> Practice {
 pub type Outcome {
   pub readonly experience: Experience,
   pub readonly practice: Practice,
+  pub readonly moved_on_from: Int?,  // The first version that they used, if they used several.
   pub readonly is_proficient: Bool,
   pub readonly is_remedial: Bool,
   pub readonly aircraft_minutes: Int,
@@ -70,9 +71,14 @@ pub fn Outcome.new(prior_hours: PriorHours, progress: Progress) -> Outcome {
     }
   }
 
+  claim result.moved_on_from
+    == if result.practice is :several_versions { progress.first_version_id } else { none }
+
+  practice = practice_of(progress.simulator_version_ids)
   Outcome {
     experience: experience_of(prior_hours),
-    practice: practice_of(progress.simulator_version_ids),
+    practice,
+    moved_on_from: if practice is :several_versions { progress.first_version_id } else { none },
     is_proficient: progress.proficient_at is not none,
     is_remedial: progress.is_remedial,
     aircraft_minutes: progress.aircraft_minutes,
@@ -90,7 +96,14 @@ pub data Group {
   simulator_minutes: Int = 0,
 }
 
-pub type Groups { by_kind: Map<(Practice, Experience), Group> }
+// A band's proficient students who are in neither of a version's two groups, and whose absence may
+// tilt its saving.
+pub data LeftOut { moved_on: Int = 0 }
+
+pub type Groups {
+  by_kind: Map<(Practice, Experience), Group> = Map(),
+  moved_on: Map<(Int, Experience), Int> = Map(),  // By the version that they began on.
+}
   // Everyone who practiced did so for at least a minute, so a saving never divides by zero.
   claim every kind, group in @by_kind {
     kind.0 is :no_simulator or group.simulator_minutes >= group.proficient
@@ -102,14 +115,24 @@ pub fn Groups.get(self, practice: Practice, experience: Experience) -> Group {
   @by_kind.get((practice, experience)) else Group {}
 }
 
+pub fn Groups.left_out(self, version_id: Int, experience: Experience) -> LeftOut {
+  LeftOut { moved_on: @moved_on.get((version_id, experience)) else 0 }
+}
+
+pub spec fn Groups.same_left_out(self, other: Groups) -> Bool {
+  every id: Int {
+    every band: Experience { @left_out(id, band) == other.left_out(id, band) }
+  }
+}
+
 pub spec fn Groups.same_as(self, other: Groups) -> Bool {
-  every practice: Practice {
+  @same_left_out(other) and every practice: Practice {
     every band: Experience { @get(practice, band) == other.get(practice, band) }
   }
 }
 
 pub spec fn Groups.same_but_for_learners(self, other: Groups) -> Bool {
-  every practice: Practice {
+  @same_left_out(other) and every practice: Practice {
     every band: Experience {
       Group { ..@get(practice, band), still_learning: 0 }
         == Group { ..other.get(practice, band), still_learning: 0 }
@@ -164,7 +187,7 @@ pub fn tally(outcomes: [Outcome]) -> Groups {
     }
   }
 
-  var groups = Groups { by_kind: Map() }
+  var groups = Groups {}
   for at, outcome in outcomes {
     invariant every practice: Practice {
       every experience: Experience {
@@ -179,6 +202,7 @@ pub fn tally(outcomes: [Outcome]) -> Groups {
       group.aircraft_minutes += outcome.aircraft_minutes
       group.squared_aircraft_minutes += i128(outcome.aircraft_minutes) * outcome.aircraft_minutes
       group.simulator_minutes += outcome.simulator_minutes
+      if outcome.moved_on_from is some(id) { groups.moved_on.increment((id, outcome.experience)) }
     } else {
       group.still_learning += 1
     }

@@ -787,7 +787,7 @@ test "a builder gets the aircraft minutes saved per simulator minute, for each v
     expect report.json_at("versions.0.saving")
       == `{"students":2,"simulator_minutes":60,"aircraft_minutes":170,`
         + `"aircraft_minutes_saved":30.000,"saved_per_simulator_minute":0.500,`
-        + `"margin":1.491,"remedial_students":0}`
+        + `"margin":1.491,"remedial_students":0,"moved_on":0}`
     expect report.json_at("versions.1.saving.saved_per_simulator_minute") == "-0.333"
     expect bo.get("/maneuvers/2/savings").status() == 404
     expect anonymous().get("/maneuvers/1/savings").status() == 401
@@ -1156,7 +1156,7 @@ test "every role gets the same list, which has no student's name" {
           + `"version":{"id":1,"name":"v1"},"with_simulator":{"proficient":5,"still_learning":0},`
           + `"saving":{"students":5,"simulator_minutes":300,"aircraft_minutes":350,`
           + `"aircraft_minutes_saved":150.000,"saved_per_simulator_minute":0.500,`
-          + `"margin":0.381,"remedial_students":0},"verdict":"saves_time","students_needed":0}]}`
+          + `"margin":0.381,"remedial_students":0,"moved_on":0},"verdict":"saves_time","students_needed":0}]}`
     }
 
     expect admin().delete("/accounts/2/token").status() == 204
@@ -1642,6 +1642,7 @@ test "they agree on a school that has a saving in all four bands" {
       expect savings().int_at("versions.0.by_experience.{band}.saving.students") >= 3
     }
 
+    expect count_of("moved_on") > 0
     recent = savings_since("2027-01-02").int_at("versions.0.saving.students")
     expect 3 <= recent < savings().int_at("versions.0.saving.students")
   })

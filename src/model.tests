@@ -72,6 +72,11 @@ fn Course.versions(self) -> List<Int> {
   [1, 2].filter(version => @flights.any(each => each.version == version))
 }
 
+fn Course.moved_on_from(self, version: Int) -> Bool {
+  @flights.first_where(each => each.version is not none)?.version == version
+    and @versions().size > 1
+}
+
 fn Course.minutes_on(self, version: Int?) -> Int {
   @flights.filter(each => each.version == version).sum(each => each.minutes)
 }
@@ -202,13 +207,16 @@ data Saving {
   saved_per_simulator_minute: Thousandths = 0,
   margin: Thousandths = 0,
   remedial_students: Int = 0,
+  moved_on: Int = 0,
   compared: List<Flown> = [],
 }
 
 Saving is Json { skip compared }
 
 // Adds one band's proficient students to a saving.
-fn Saving.plus(self, practiced: [Course], control: [Course], version: Int) -> Saving {
+fn Saving.plus(self, proficient: [Course], version: Int) -> Saving {
+  practiced = proficient.filter(each => each.versions() == [version])
+  control = proficient.filter(each => each.versions().is_empty())
   flown = practiced.sum(each => each.minutes_on(none))
   usual = control.sum(each => each.minutes_on(none))
   saved = @aircraft_minutes_saved.units
@@ -230,6 +238,7 @@ fn Saving.plus(self, practiced: [Course], control: [Course], version: Int) -> Sa
     saved_per_simulator_minute: Thousandths.units(rounded(saved, simulator_minutes)),
     margin: margin(compared, simulator_minutes),
     remedial_students: @remedial_students + practiced.count(each => each.is_remedial),
+    moved_on: @moved_on + proficient.count(each => each.moved_on_from(version)),
     compared,
   }
 }
@@ -278,20 +287,17 @@ fn School.version_entry(self, courses: [Course], id: Int) -> VersionEntry {
 
   for (experience, fewest, most) in bands {
     similar = courses.filter(each => fewest <= each.prior_hours <= most)
-    var practiced = similar.filter(each => each.versions() == [id])
-    var control = similar.filter(each => each.versions().is_empty())
     var band = BandEntry {
       experience,
-      with_simulator: headcount(practiced),
-      without_simulator: headcount(control),
+      with_simulator: headcount(similar.filter(each => each.versions() == [id])),
+      without_simulator: headcount(similar.filter(each => each.versions().is_empty())),
       saving: none,
     }
 
-    practiced.retain(each => each.is_proficient)
-    control.retain(each => each.is_proficient)
-    if min(practiced.size, control.size) >= @minimum {
-      band.saving = Saving {}.plus(practiced, control, id)
-      entry.saving = (entry.saving else Saving {}).plus(practiced, control, id)
+    if min(band.with_simulator.proficient, band.without_simulator.proficient) >= @minimum {
+      proficient = similar.filter(each => each.is_proficient)
+      band.saving = Saving {}.plus(proficient, id)
+      entry.saving = (entry.saving else Saving {}).plus(proficient, id)
     }
 
     entry.by_experience.push(band)
@@ -335,7 +341,7 @@ Exercise is Json { writes_null = true }
 fn Saving.low_end(self) -> Int { @saved_per_simulator_minute.units - @margin.units }
 
 fn Saving.verdict(self) -> Text {
-  if @low_end() > 0 { return "saves_time" }
+  if @low_end() > 0 and 100 * @moved_on / @students < 25 { return "saves_time" }
   if @saved_per_simulator_minute + @margin >= 0 { return "unclear" }
   if 100 * @remedial_students / @students < 25 { "costs_time" } else { "unclear" }
 }

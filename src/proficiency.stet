@@ -20,6 +20,7 @@ pub type Progress {
   pub readonly aircraft_minutes: Int,
   pub readonly simulator_minutes: Int,
   pub readonly simulator_version_ids: Set<Int>,
+  pub readonly first_version_id: Int?,
   pub readonly is_remedial: Bool,
 }
   claim @simulator_version_ids.is_empty() or @simulator_minutes >= 1
@@ -133,6 +134,7 @@ pub fn assess(attempts: [Attempt], standard: Standard) -> Progress {
   // Both cases at once, for the proofs that build on this one.
   spec counting = until_proficient(attempts, standard)
   claim adds_up(result, counting)
+  claim result.first_version_id == counting.filter_map(each => each.simulator_version_id).first()
   claim result.is_remedial == failed_before_practice(counting, standard)
   claim result.proficient_at
     == if ends_with_run(counting, standard) { counting.last()?.started_at } else { none }
@@ -147,11 +149,13 @@ pub fn assess(attempts: [Attempt], standard: Standard) -> Progress {
   needed = attempts_to_proficiency(attempts, standard)
   counted = attempts[..needed else attempts.size]
   proof run_has_passes(attempts, counted.size, standard)
+  version_ids = counted.filter_map(each => each.simulator_version_id)
   Progress {
     proficient_at: needed.map(n => attempts[n - 1].started_at),
     aircraft_minutes: counted.sum(each => if each.is_in_aircraft() { each.minutes } else { 0 }),
     simulator_minutes: counted.sum(each => if each.is_in_aircraft() { 0 } else { each.minutes }),
-    simulator_version_ids: Set.of(counted.filter_map(each => each.simulator_version_id)),
+    simulator_version_ids: Set.of(version_ids),
+    first_version_id: version_ids.first(),
     is_remedial: is_remedial(counted, standard),
   }
 }

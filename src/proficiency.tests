@@ -48,6 +48,7 @@ test "nothing after the run counts, even a failing grade or another simulator" {
     aircraft_minutes: 25,
     simulator_minutes: 45,
     simulator_version_ids: Set.of([1]),
+    first_version_id: 1,
     is_remedial: false,
   }
 }

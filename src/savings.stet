@@ -1,6 +1,6 @@
 // Works out how much aircraft time a simulator version saved on one maneuver.
 import json { Json }
-import ./groups { Experience, Group, Groups }
+import ./groups { Experience, Group, Groups, LeftOut }
 import ./margins { Spread }
 
 // A group of one would give away that student's minutes.
@@ -18,6 +18,7 @@ pub data Saving {
   saved_per_simulator_minute: Figure,
   margin: Figure,  // How far chance may have moved `saved_per_simulator_minute`.
   remedial_students: Int,
+  moved_on: Int,  // They began on this version and also used another, so they aren't in `students`.
   spread: Spread = Spread.zero(),  // Margins can't be added up, so `combine` adds these.
 } where margin >= 0
 
@@ -47,9 +48,10 @@ spec fn has_right_ratio(saving: Saving) -> Bool {
 
 // Without the simulator, each of its students would be expected to fly the control group's mean.
 // The saving is that, less what they really flew.
-spec fn is_saving_of(saving: Saving, practiced: Group, control: Group) -> Bool {
+spec fn is_saving_of(saving: Saving, practiced: Group, control: Group, left_out: LeftOut) -> Bool {
   saving.students == practiced.proficient
     and saving.remedial_students == practiced.remedial
+    and saving.moved_on == left_out.moved_on
     and saving.simulator_minutes == practiced.simulator_minutes
     and saving.aircraft_minutes == practiced.aircraft_minutes
     and is_nearest(
@@ -61,10 +63,10 @@ spec fn is_saving_of(saving: Saving, practiced: Group, control: Group) -> Bool {
     and has_right_ratio(saving)
 }
 
-fn compare(practiced: Group, control: Group, minimum: GroupSize) -> Saving? {
+fn compare(practiced: Group, control: Group, left_out: LeftOut, minimum: GroupSize) -> Saving? {
   proved require practiced.simulator_minutes >= practiced.proficient
 
-  claim if result is some(saving) { is_saving_of(saving, practiced, control) }
+  claim if result is some(saving) { is_saving_of(saving, practiced, control, left_out) }
 
   if practiced.proficient < minimum or control.proficient < minimum { return none }
 
@@ -81,6 +83,7 @@ fn compare(practiced: Group, control: Group, minimum: GroupSize) -> Saving? {
     saved_per_simulator_minute: per_simulator_minute(saved, practiced.simulator_minutes),
     margin: Figure.units(spread.margin_in_thousandths(practiced.simulator_minutes)),
     remedial_students: practiced.remedial,
+    moved_on: left_out.moved_on,
     spread,
   }
 }
@@ -94,13 +97,15 @@ pub fn in_band(
 ) -> Saving? {
   spec practiced = all.get(:one_version(version_id), experience)
   spec control = all.get(:no_simulator, experience)
+  spec left_out = all.left_out(version_id, experience)
   claim (result is not none) == (practiced.proficient >= minimum and control.proficient >= minimum)
-  claim if result is some(saving) { is_saving_of(saving, practiced, control) }
+  claim if result is some(saving) { is_saving_of(saving, practiced, control, left_out) }
   claim if result is some(saving) { saving.simulator_minutes >= 1 }
 
   compare(
     all.get(:one_version(version_id), experience),
     all.get(:no_simulator, experience),
+    all.left_out(version_id, experience),
     minimum,
   )
 }
@@ -114,6 +119,7 @@ pub fn combine(bands: [Saving]) -> Saving? {
   claim if result is some(total) {
     total.students == bands.sum(band => band.students)
       and total.remedial_students == bands.sum(band => band.remedial_students)
+      and total.moved_on == bands.sum(band => band.moved_on)
       and total.simulator_minutes == bands.sum(band => band.simulator_minutes)
       and total.aircraft_minutes == bands.sum(band => band.aircraft_minutes)
       and total.aircraft_minutes_saved == bands.sum(band => band.aircraft_minutes_saved)
@@ -133,6 +139,7 @@ pub fn combine(bands: [Saving]) -> Saving? {
     saved_per_simulator_minute: per_simulator_minute(saved, simulator_minutes),
     margin: Figure.units(spread.margin_in_thousandths(simulator_minutes)),
     remedial_students: bands.sum(band => band.remedial_students),
+    moved_on: bands.sum(band => band.moved_on),
     spread,
   }
 }
@@ -164,6 +171,7 @@ pub proof fn learners_are_ignored(
   claim in_band(all, version_id, experience, minimum) == compare(
     Group { ..all.get(:one_version(version_id), experience), still_learning: 0 },
     Group { ..all.get(:no_simulator, experience), still_learning: 0 },
+    all.left_out(version_id, experience),
     minimum,
   )
 }

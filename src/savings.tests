@@ -8,7 +8,7 @@ fn group(proficient: Int, aircraft_minutes: Int, simulator_minutes: Int = 0) -> 
 }
 
 fn saving_of(practiced: Group, control: Group) -> Saving {
-  compare(practiced, control, 2) else panic("both groups are large enough")
+  compare(practiced, control, LeftOut {}, 2) else panic("both groups are large enough")
 }
 
 test "flying 70 minutes in place of 100, after 60 in a simulator, saves half a minute for each" {
@@ -21,6 +21,7 @@ test "flying 70 minutes in place of 100, after 60 in a simulator, saves half a m
     saved_per_simulator_minute: 0.5,
     margin: 0,
     remedial_students: 0,
+    moved_on: 0,
     spread: saving.spread,
   }
 }
@@ -31,9 +32,11 @@ test "a simulator that slows students down has a negative saving" {
 }
 
 test "both groups have to reach the minimum, and those still learning don't help" {
-  expect compare(group(5, 50, 50), group(5, 90), 5) is not none
-  expect compare(Group { ..group(4, 40, 40), still_learning: 9 }, group(50, 900), 5) is none
-  expect compare(group(50, 500, 500), Group { ..group(4, 90), still_learning: 9 }, 5) is none
+  expect compare(group(5, 50, 50), group(5, 90), LeftOut {}, 5) is not none
+  expect compare(Group { ..group(4, 40, 40), still_learning: 9 }, group(50, 900), LeftOut {}, 5)
+    is none
+  expect compare(group(50, 500, 500), Group { ..group(4, 90), still_learning: 9 }, LeftOut {}, 5)
+    is none
 }
 
 test "a simulator gets no credit for attracting experienced students" {
