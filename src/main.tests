@@ -1272,6 +1272,11 @@ const flunks = Flight { day: 0, minutes: 60, grade: 2 }
 // One of the counts in version 1's saving.
 fn count_of(field: Str) -> Int { savings().int_at("versions.0.saving.{field}") }
 
+fn counts() -> Text {
+  "compared with {count_of("compared_with")}, {count_of("moved_on")} moved on, "
+    + "{count_of("remedial_elsewhere")} remedial elsewhere"
+}
+
 test "a useless version doesn't save time because its slower students moved on" {
   with_one_pass_school(5, () => {
     add_students(10, [passes])
@@ -1310,6 +1315,47 @@ test "a version saves time until a quarter as many have moved on as have stayed"
     add_students(1, [hour_on(1), hour_on(2), passes])
     expect first_exercise() == "0.500 ± 0.000, 0 remedial, unclear"
     expect count_of("moved_on") == 2
+  })
+}
+
+test "remedial practice on one version doesn't make another cost time" {
+  with_one_pass_school(5, () => {
+    add_students(10, [passes])
+    add_students(10, [flunks, hour_on(2), passes])
+    add_students(10, [hour_on(1), passes])
+    add_students(10, [hour_on(1), flunks, passes])
+    expect first_exercise() == "-0.500 ± 0.339, 0 remedial, unclear"
+    expect counts() == "compared with 10, 0 moved on, 10 remedial elsewhere"
+    expect lines_of(ranking())[1] == "1 on 2: -1.000 ± 0.000, 10 remedial, unclear"
+    expect savings().int_at("versions.1.saving.remedial_elsewhere") == 0
+  })
+}
+
+test "a version costs time until those remedial elsewhere are a quarter of its comparison group" {
+  with_one_pass_school(5, () => {
+    add_students(12, [pass_in(70)])
+    add_students(8, [hour_on(1), pass_in(100)])
+    add_students(1, [flunks, hour_on(2), passes])
+    add_students(1, [flunks, hour_on(2), hour_on(1), passes])
+    expect first_exercise() == "-0.500 ± 0.000, 0 remedial, costs_time"
+    expect counts() == "compared with 12, 0 moved on, 2 remedial elsewhere"
+
+    before = savings().json_at("versions.0.saving")
+    others: List<(Int, List<Flight>)> = [
+      (0, [hour_on(2), flunks, passes]),   // They practiced before they failed.
+      (0, [flunks, hour_on(2)]),           // They're still learning.
+      (50, [flunks, hour_on(2), passes]),  // Their band has no saving.
+    ]
+
+    for (prior_hours, flights) in others {
+      add_students(1, flights, prior_hours)
+      expect savings().json_at("versions.0.saving") == before
+      expect first_exercise() == "-0.500 ± 0.000, 0 remedial, costs_time"
+    }
+
+    add_students(1, [flunks, hour_on(1), hour_on(2), passes])
+    expect first_exercise() == "-0.500 ± 0.000, 0 remedial, unclear"
+    expect counts() == "compared with 12, 1 moved on, 3 remedial elsewhere"
   })
 }
 
