@@ -134,6 +134,11 @@ spec fn Training.moved_on_from(self, version_id: Int) -> Bool {
   used.first() == some(version_id) and used.any(id => id != version_id)
 }
 
+// Whether their practice was remedial, and was on another version alone or on several.
+spec fn Training.is_remedial_elsewhere(self, version_id: Int, standard: Standard) -> Bool {
+  failed_before_practice(@attempts, standard) and @practice() != :one_version(version_id)
+}
+
 spec fn is_outcome_of(outcome: Outcome, counted: Training, standard: Standard) -> Bool {
   outcome.experience.covers(counted.prior_hours)
     and outcome.practice == counted.practice()
@@ -155,6 +160,12 @@ pub spec fn Cohort.proficient_in(self, practice: Practice, band: Experience) -> 
 pub spec fn Cohort.moved_on_from(self, version_id: Int, band: Experience) -> Int {
   graduates(@counted(), @standard)
     .count(each => band.covers(each.prior_hours) and each.moved_on_from(version_id))
+}
+
+pub spec fn Cohort.remedial_elsewhere(self, version_id: Int, band: Experience) -> Int {
+  graduates(@counted(), @standard).count(
+    each => band.covers(each.prior_hours) and each.is_remedial_elsewhere(version_id, @standard)
+  )
 }
 
 spec fn is_group_of(group: Group, members: [Training], standard: Standard) -> Bool {

@@ -81,6 +81,33 @@ spec fn few_moved_on(
     > 4 * bands.sum(band => cohort.moved_on_from(version.id.value, band))
 }
 
+// Nor is one condemned against a comparison group that many of its strugglers are missing from. In
+// those bands, over four used no simulator for each one who was sent to another for remedial
+// practice.
+pub proof fn blame_needs_a_fair_comparison(
+  logbook: Logbook,
+  versions: [SimulatorVersion],
+  experience: Experience?,
+  minimum: GroupSize,
+) {
+  claim every entry in exercises_of(logbook, versions, experience, minimum) {
+    if entry.verdict is :costs_time {
+      few_remedial_elsewhere(logbook.cohort, entry.version, experience, minimum)
+    }
+  }
+}
+
+spec fn few_remedial_elsewhere(
+  cohort: Cohort,
+  version: SimulatorVersion,
+  experience: Experience?,
+  minimum: GroupSize,
+) -> Bool {
+  bands = Experience.all.filter(band => is_compared(band, cohort, version, experience, minimum))
+  bands.sum(band => cohort.proficient_in(:no_simulator, band))
+    > 4 * bands.sum(band => cohort.remedial_elsewhere(version.id.value, band))
+}
+
 // Whether the minutes saved per simulator minute may really be this. With no saving, they may be
 // anything.
 spec fn may_be(measured: Saving?, thousandths: Int) -> Bool {
