@@ -39,6 +39,8 @@
 16. No margin is narrower than each group's own variance would make it. Pooling only widens one.
 17. No exercise is said to save time if a quarter as many of its students moved on to another version
     as stayed, or more.
+18. No exercise is said to cost time if a quarter as many students had remedial practice elsewhere as
+    are in its comparison group, or more.
 
 ## Other rules
 

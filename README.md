@@ -51,7 +51,7 @@ The last reply, which Bo's token also gets, has this under `versions[0].saving`:
 
     {"students":5,"simulator_minutes":300,"aircraft_minutes":350,
      "aircraft_minutes_saved":150.000,"saved_per_simulator_minute":0.500,
-     "margin":0.000,"remedial_students":0,"moved_on":0}
+     "margin":0.000,"remedial_students":0,"moved_on":0,"compared_with":5,"remedial_elsewhere":0}
 
 ## Routes
 
@@ -138,8 +138,15 @@ that have a saving.
 `remedial_students` counts the saving's `students` who had a failing aircraft grade at the maneuver
 before their first simulator attempt at it. They stay in all the figures.
 
-`moved_on` counts the proficient students whose first practice at the maneuver was on this version,
-and who also used another. They're in neither group.
+`compared_with` is the saving's number of proficient students with no simulator. Two more counts show
+proficient students who are in neither group, and whose absence may tilt it:
+
+- `moved_on`: their first practice at the maneuver was on this version, and they also used another.
+- `remedial_elsewhere`: they failed in an aircraft before their first practice at the maneuver, and
+  used another version alone, or several versions.
+
+A student can be in both. A band's saving counts that band's students, and a version's adds up the
+bands that have a saving.
 
 Each group also has a count of those `still_learning`, and `several_versions` counts the students who
 used more than one. Look at these before you trust a saving: if one group has many still learning,
@@ -148,7 +155,9 @@ saving doesn't by itself show that the simulator caused it.
 
 **Reports are live, with exact headcounts.** A builder who compares two readings, from before and
 after a student becomes proficient, can work out that one unnamed student's minutes. In very small
-groups, a margin also narrows down what each unnamed student flew.
+groups, a margin also narrows down what each unnamed student flew. `moved_on` and
+`remedial_elsewhere` are exact too, with no minimum, so they can show what one unnamed student did:
+which version they began on, or that they failed a flight before they practiced.
 
 ## Reading the list of exercises
 
@@ -161,7 +170,7 @@ An exercise is one maneuver on one version. `GET /exercises` has an entry for ea
        "with_simulator":{"proficient":5,"still_learning":0},
        "saving":{"students":5,"simulator_minutes":300,"aircraft_minutes":350,
          "aircraft_minutes_saved":150.000,"saved_per_simulator_minute":0.500,
-         "margin":0.000,"remedial_students":0,"moved_on":0},
+         "margin":0.000,"remedial_students":0,"moved_on":0,"compared_with":5,"remedial_elsewhere":0},
        "verdict":"saves_time","students_needed":0}]}
 
 An entry's first four fields are as in the maneuver's report. Its `verdict` goes by the rounded
@@ -171,7 +180,7 @@ figures. The low end is `saved_per_simulator_minute` minus `margin`, and the hig
 |-|-|
 | `too_few` | There's no saving |
 | `saves_time` | The low end is above zero, and `moved_on` is under a quarter of `students` |
-| `costs_time` | The high end is below zero, and fewer than a quarter of its `students` are remedial |
+| `costs_time` | The high end is below zero, `remedial_students` is under a quarter of `students`, and `remedial_elsewhere` is under a quarter of `compared_with` |
 | `unclear` | Anything else |
 
 `students_needed` is the fewest further proficient students, in the two groups together, that would
@@ -191,6 +200,8 @@ With `?experience=` and one of `hours_0_to_9`, `hours_10_to_49`, `hours_50_to_24
   students in each group, and minutes that come in whole lessons, it can be one in eight.
 - Remedial practice understates a saving, since those students were struggling already. A helpful
   simulator that goes only to them can look harmful.
+- Fewer than a quarter can still tilt a verdict, whether they moved on, or had remedial practice here
+  or elsewhere. Look at those counts whenever they aren't zero.
 
 ## Comparing only recent training
 

@@ -146,7 +146,9 @@ fn verdict_on(measured: Saving?) -> Verdict {
     (ratio, margin) = (shown.saved_per_simulator_minute.units, shown.margin.units)
     (result is :saves_time) == (ratio > margin and 4 * shown.moved_on < shown.students)
       and (result is :costs_time)
-        == (-ratio > margin and 4 * shown.remedial_students < shown.students)
+        == (-ratio > margin
+          and 4 * shown.remedial_students < shown.students
+          and 4 * shown.remedial_elsewhere < shown.compared_with)
   }
 
   saving = measured else return :too_few
@@ -155,7 +157,9 @@ fn verdict_on(measured: Saving?) -> Verdict {
   if saving.low_end() > 0 and 4 * saving.moved_on < saving.students { return :saves_time }
 
   // Students who were sent to practice because they were failing would have flown longer anyway.
+  // Those who were sent here slow this group down, and those sent elsewhere speed the other one up.
   is_seldom_remedial = 4 * saving.remedial_students < saving.students
+    and 4 * saving.remedial_elsewhere < saving.compared_with
   if saving.high_end() < 0 and is_seldom_remedial { :costs_time } else { :unclear }
 }
 

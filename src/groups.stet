@@ -98,11 +98,13 @@ pub data Group {
 
 // A band's proficient students who are in neither of a version's two groups, and whose absence may
 // tilt its saving.
-pub data LeftOut { moved_on: Int = 0 }
+pub data LeftOut { moved_on: Int = 0, remedial_elsewhere: Int = 0 }
 
 pub type Groups {
   by_kind: Map<(Practice, Experience), Group> = Map(),
-  moved_on: Map<(Int, Experience), Int> = Map(),  // By the version that they began on.
+  // These count proficient students: by the version that they left, and whatever they used.
+  moved_on: Map<(Int, Experience), Int> = Map(),
+  remedial: Map<Experience, Int> = Map(),
 }
   // Everyone who practiced did so for at least a minute, so a saving never divides by zero.
   claim every kind, group in @by_kind {
@@ -116,7 +118,11 @@ pub fn Groups.get(self, practice: Practice, experience: Experience) -> Group {
 }
 
 pub fn Groups.left_out(self, version_id: Int, experience: Experience) -> LeftOut {
-  LeftOut { moved_on: @moved_on.get((version_id, experience)) else 0 }
+  remedial_here = @get(:one_version(version_id), experience).remedial
+  LeftOut {
+    moved_on: @moved_on.get((version_id, experience)) else 0,
+    remedial_elsewhere: (@remedial.get(experience) else 0) - remedial_here,
+  }
 }
 
 pub spec fn Groups.same_left_out(self, other: Groups) -> Bool {
@@ -202,6 +208,7 @@ pub fn tally(outcomes: [Outcome]) -> Groups {
       group.aircraft_minutes += outcome.aircraft_minutes
       group.squared_aircraft_minutes += i128(outcome.aircraft_minutes) * outcome.aircraft_minutes
       group.simulator_minutes += outcome.simulator_minutes
+      if outcome.is_remedial { groups.remedial.increment(outcome.experience) }
       if outcome.moved_on_from is some(id) { groups.moved_on.increment((id, outcome.experience)) }
     } else {
       group.still_learning += 1

@@ -787,7 +787,7 @@ test "a builder gets the aircraft minutes saved per simulator minute, for each v
     expect report.json_at("versions.0.saving")
       == `{"students":2,"simulator_minutes":60,"aircraft_minutes":170,`
         + `"aircraft_minutes_saved":30.000,"saved_per_simulator_minute":0.500,`
-        + `"margin":1.491,"remedial_students":0,"moved_on":0}`
+        + `"margin":1.491,"remedial_students":0,"moved_on":0,"compared_with":2,"remedial_elsewhere":0}`
     expect report.json_at("versions.1.saving.saved_per_simulator_minute") == "-0.333"
     expect bo.get("/maneuvers/2/savings").status() == 404
     expect anonymous().get("/maneuvers/1/savings").status() == 401
@@ -1156,7 +1156,8 @@ test "every role gets the same list, which has no student's name" {
           + `"version":{"id":1,"name":"v1"},"with_simulator":{"proficient":5,"still_learning":0},`
           + `"saving":{"students":5,"simulator_minutes":300,"aircraft_minutes":350,`
           + `"aircraft_minutes_saved":150.000,"saved_per_simulator_minute":0.500,`
-          + `"margin":0.381,"remedial_students":0,"moved_on":0},"verdict":"saves_time","students_needed":0}]}`
+          + `"margin":0.381,"remedial_students":0,"moved_on":0,"compared_with":5,`
+          + `"remedial_elsewhere":0},"verdict":"saves_time","students_needed":0}]}`
     }
 
     expect admin().delete("/accounts/2/token").status() == 204
@@ -1232,6 +1233,14 @@ fn first_exercise() -> Text {
   "{figures_at(list, "{at}.saving")}, {list.text_at("{at}.verdict")}"
 }
 
+// One of the counts in version 1's saving.
+fn count_of(field: Str) -> Int { savings().int_at("versions.0.saving.{field}") }
+
+fn counts() -> Text {
+  "compared with {count_of("compared_with")}, {count_of("moved_on")} moved on, "
+    + "{count_of("remedial_elsewhere")} remedial elsewhere"
+}
+
 // Seven in ten of a hundred students need one lesson, and so do all of the other five.
 fn add_lucky_school(hundred_begin_with: [Flight], five_begin_with: [Flight]) {
   add_students(70, hundred_begin_with + [pass_in(60)])
@@ -1243,6 +1252,7 @@ test "five lucky students don't make a version save time" {
   with_one_pass_school(5, () => {
     add_lucky_school([], [hour_on(1)])
     expect first_exercise() == "0.300 ± 0.418, 0 remedial, unclear"
+    expect counts() == "compared with 100, 0 moved on, 0 remedial elsewhere"
   })
 }
 
@@ -1250,6 +1260,7 @@ test "five lucky students with no simulator don't make a version cost time" {
   with_one_pass_school(5, () => {
     add_lucky_school([hour_on(1)], [])
     expect first_exercise() == "-0.300 ± 0.418, 0 remedial, unclear"
+    expect counts() == "compared with 5, 0 moved on, 0 remedial elsewhere"
   })
 }
 
@@ -1262,20 +1273,14 @@ test "a lucky band takes its wider margin before the bands are added up" {
 
     add_group([hour_on(1)], [30, 50, 70, 90, 110], prior_hours: 50)
     expect figures_at(savings(), "versions.0.by_experience.2.saving") == "0.500 ± 0.493, 0 remedial"
+    expect savings().int_at("versions.0.by_experience.2.saving.compared_with") == 20
     expect first_exercise() == "0.400 ± 0.316, 0 remedial, saves_time"
+    expect counts() == "compared with 120, 0 moved on, 0 remedial elsewhere"
   })
 }
 
 const passes = Flight { day: 0, minutes: 60, grade: 4 }
 const flunks = Flight { day: 0, minutes: 60, grade: 2 }
-
-// One of the counts in version 1's saving.
-fn count_of(field: Str) -> Int { savings().int_at("versions.0.saving.{field}") }
-
-fn counts() -> Text {
-  "compared with {count_of("compared_with")}, {count_of("moved_on")} moved on, "
-    + "{count_of("remedial_elsewhere")} remedial elsewhere"
-}
 
 test "a useless version doesn't save time because its slower students moved on" {
   with_one_pass_school(5, () => {
@@ -1284,7 +1289,8 @@ test "a useless version doesn't save time because its slower students moved on" 
     add_students(10, [hour_on(1), passes])
     add_students(10, [hour_on(1), flunks, hour_on(2), passes])
     expect first_exercise() == "0.500 ± 0.339, 0 remedial, unclear"
-    expect count_of("students") == 10 and count_of("moved_on") == 10
+    expect count_of("students") == 10
+    expect counts() == "compared with 20, 10 moved on, 0 remedial elsewhere"
   })
 }
 
@@ -1294,7 +1300,7 @@ test "a version saves time until a quarter as many have moved on as have stayed"
     add_students(12, [pass_in(100)])
     add_students(1, [hour_on(1), hour_on(2), passes])
     expect first_exercise() == "0.500 ± 0.000, 0 remedial, saves_time"
-    expect count_of("moved_on") == 1
+    expect counts() == "compared with 12, 1 moved on, 0 remedial elsewhere"
 
     before = savings().json_at("versions.0.saving")
     others: List<(Int, List<Flight>)> = [
@@ -1314,7 +1320,7 @@ test "a version saves time until a quarter as many have moved on as have stayed"
 
     add_students(1, [hour_on(1), hour_on(2), passes])
     expect first_exercise() == "0.500 ± 0.000, 0 remedial, unclear"
-    expect count_of("moved_on") == 2
+    expect counts() == "compared with 12, 2 moved on, 0 remedial elsewhere"
   })
 }
 
@@ -1356,6 +1362,18 @@ test "a version costs time until those remedial elsewhere are a quarter of its c
     add_students(1, [flunks, hour_on(1), hour_on(2), passes])
     expect first_exercise() == "-0.500 ± 0.000, 0 remedial, unclear"
     expect counts() == "compared with 12, 1 moved on, 3 remedial elsewhere"
+  })
+}
+
+test "a student of three versions moved on from just the first, and is remedial elsewhere for all" {
+  with_one_pass_school(2, () => {
+    add_students(2, [passes])
+    for version in 1..=4 { add_students(2, [hour_on(version), passes]) }
+    add_students(1, [flunks, hour_on(2), hour_on(3), hour_on(1), hour_on(2), passes])
+    for i, moved_on in [0, 1, 0, 0] {
+      expect savings().int_at("versions.{i}.saving.moved_on") == moved_on
+      expect savings().int_at("versions.{i}.saving.remedial_elsewhere") == 1
+    }
   })
 }
 
@@ -1594,6 +1612,28 @@ fn log_at_random(edit rng: random.Rng, edit student: model.Student, maneuver: In
   }
 }
 
+// The flights above seldom make a student who leaves a group. These begin with any mix of failures
+// and versions, and most go on to pass.
+fn add_strugglers(seed: u64, edit school: School, bands: [Int]) {
+  var rng = random.new(seed)
+  for _ in 0..2 * bands.size {
+    prior_hours = draw_hours(edit rng, bands)
+    var student = model.Student { id: enroll(admin(), prior_hours), prior_hours }
+    first_day = rng.below(4)
+    for n in 0..6 {
+      flight = Flight {
+        day: first_day + n,
+        version: if n < 3 { [none, some(1), some(2)][rng.below(3)] } else { none },
+        grade: if n < 3 or rng.below(8) == 0 { 0 } else { 100 },
+      }
+
+      student.flights_by_id[post_attempt(admin(), student.id, flight).int_at("id")] = flight
+    }
+
+    school.students.push(student)
+  }
+}
+
 // Voids some attempts, and corrects some students' hours and one maneuver's standard.
 fn correct_at_random(edit rng: random.Rng, edit school: School, bands: [Int]) {
   draw_standard(edit rng, edit school.maneuvers[0])
@@ -1657,6 +1697,7 @@ fn play_school(seed: u64, minimum: Int, bands: [Int], afterward: fn()) {
       school.students.push(student)
     }
 
+    add_strugglers(seed, edit school, bands)
     expect_reports(bo, school)
     correct_at_random(edit rng, edit school, bands)
     expect_reports(bo, school)
@@ -1688,7 +1729,7 @@ test "they agree on a school that has a saving in all four bands" {
       expect savings().int_at("versions.0.by_experience.{band}.saving.students") >= 3
     }
 
-    expect count_of("moved_on") > 0
+    expect count_of("moved_on") > 0 and count_of("remedial_elsewhere") > 0
     recent = savings_since("2027-01-02").int_at("versions.0.saving.students")
     expect 3 <= recent < savings().int_at("versions.0.saving.students")
   })

@@ -77,6 +77,10 @@ fn Course.moved_on_from(self, version: Int) -> Bool {
     and @versions().size > 1
 }
 
+fn Course.is_remedial_elsewhere(self, version: Int) -> Bool {
+  @is_remedial and @versions().any(used => used != version)
+}
+
 fn Course.minutes_on(self, version: Int?) -> Int {
   @flights.filter(each => each.version == version).sum(each => each.minutes)
 }
@@ -208,6 +212,8 @@ data Saving {
   margin: Thousandths = 0,
   remedial_students: Int = 0,
   moved_on: Int = 0,
+  compared_with: Int = 0,
+  remedial_elsewhere: Int = 0,
   compared: List<Flown> = [],
 }
 
@@ -239,6 +245,9 @@ fn Saving.plus(self, proficient: [Course], version: Int) -> Saving {
     margin: margin(compared, simulator_minutes),
     remedial_students: @remedial_students + practiced.count(each => each.is_remedial),
     moved_on: @moved_on + proficient.count(each => each.moved_on_from(version)),
+    compared_with: @compared_with + control.size,
+    remedial_elsewhere: @remedial_elsewhere
+      + proficient.count(each => each.is_remedial_elsewhere(version)),
     compared,
   }
 }
@@ -343,6 +352,7 @@ fn Saving.low_end(self) -> Int { @saved_per_simulator_minute.units - @margin.uni
 fn Saving.verdict(self) -> Text {
   if @low_end() > 0 and 100 * @moved_on / @students < 25 { return "saves_time" }
   if @saved_per_simulator_minute + @margin >= 0 { return "unclear" }
+  if 100 * @remedial_elsewhere / @compared_with >= 25 { return "unclear" }
   if 100 * @remedial_students / @students < 25 { "costs_time" } else { "unclear" }
 }
 

@@ -19,6 +19,8 @@ pub data Saving {
   margin: Figure,  // How far chance may have moved `saved_per_simulator_minute`.
   remedial_students: Int,
   moved_on: Int,  // They began on this version and also used another, so they aren't in `students`.
+  compared_with: Int,  // The proficient students who used no simulator.
+  remedial_elsewhere: Int,  // Remedial practice on another version took them out of that group.
   spread: Spread = Spread.zero(),  // Margins can't be added up, so `combine` adds these.
 } where margin >= 0
 
@@ -52,6 +54,8 @@ spec fn is_saving_of(saving: Saving, practiced: Group, control: Group, left_out:
   saving.students == practiced.proficient
     and saving.remedial_students == practiced.remedial
     and saving.moved_on == left_out.moved_on
+    and saving.compared_with == control.proficient
+    and saving.remedial_elsewhere == left_out.remedial_elsewhere
     and saving.simulator_minutes == practiced.simulator_minutes
     and saving.aircraft_minutes == practiced.aircraft_minutes
     and is_nearest(
@@ -84,6 +88,8 @@ fn compare(practiced: Group, control: Group, left_out: LeftOut, minimum: GroupSi
     margin: Figure.units(spread.margin_in_thousandths(practiced.simulator_minutes)),
     remedial_students: practiced.remedial,
     moved_on: left_out.moved_on,
+    compared_with: control.proficient,
+    remedial_elsewhere: left_out.remedial_elsewhere,
     spread,
   }
 }
@@ -120,6 +126,8 @@ pub fn combine(bands: [Saving]) -> Saving? {
     total.students == bands.sum(band => band.students)
       and total.remedial_students == bands.sum(band => band.remedial_students)
       and total.moved_on == bands.sum(band => band.moved_on)
+      and total.compared_with == bands.sum(band => band.compared_with)
+      and total.remedial_elsewhere == bands.sum(band => band.remedial_elsewhere)
       and total.simulator_minutes == bands.sum(band => band.simulator_minutes)
       and total.aircraft_minutes == bands.sum(band => band.aircraft_minutes)
       and total.aircraft_minutes_saved == bands.sum(band => band.aircraft_minutes_saved)
@@ -140,6 +148,8 @@ pub fn combine(bands: [Saving]) -> Saving? {
     margin: Figure.units(spread.margin_in_thousandths(simulator_minutes)),
     remedial_students: bands.sum(band => band.remedial_students),
     moved_on: bands.sum(band => band.moved_on),
+    compared_with: bands.sum(band => band.compared_with),
+    remedial_elsewhere: bands.sum(band => band.remedial_elsewhere),
     spread,
   }
 }

@@ -22,6 +22,8 @@ test "flying 70 minutes in place of 100, after 60 in a simulator, saves half a m
     margin: 0,
     remedial_students: 0,
     moved_on: 0,
+    compared_with: 3,
+    remedial_elsewhere: 0,
     spread: saving.spread,
   }
 }

@@ -87,6 +87,7 @@ def check_school():
         "students": 10000, "simulator_minutes": 200000, "aircraft_minutes": 4200000,
         "aircraft_minutes_saved": 100000, "saved_per_simulator_minute": 0.5,
         "margin": 0, "remedial_students": 0, "moved_on": 0,
+        "compared_with": 10000, "remedial_elsewhere": 0,
     }
 
     # Only the student with 50,000 attempts began before 2020. The rest began on its first day.

@@ -69,6 +69,7 @@ def check_list():
             "students": 1000, "simulator_minutes": 60000, "aircraft_minutes": 690000,
             "aircraft_minutes_saved": 60000, "saved_per_simulator_minute": 1,
             "margin": 0.941, "remedial_students": 0, "moved_on": 0,
+            "compared_with": 1000, "remedial_elsewhere": 0,
         }
 
 
