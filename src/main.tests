@@ -1573,6 +1573,42 @@ test "an old attempt doesn't leave a student out if it's voided, or at another m
   })
 }
 
+// ## Query names
+
+fn expect_unknown_name(reply: Reply, name: Str) {
+  expect reply.status() == 400
+  expect reply.text_at("field") == name
+}
+
+test "a misspelt filter is refused by name, once the caller has been let in" {
+  with_one_student(() => {
+    cases = [
+      ("/exercises?sinse=2025-01-01", "sinse"),
+      ("/exercises?Since=2025-01-01", "Since"),
+      ("/exercises?since=2025-01-01&limit=1", "limit"),
+      ("/maneuvers/1/savings?experience=hours_0_to_9", "experience"),
+      ("/students/1/attempts?maneuver=1", "maneuver"),
+    ]
+
+    for (target, name) in cases {
+      expect_unknown_name(admin().get(target), name)
+      expect anonymous().get(target).status() == 401
+    }
+
+    expect add_account("bo", :builder).get("/students/1/attempts?maneuver=1").status() == 403
+
+    first_page = "/students/1/attempts?maneuver_id=1&limit=1"
+    for target in [
+      "/exercises?",
+      "/exercises?since=2025-01-01&experience=hours_0_to_9",
+      first_page,
+      "{first_page}&after={admin().get(first_page).text_at("next")}",
+    ] {
+      expect admin().get(target).status() == 200
+    }
+  })
+}
+
 // ## Random schools against the plain model
 
 // Either limit of one of these bands, or anything between.
