@@ -1609,6 +1609,64 @@ test "a misspelt filter is refused by name, once the caller has been let in" {
   })
 }
 
+// Each route that filters, and all that it takes. An empty `after` asks for the first page.
+const filters: List<(Text, List<Text>)> = [
+  ("/exercises", ["since=2025-01-01", "experience=hours_0_to_9"]),
+  ("/maneuvers/1/savings", ["since=2025-01-01"]),
+  ("/students/1/attempts", ["maneuver_id=1", "limit=1", "after="]),
+]
+
+// Some route's name for a filter, as it is or with a slip in it.
+fn draw_name(edit rng: random.Rng, typed: Str) -> Text {
+  names = filters.flat_map(((_, taken)) => taken.map(pair => copy pair.cut('=').0))
+  name = names[rng.below(names.size)]
+  at = rng.below(name.size)
+  match rng.below(5) {
+    0 => name
+    1 => name[..at] + name[at + 1..]
+    2 => name[..at] + name[at..].upper_ascii()
+    3 => name + ["[]", ".x", " ", "s", ";", "=", "&", typed][rng.below(8)]
+    else => typed
+  }
+}
+
+test "no name in a filter is ignored, wherever it stands and however it's written" (
+  seed: u64,
+  typed: Text,
+) {
+  set_time_limit(5m)
+  with_one_student(() => {
+    var rng = random.new(seed)
+    for (path, taken) in filters {
+      for _ in 0..10 {
+        name = draw_name(edit rng, typed)
+        if taken.any(pair => pair.cut('=').0 == name) { continue }
+
+        // A name means the same if its first letter is escaped.
+        var pairs = taken.filter(_ => rng.below(2) == 0)
+        escaped = pairs.map(pair => "%{Int(pair[0]).hex(2)}{pair[1..]}")
+        plain = admin().get("{path}?{pairs.join("&")}")
+        expect plain.status() == 200
+        expect admin().get("{path}?&{escaped.join("&&")}").body == plain.body
+
+        value = ["=1", "=", "=2025-01-01", ""][rng.below(if name.is_empty() { 3 } else { 4 })]
+        pairs.insert(rng.below(pairs.size + 1), name.percent_encode() + value)
+        expect_unknown_name(admin().get("{path}?{pairs.join("&")}"), name)
+      }
+    }
+  })
+}
+
+test "the other routes ignore a name that they don't take" {
+  with_one_student(() => {
+    pages = served_routes().filter(((method, _)) => method == "GET")
+    for path in pages.flat_map(((_, pattern)) => fill_in_path(pattern, ["1"])) {
+      if filters.any(((filtered, _)) => filtered == path) { continue }
+      expect admin().get("{path}?sinse=2025-01-01").body == admin().get(path).body
+    }
+  })
+}
+
 // ## Random schools against the plain model
 
 // Either limit of one of these bands, or anything between.
