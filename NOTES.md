@@ -41,6 +41,7 @@
     as stayed, or more.
 18. No exercise is said to cost time if a quarter as many students had remedial practice elsewhere as
     are in its comparison group, or more.
+19. The report, the list of exercises and a student's attempts never ignore a query name.
 
 ## Other rules
 
@@ -71,6 +72,8 @@
   one that starts before midnight is old even if it ends after it, and a student can be recent at one
   maneuver and not at another.
 - An empty `?experience=` isn't a band's name, so it gets 400.
+- An unknown query name gets its 400 even if it has no value, and before the 404 for a maneuver or a
+  student that doesn't exist.
 - A name has 1 to 200 characters. Students' names needn't be unique.
 - Every instructor reaches every student, since the service holds one school.
 - A `PATCH` keeps the fields that it leaves out, so a version's with no `name` changes nothing.

@@ -77,6 +77,12 @@ token.
 | admin | `POST /accounts`, `GET /accounts` | `name`, `role` (`builder`, `instructor` or `admin`) |
 | admin | `POST`, `DELETE /accounts/:id/token` | Replaces or revokes the account's token |
 
+### Query names
+
+The report, the list of exercises and a student's attempts answer 400 to any query name that they
+don't take, and give it as the reply's `field`. Names are case-sensitive, and a 401 or 403 comes first.
+The other routes ignore such a name.
+
 ### Attempts' times
 
 An attempt lasts from `started_at` for its `minutes`. If it overlaps an unvoided attempt by the same
@@ -327,6 +333,7 @@ Nothing stops an admin from typing a student's name into a maneuver's or a versi
   with plain models, and a script races requests through two copies of the built program. The routes
   make these checks, so they don't cover rows that are written to the database by hand.
 - The limits on `started_at`.
+- That the three routes that filter refuse any query name but their own, with drawn names.
 - That a token works until it's replaced or revoked, or for account 1, until `ADMIN_TOKEN` changes.
 - That an older database opens, and that its attempts and names still count and can be corrected.
 - Retries, a crash, and instructors who log or correct attempts at the same time.

@@ -10,6 +10,7 @@ import server/verbs { Verbs }
 import ./access { Instructor }
 import ./maneuvers { Maneuver }
 import ./proficiency { Grade, Minutes }
+import ./queries
 import ./simulators { SimulatorVersion }
 import ./students
 
@@ -53,10 +54,12 @@ data Filter is http.Query { maneuver_id: Int? = none }
 fn list_attempts(
   instructor: Instructor,
   edit tx: Tx,
+  request: http.Request,
   student_id: Int,
   filter: Filter,
   paging: owned.Wanted<100>,
 ) -> Page<Entry> {
+  queries.check_names(request, ["maneuver_id", "after", "limit"])
   if not students.exists(edit tx, instructor, student_id) { fail error.not_found() }
   var rows = access.attempts(instructor).where("student_id = {student_id}")
   if filter.maneuver_id is some(id) { rows = rows.where("maneuver_id = {id}") }

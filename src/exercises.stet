@@ -15,6 +15,7 @@ import ./cohorts { Cohort }
 import ./groups { Experience }
 import ./histories { Attempted }
 import ./maneuvers { Maneuver }
+import ./queries
 import ./report { BandReport, Headcount, Logbook, Policy, VersionReport, report_version }
 import ./savings { Figure, GroupSize, Saving }
 import ./simulators { SimulatorVersion }
@@ -41,9 +42,10 @@ type Verdict = too_few | saves_time | costs_time | unclear
 data Filter { experience: Experience? = none, since: time.Date? = none }
 Filter is http.Query { null_is_none = false }
 
-fn list_exercises(_: Builder, filter: Filter) -> Ranking {
+fn list_exercises(_: Builder, request: http.Request, filter: Filter) -> Ranking {
   claim before Cohort.new(_, date) { date == filter.since }
 
+  queries.check_names(request, ["experience", "since"])
   minimum = settings.Given<Policy>.get().minimum_group_size
   logbooks = read_logbooks(filter.since)
 

@@ -1563,9 +1563,9 @@ test "an old attempt doesn't leave a student out if it's voided, or at another m
       ("2025-06-01T09:00:00Z", pass_in(80)),
     ])
 
-    for page in ["/students/{id}/progress", "/students/{id}/attempts"] {
-      expect admin().get("{page}?since=2025-01-01").body == admin().get(page).body
-    }
+    page = "/students/{id}/progress"
+    expect admin().get("{page}?since=2025-01-01").body == admin().get(page).body
+    expect_unknown_name(admin().get("/students/{id}/attempts?since=2025-01-01"), "since")
 
     expect savings_since("2025-01-01").json_at("without_simulator") == headcount(0, 0)
     expect admin().post("/attempts/1/void", "").status() == 200
@@ -1577,7 +1577,11 @@ test "an old attempt doesn't leave a student out if it's voided, or at another m
 
 fn expect_unknown_name(reply: Reply, name: Str) {
   expect reply.status() == 400
-  expect reply.text_at("field") == name
+  if name.is_empty() {
+    expect reply.text_at("error") == "A value in the query has no name."
+  } else {
+    expect reply.text_at("field") == name
+  }
 }
 
 test "a misspelt filter is refused by name, once the caller has been let in" {
@@ -1596,6 +1600,10 @@ test "a misspelt filter is refused by name, once the caller has been let in" {
     }
 
     expect add_account("bo", :builder).get("/students/1/attempts?maneuver=1").status() == 403
+
+    for path in ["/maneuvers/9/savings", "/students/9/attempts"] {
+      expect_unknown_name(admin().get("{path}?sinse"), "sinse")
+    }
 
     first_page = "/students/1/attempts?maneuver_id=1&limit=1"
     for target in [

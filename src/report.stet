@@ -14,6 +14,7 @@ import ./cohorts { Cohort }
 import ./groups { Experience, Groups, Practice }
 import ./histories { Attempted, History }
 import ./maneuvers { Maneuver }
+import ./queries
 import ./savings { GroupSize, Saving }
 import ./simulators { SimulatorVersion }
 
@@ -54,7 +55,7 @@ pub data Headcount { proficient: Int, still_learning: Int }
 data Filter { since: time.Date? = none }
 Filter is http.Query { null_is_none = false }
 
-fn show_savings(_: Builder, id: Int, filter: Filter) -> Report {
+fn show_savings(_: Builder, request: http.Request, id: Int, filter: Filter) -> Report {
   // The reply is the report on the maneuver and cohort that were read, under the school's minimum.
   claim if succeeds { last Report.new returned made and result == made }
   claim before Report.new(shown, students, _, least) {
@@ -66,6 +67,7 @@ fn show_savings(_: Builder, id: Int, filter: Filter) -> Report {
 
   claim before Cohort.new(_, date) { date == filter.since }
 
+  queries.check_names(request, ["since"])
   minimum = settings.Given<Policy>.get().minimum_group_size
   logbook = read_logbook(id, filter.since)
 
