@@ -1377,6 +1377,21 @@ test "a student of three versions moved on from just the first, and is remedial 
   })
 }
 
+test "the list shows who is still learning with no simulator, though they move no verdict" {
+  with_one_pass_school(5, () => {
+    add_group([], [50, 60, 70, 80, 90])
+    add_students(20, [flunks])
+    add_students(1, [passes], prior_hours: 50)
+    add_group([hour_on(1)], usual_five)
+    expect first_exercise() == "-0.500 ± 0.381, 0 remedial, costs_time"
+    expect counts() == "compared with 5, 0 moved on, 0 remedial elsewhere"
+
+    at = "exercises.0.without_simulator"
+    expect ranking().json_at(at) == headcount(6, 20)
+    expect admin().get("/exercises?experience=hours_0_to_9").json_at(at) == headcount(5, 20)
+  })
+}
+
 // ## Recent training
 
 const old_year = 2024
