@@ -340,6 +340,7 @@ data Exercise {
   maneuver: Maneuver,
   version: Version,
   with_simulator: Headcount,
+  without_simulator: Headcount,
   saving: Saving?,
   verdict: Text,
   students_needed: Int,
@@ -382,6 +383,7 @@ pub fn School.exercises(self, only: Text?) -> Text {
         maneuver,
         version: entry.version,
         with_simulator: entry.with_simulator,
+        without_simulator: headcount(courses.filter(each => each.versions().is_empty())),
         saving: entry.saving,
         verdict: entry.saving?.verdict() else "too_few",
         students_needed: in_chosen.map(band => @students_needed(band)).sorted()[0],
