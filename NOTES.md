@@ -30,8 +30,9 @@
     race.
 12. No exercise is said to save or cost time unless both groups reach the minimum size, and its whole
     range is on that side of zero.
-13. The list of exercises agrees with the maneuvers' reports for the same `since`, and all of it
-    comes from the standards, attempts and prior hours of one moment.
+13. The list of exercises agrees with the maneuvers' reports for the same `since`, in its savings and
+    both groups' headcounts. All of it comes from the standards, attempts and prior hours of one
+    moment.
 14. Students still learning, and attempts that start after a student's run, never move a margin, a
     count in a saving or a verdict.
 15. With `since`, no group, headcount or figure rests on training from before 00:00:00 UTC on that

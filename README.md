@@ -174,12 +174,13 @@ An exercise is one maneuver on one version. `GET /exercises` has an entry for ea
       {"maneuver":{"id":1,"name":"Steep turn","passing_grade":3,"required_run":2},
        "version":{"id":1,"name":"C172 trainer 2.0"},
        "with_simulator":{"proficient":5,"still_learning":0},
+       "without_simulator":{"proficient":5,"still_learning":0},
        "saving":{"students":5,"simulator_minutes":300,"aircraft_minutes":350,
          "aircraft_minutes_saved":150.000,"saved_per_simulator_minute":0.500,
          "margin":0.000,"remedial_students":0,"moved_on":0,"compared_with":5,"remedial_elsewhere":0},
        "verdict":"saves_time","students_needed":0}]}
 
-An entry's first four fields are as in the maneuver's report. Its `verdict` goes by the rounded
+An entry's first five fields are as in the maneuver's report. Its `verdict` goes by the rounded
 figures. The low end is `saved_per_simulator_minute` minus `margin`, and the high end is their sum.
 
 | Verdict | When |
@@ -201,7 +202,8 @@ With `?experience=` and one of `hours_0_to_9`, `hours_10_to_49`, `hours_50_to_24
 ### What it can't tell
 
 - The margin is roughly a 95% range, and covers only chance. It says nothing about who was sent to
-  the simulator, or about those who are still learning.
+  the simulator, or about those who are still learning. They move no verdict, so look at both
+  headcounts: if a group has many, only its quicker students are in the figure.
 - Up to about one useless exercise in twenty will still seem to save or cost time. With only two
   students in each group, and minutes that come in whole lessons, it can be one in eight.
 - Remedial practice understates a saving, since those students were struggling already. A helpful

@@ -30,6 +30,7 @@ data Exercise {
   maneuver: Maneuver,
   version: SimulatorVersion,
   with_simulator: Headcount,
+  without_simulator: Headcount,
   saving: Saving?,
   verdict: Verdict,
   students_needed: u64,  // Up to twice the minimum, which may be any Int.
@@ -95,6 +96,16 @@ fn exercises_of(
     )
   }
 
+  // No learner in the comparison group is hidden. This is the report's own headcount.
+  claim every entry in result {
+    entry.without_simulator
+      == if experience is some(asked) {
+        report.headcount(logbook.cohort.groups(), :no_simulator, [asked])
+      } else {
+        report.headcount(logbook.cohort.groups(), :no_simulator, Experience.all)
+      }
+  }
+
   all = logbook.cohort.groups()
   versions
     .map(version => report_version(all, version, minimum))
@@ -119,16 +130,29 @@ fn Exercise.new(
   claim result.saving == saving_in(reported, experience)
   claim result.verdict == verdict_on(result.saving)
 
-  (with_simulator, saving, students_needed) = if experience is some(chosen) {
+  (with_simulator, without_simulator, saving, students_needed) = if experience is some(chosen) {
     band = reported.by_experience[Int(chosen)]
-    (band.with_simulator, band.saving, shortfall(band, minimum))
+    (band.with_simulator, band.without_simulator, band.saving, shortfall(band, minimum))
   } else {
-    fewest = reported.by_experience.map(band => shortfall(band, minimum)).min()
-    (reported.with_simulator, reported.saving, fewest else panic("a report has every band"))
+    bands = reported.by_experience
+    control = Headcount {
+      proficient: bands.sum(band => band.without_simulator.proficient),
+      still_learning: bands.sum(band => band.without_simulator.still_learning),
+    }
+
+    fewest = bands.map(band => shortfall(band, minimum)).min() else panic("a report has every band")
+    (reported.with_simulator, control, reported.saving, fewest)
   }
 
-  verdict = verdict_on(saving)
-  Exercise { maneuver, version: reported.version, with_simulator, saving, verdict, students_needed }
+  Exercise {
+    maneuver,
+    version: reported.version,
+    with_simulator,
+    without_simulator,
+    saving,
+    verdict: verdict_on(saving),
+    students_needed,
+  }
 }
 
 spec fn saving_in(reported: VersionReport, experience: Experience?) -> Saving? {

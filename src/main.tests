@@ -1121,6 +1121,7 @@ test "learners and later attempts move no verdict, until a run is voided" {
     }
 
     _ = enroll(admin(), 0, [long_failure, hour_on(1)])
+    _ = enroll(admin(), 0, [long_failure])
     expect ranking().body == before.replace(`"still_learning":0`, `"still_learning":1`)
 
     expect admin().post("/attempts/1/void", "").int_at("minutes") == 80
@@ -1154,6 +1155,7 @@ test "every role gets the same list, which has no student's name" {
         == `{"minimum_group_size":5,"exercises":[{`
           + `"maneuver":{"id":1,"name":"Stall","passing_grade":3,"required_run":1},`
           + `"version":{"id":1,"name":"v1"},"with_simulator":{"proficient":5,"still_learning":0},`
+          + `"without_simulator":{"proficient":5,"still_learning":0},`
           + `"saving":{"students":5,"simulator_minutes":300,"aircraft_minutes":350,`
           + `"aircraft_minutes_saved":150.000,"saved_per_simulator_minute":0.500,`
           + `"margin":0.381,"remedial_students":0,"moved_on":0,"compared_with":5,`

@@ -166,7 +166,7 @@ pub fn report_version(all: Groups, version: SimulatorVersion, minimum: GroupSize
   }
 }
 
-fn headcount(all: Groups, practice: Practice, bands: [Experience]) -> Headcount {
+pub fn headcount(all: Groups, practice: Practice, bands: [Experience]) -> Headcount {
   claim result.proficient == bands.sum(band => all.get(practice, band).proficient)
   claim result.still_learning == bands.sum(band => all.get(practice, band).still_learning)
 
