@@ -2,11 +2,7 @@
 
 ## Open questions for the owner
 
-- With `?since=`, what about a student who began a maneuver before the date, and flew it after the
-  date too? The ticket has no such case. They're left out of that maneuver altogether. Keeping them
-  whole would count older training. Keeping just their later attempts would break rules 1, 2 and 14:
-  a refresher flight would pass for a whole training, and someone who practiced the day before would
-  seem to have used no simulator.
+None.
 
 ## Rules that must always hold
 

@@ -227,6 +227,8 @@ is left out of all of that maneuver's groups, headcounts and figures, even if th
 The replies keep their form, and a date after all training gives one with nobody in it. Anything but
 a real date written as YYYY-MM-DD gets 400.
 
+**A very recent date understates a saving,** since only the quicker students have finished by now.
+
 **Comparing two dates can reveal one unnamed student's minutes,** as comparing two readings can. It
 can also show on which day that student began the maneuver.
 
