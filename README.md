@@ -276,7 +276,9 @@ around it are only tested:
   those bands' simulator minutes, which are never zero.
 - A saving's remedial students are exactly those of its students who failed in an aircraft before
   their first practice.
-- Students still learning never move a saving, its margin or its remedial count, or decide whether
+- Its `compared_with`, `moved_on` and `remedial_elsewhere` count exactly the proficient students that
+  are described above, in its band, or for a version in the bands that have a saving.
+- Students still learning never move a saving, its margin or any of its counts, or decide whether
   there is one.
 - An attempt that starts after a student's run changes nothing in the report. One that started
   earlier still counts, however late it's logged.
@@ -284,10 +286,13 @@ around it are only tested:
 
 **The list's entries** (src/exercises.stet, src/exercise_rules.stet)
 
-- An entry has the headcount and the saving that the report gives the same students, for the whole
+- An entry has both headcounts and the saving that the report gives the same students, for the whole
   version or for the chosen band. Its verdict follows the table above.
 - No exercise is said to save or cost time unless both groups reach the minimum size in some band
   (the chosen one, if any), and its whole range is on that side of zero.
+- No exercise is said to save time unless, in the bands that are compared, over four proficient students
+  stayed on the version for each who moved on. None is said to cost time unless over four used no
+  simulator for each who had remedial practice elsewhere.
 - Students still learning, and attempts that start after a student's run, never move an entry's saving
   or its verdict. A learner can add an entry, as `too_few`.
 

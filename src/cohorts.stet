@@ -87,6 +87,13 @@ pub fn Cohort.groups(self) -> Groups {
     }
   }
 
+  claim every id: Int {
+    every band: Experience {
+      result.left_out(id, band).moved_on == @moved_on_from(id, band)
+        and result.left_out(id, band).remedial_elsewhere == @remedial_elsewhere(id, band)
+    }
+  }
+
   all = groups.tally(@outcomes)
   prove every practice: Practice {
     every band: Experience {
@@ -98,6 +105,15 @@ pub fn Cohort.groups(self) -> Groups {
     }
   } by {
     outcomes_stand_for_attempts(@outcomes, @counted(), @standard, practice, band)
+  }
+
+  prove every id: Int {
+    every band: Experience {
+      all.left_out(id, band).moved_on == @moved_on_from(id, band)
+        and all.left_out(id, band).remedial_elsewhere == @remedial_elsewhere(id, band)
+    }
+  } by {
+    outcomes_stand_for_those_left_out(@outcomes, @counted(), @standard, id, band)
   }
 
   all
@@ -128,10 +144,11 @@ pub spec fn Training.is_in(self, practice: Practice, band: Experience) -> Bool {
   @practice() == practice and band.covers(@prior_hours)
 }
 
-// Whether their first practice was on this version, and they also used another.
-spec fn Training.moved_on_from(self, version_id: Int) -> Bool {
+// The version of their first practice, if they also used another.
+spec fn Training.moved_on_from(self) -> Int? {
   used = @attempts.filter_map(each => each.simulator_version_id)
-  used.first() == some(version_id) and used.any(id => id != version_id)
+  first = try used.first()
+  if used.all(id => id == first) { none } else { first }
 }
 
 // Whether their practice was remedial, and was on another version alone or on several.
@@ -142,6 +159,7 @@ spec fn Training.is_remedial_elsewhere(self, version_id: Int, standard: Standard
 spec fn is_outcome_of(outcome: Outcome, counted: Training, standard: Standard) -> Bool {
   outcome.experience.covers(counted.prior_hours)
     and outcome.practice == counted.practice()
+    and outcome.moved_on_from == counted.moved_on_from()
     and outcome.is_proficient == ends_with_run(counted.attempts, standard)
     and outcome.is_remedial == failed_before_practice(counted.attempts, standard)
     and outcome.aircraft_minutes == minutes_in_aircraft(counted.attempts)
@@ -159,7 +177,7 @@ pub spec fn Cohort.proficient_in(self, practice: Practice, band: Experience) -> 
 
 pub spec fn Cohort.moved_on_from(self, version_id: Int, band: Experience) -> Int {
   graduates(@counted(), @standard)
-    .count(each => band.covers(each.prior_hours) and each.moved_on_from(version_id))
+    .count(each => band.covers(each.prior_hours) and each.moved_on_from() == some(version_id))
 }
 
 pub spec fn Cohort.remedial_elsewhere(self, version_id: Int, band: Experience) -> Int {

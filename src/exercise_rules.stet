@@ -55,6 +55,37 @@ spec fn is_compared(
     and cohort.proficient_in(:no_simulator, band) >= minimum
 }
 
+// A saving counts just the logbook's proficient students, in the bands that are compared.
+pub proof fn counts_come_from_the_logbook(
+  logbook: Logbook,
+  versions: [SimulatorVersion],
+  experience: Experience?,
+  minimum: GroupSize,
+) {
+  claim every entry in exercises_of(logbook, versions, experience, minimum) {
+    if entry.saving is some(saving) {
+      has_right_counts(saving, logbook.cohort, entry.version, experience, minimum)
+    }
+  } by {
+    saving_has_right_counts(logbook.cohort, entry.version, experience, minimum)
+  }
+}
+
+spec fn has_right_counts(
+  saving: Saving,
+  cohort: Cohort,
+  version: SimulatorVersion,
+  experience: Experience?,
+  minimum: GroupSize,
+) -> Bool {
+  id = version.id.value
+  bands = Experience.all.filter(band => is_compared(band, cohort, version, experience, minimum))
+  saving.students == bands.sum(band => cohort.proficient_in(:one_version(id), band))
+    and saving.compared_with == bands.sum(band => cohort.proficient_in(:no_simulator, band))
+    and saving.moved_on == bands.sum(band => cohort.moved_on_from(id, band))
+    and saving.remedial_elsewhere == bands.sum(band => cohort.remedial_elsewhere(id, band))
+}
+
 // However the students are grouped, no version is praised on a figure that many of its own students
 // are missing from. In the bands that are compared, over four stayed for each one who moved on.
 pub proof fn praise_needs_students_who_stayed(
@@ -68,6 +99,8 @@ pub proof fn praise_needs_students_who_stayed(
       few_moved_on(logbook.cohort, entry.version, experience, minimum)
     }
   }
+
+  counts_come_from_the_logbook(logbook, versions, experience, minimum)
 }
 
 spec fn few_moved_on(
@@ -95,6 +128,8 @@ pub proof fn blame_needs_a_fair_comparison(
       few_remedial_elsewhere(logbook.cohort, entry.version, experience, minimum)
     }
   }
+
+  counts_come_from_the_logbook(logbook, versions, experience, minimum)
 }
 
 spec fn few_remedial_elsewhere(
@@ -117,8 +152,28 @@ spec fn may_be(measured: Saving?, thousandths: Int) -> Bool {
     <= saving.margin.units
 }
 
+// No learner in the comparison group is hidden. An entry has the report's own headcount for it.
+pub proof fn entries_show_the_comparison_group(
+  logbook: Logbook,
+  versions: [SimulatorVersion],
+  experience: Experience?,
+  minimum: GroupSize,
+) {
+  spec all = logbook.cohort.groups()
+  claim every entry in exercises_of(logbook, versions, experience, minimum) {
+    if experience is some(asked) {
+      entry.without_simulator == report.headcount(all, :no_simulator, [asked])
+    } else {
+      entry.without_simulator == report.headcount(all, :no_simulator, Experience.all)
+    }
+  } by {
+    bands_add_up(all, entry.version, minimum)
+    if experience is some(asked) { prove Experience.all[Int(asked)] == asked }
+  }
+}
+
 // Two cohorts that differ only in who is still learning, and in what was logged after a run, give
-// an exercise the same verdict and the same saving, which has its margin and its remedial count.
+// an exercise the same verdict and the same saving, which has its margin and its counts.
 pub proof fn only_graduates_move_a_verdict(
   maneuver: Maneuver,
   ours: Cohort,

@@ -12,7 +12,7 @@ import server/http
 import server/verbs { Verbs }
 import ./access { Builder }
 import ./cohorts { Cohort }
-import ./groups { Experience }
+import ./groups { Experience, Groups }
 import ./histories { Attempted }
 import ./maneuvers { Maneuver }
 import ./queries
@@ -96,16 +96,6 @@ fn exercises_of(
     )
   }
 
-  // No learner in the comparison group is hidden. This is the report's own headcount.
-  claim every entry in result {
-    entry.without_simulator
-      == if experience is some(asked) {
-        report.headcount(logbook.cohort.groups(), :no_simulator, [asked])
-      } else {
-        report.headcount(logbook.cohort.groups(), :no_simulator, Experience.all)
-      }
-  }
-
   all = logbook.cohort.groups()
   versions
     .map(version => report_version(all, version, minimum))
@@ -125,6 +115,15 @@ fn Exercise.new(
     result.with_simulator == reported.by_experience[Int(asked)].with_simulator
   } else {
     result.with_simulator == reported.with_simulator
+  }
+
+  claim if experience is some(asked) {
+    result.without_simulator == reported.by_experience[Int(asked)].without_simulator
+  } else {
+    result.without_simulator.proficient
+        == reported.by_experience.sum(band => band.without_simulator.proficient)
+      and result.without_simulator.still_learning
+        == reported.by_experience.sum(band => band.without_simulator.still_learning)
   }
 
   claim result.saving == saving_in(reported, experience)

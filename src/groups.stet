@@ -90,7 +90,7 @@ pub fn Outcome.new(prior_hours: PriorHours, progress: Progress) -> Outcome {
 pub data Group {
   proficient: Int = 0,
   still_learning: Int = 0,
-  remedial: Int = 0,
+  remedial: Size = 0,
   aircraft_minutes: Int = 0,
   squared_aircraft_minutes: i128 = 0,  // Each student's are squared before they're added.
   simulator_minutes: Int = 0,
@@ -104,7 +104,7 @@ pub type Groups {
   by_kind: Map<(Practice, Experience), Group> = Map(),
   // These count proficient students: by the version that they left, and whatever they used.
   moved_on: Map<(Int, Experience), Int> = Map(),
-  remedial: Map<Experience, Int> = Map(),
+  remedial: Map<Experience, Size> = Map(),
 }
   // Everyone who practiced did so for at least a minute, so a saving never divides by zero.
   claim every kind, group in @by_kind {
@@ -180,6 +180,32 @@ spec fn describes(
       })
 }
 
+spec fn describes_left_out(
+  left_out: LeftOut,
+  outcomes: [Outcome],
+  version_id: Int,
+  experience: Experience,
+) -> Bool {
+  left_out.moved_on == outcomes.count(each => each.counts_as_moved_on(version_id, experience))
+    and left_out.remedial_elsewhere
+      == outcomes.count(each => each.counts_as_remedial_elsewhere(version_id, experience))
+}
+
+pub spec fn Outcome.counts_as_moved_on(self, version_id: Int, experience: Experience) -> Bool {
+  @is_proficient and @experience == experience and @moved_on_from == some(version_id)
+}
+
+pub spec fn Outcome.counts_as_remedial_elsewhere(
+  self,
+  version_id: Int,
+  experience: Experience,
+) -> Bool {
+  @is_proficient
+    and @experience == experience
+    and @is_remedial
+    and @practice != :one_version(version_id)
+}
+
 pub spec fn square(n: Int) -> Int { n * n }
 
 pub spec fn Outcome.is_in(self, practice: Practice, experience: Experience) -> Bool {
@@ -193,11 +219,23 @@ pub fn tally(outcomes: [Outcome]) -> Groups {
     }
   }
 
+  claim every id: Int {
+    every experience: Experience {
+      describes_left_out(result.left_out(id, experience), outcomes, id, experience)
+    }
+  }
+
   var groups = Groups {}
   for at, outcome in outcomes {
     invariant every practice: Practice {
       every experience: Experience {
         describes(groups.get(practice, experience), outcomes[..at], practice, experience)
+      }
+    }
+
+    invariant every id: Int {
+      every experience: Experience {
+        describes_left_out(groups.left_out(id, experience), outcomes[..at], id, experience)
       }
     }
 
@@ -208,7 +246,7 @@ pub fn tally(outcomes: [Outcome]) -> Groups {
       group.aircraft_minutes += outcome.aircraft_minutes
       group.squared_aircraft_minutes += i128(outcome.aircraft_minutes) * outcome.aircraft_minutes
       group.simulator_minutes += outcome.simulator_minutes
-      if outcome.is_remedial { groups.remedial.increment(outcome.experience) }
+      if outcome.is_remedial { groups.remedial.get_or_insert(outcome.experience, 0) += 1 }
       if outcome.moved_on_from is some(id) { groups.moved_on.increment((id, outcome.experience)) }
     } else {
       group.still_learning += 1

@@ -47,6 +47,30 @@ proof fn outcomes_stand_for_attempts(
   prove counted == counted[..n] + [counted[n]]
 }
 
+proof fn outcomes_stand_for_those_left_out(
+  outcomes: [Outcome],
+  counted: [Training],
+  standard: Standard,
+  id: Int,
+  band: Experience,
+) {
+  require outcomes.size == counted.size
+  require every i, outcome in outcomes { is_outcome_of(outcome, counted[i], standard) }
+
+  spec finished = graduates(counted, standard)
+  claim finished.count(each => band.covers(each.prior_hours) and each.moved_on_from() == some(id))
+    == outcomes.count(each => each.counts_as_moved_on(id, band))
+  claim finished.count(
+    each => band.covers(each.prior_hours) and each.is_remedial_elsewhere(id, standard)
+  ) == outcomes.count(each => each.counts_as_remedial_elsewhere(id, band))
+
+  if outcomes.is_empty() { return }
+  n = outcomes.size - 1
+  outcomes_stand_for_those_left_out(outcomes[..n], counted[..n], standard, id, band)
+  prove (outcomes[n].experience == band) == band.covers(counted[n].prior_hours)
+  prove counted == counted[..n] + [counted[n]]
+}
+
 pub proof fn only_graduates_matter(ours: Cohort, theirs: Cohort) {
   require ours.standard == theirs.standard
   require is_permutation(

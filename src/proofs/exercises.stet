@@ -25,3 +25,77 @@ proof fn same_saving_in(ours: VersionReport, theirs: VersionReport, experience: 
 
   claim saving_in(ours, experience) == saving_in(theirs, experience)
 }
+
+proof fn bands_add_up(all: Groups, version: SimulatorVersion, minimum: GroupSize) {
+  spec bands = report_version(all, version, minimum).by_experience
+  claim bands.sum(band => band.without_simulator.proficient)
+    == Experience.all.sum(band => all.get(:no_simulator, band).proficient)
+  claim bands.sum(band => band.without_simulator.still_learning)
+    == Experience.all.sum(band => all.get(:no_simulator, band).still_learning)
+
+  prove bands == [bands[0], bands[1], bands[2], bands[3]]
+}
+
+proof fn saving_has_right_counts(
+  cohort: Cohort,
+  version: SimulatorVersion,
+  experience: Experience?,
+  minimum: GroupSize,
+) {
+  spec reported = report_version(cohort.groups(), version, minimum)
+  claim if saving_in(reported, experience) is some(saving) {
+    has_right_counts(saving, cohort, version, experience, minimum)
+  }
+
+  prove every band: Experience {
+    cohort.groups().get(:no_simulator, band).proficient == cohort.proficient_in(:no_simulator, band)
+      and cohort.groups().get(:one_version(version.id.value), band).proficient
+        == cohort.proficient_in(:one_version(version.id.value), band)
+  }
+
+  if experience is some(asked) {
+    prove Experience.all[Int(asked)] == asked
+  } else {
+    counts_add_up(reported.by_experience, Experience.all, cohort, version, minimum)
+  }
+}
+
+proof fn counts_add_up(
+  reported: [BandReport],
+  bands: [Experience],
+  cohort: Cohort,
+  version: SimulatorVersion,
+  minimum: GroupSize,
+) {
+  spec id = version.id.value
+
+  require reported.size == bands.size
+  require every i, band in bands {
+    (reported[i].saving is not none) == is_compared(band, cohort, version, none, minimum)
+  }
+
+  require every i, band in bands {
+    if reported[i].saving is some(saving) {
+      saving.students == cohort.proficient_in(:one_version(id), band)
+        and saving.compared_with == cohort.proficient_in(:no_simulator, band)
+        and saving.moved_on == cohort.moved_on_from(id, band)
+        and saving.remedial_elsewhere == cohort.remedial_elsewhere(id, band)
+    }
+  }
+
+  spec shown = reported.filter_map(band => band.saving)
+  spec compared = bands.filter(band => is_compared(band, cohort, version, none, minimum))
+  claim shown.sum(each => each.students)
+    == compared.sum(band => cohort.proficient_in(:one_version(id), band))
+  claim shown.sum(each => each.compared_with)
+    == compared.sum(band => cohort.proficient_in(:no_simulator, band))
+  claim shown.sum(each => each.moved_on) == compared.sum(band => cohort.moved_on_from(id, band))
+  claim shown.sum(each => each.remedial_elsewhere)
+    == compared.sum(band => cohort.remedial_elsewhere(id, band))
+
+  if bands.is_empty() { return }
+  n = bands.size - 1
+  counts_add_up(reported[..n], bands[..n], cohort, version, minimum)
+  prove reported == reported[..n] + [reported[n]]
+  prove bands == bands[..n] + [bands[n]]
+}
