@@ -53,12 +53,17 @@ fn standing(maneuver: Maneuver, history: History) -> Standing {
   }
 
   progress = proficiency.assess(history.attempts(), maneuver.standard())
+  version_ids = progress.simulator_version_ids.keys().sorted()
+  prove every id: Int {
+    version_ids.has(id) == progress.simulator_version_ids.has(id)
+  }
+
   Standing {
     maneuver,
     status: if progress.proficient_at is none { :still_learning } else { :proficient },
     proficient_at: progress.proficient_at,
     aircraft_minutes: progress.aircraft_minutes,
     simulator_minutes: progress.simulator_minutes,
-    simulator_version_ids: progress.simulator_version_ids.keys().sorted(),
+    simulator_version_ids: version_ids,
   }
 }

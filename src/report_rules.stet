@@ -84,6 +84,6 @@ pub proof fn savings_need_two_full_groups(
   prove every entry in report.versions {
     if entry.saving is some(total) { total.students >= minimum }
   } by {
-    sum_le(entry.by_experience.filter_map(band => band.saving), _ => minimum, band => band.students)
+    total_reaches_the_minimum(cohort.groups(), entry.version, minimum)
   }
 }

@@ -32,3 +32,12 @@ proof fn same_groups_same_report(
 
   same_graduates_same_savings(ours, theirs, version, minimum)
 }
+
+proof fn total_reaches_the_minimum(all: Groups, version: SimulatorVersion, minimum: GroupSize) {
+  spec reported = report_version(all, version, minimum)
+  claim if reported.saving is some(total) { total.students >= minimum }
+
+  shown = reported.by_experience.filter_map(band => band.saving)
+  prove every saving in shown { saving.students >= minimum }
+  sum_le(shown, _ => minimum, band => band.students)
+}
