@@ -86,8 +86,10 @@ fn nearest_root(above: Integer, below: Integer) -> Int {
   }
 
   while high - low > 1 {
-    // The answer is at least `low`, and less than `high`.
+    // The answer is at least `low`.
     invariant 0 <= low < high and (low == 0 or rounds_to_at_least(low, above, below))
+
+    // And it's less than `high`.
     invariant not rounds_to_at_least(high, above, below)
     decreases high - low
 

@@ -39,5 +39,4 @@ proof fn total_reaches_the_minimum(all: Groups, version: SimulatorVersion, minim
 
   shown = reported.by_experience.filter_map(band => band.saving)
   prove every saving in shown { saving.students >= minimum }
-  sum_le(shown, _ => minimum, band => band.students)
 }
