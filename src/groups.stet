@@ -102,9 +102,8 @@ pub data LeftOut { moved_on: Int = 0, remedial_elsewhere: Int = 0 }
 
 pub type Groups {
   by_kind: Map<(Practice, Experience), Group> = Map(),
-  // These count proficient students: by the version that they left, and whatever they used.
-  moved_on: Map<(Int, Experience), Int> = Map(),
-  remedial: Map<Experience, Size> = Map(),
+  moved_on: Map<(Int, Experience), Int> = Map(),  // Proficient students, by the version they left.
+  remedial: Map<Experience, Size> = Map(),        // Proficient remedial students, on any versions.
 }
   // Everyone who practiced did so for at least a minute, so a saving never divides by zero.
   claim every kind, group in @by_kind {
