@@ -91,7 +91,8 @@ the earliest-starting one in the way. The very same start gets 409 `already_logg
 attempt may start just as another ends, and attempts at different maneuvers may overlap.
 
 A `started_at` that's before 2000-01-01T00:00:00Z, or in the future, gets 400. Other wrong years in
-the past can't be caught, and can make or break a run. Void such an attempt, and log it again.
+the past can't be caught, and can make or break a run. Void such an attempt, and log it again. An
+attempt may be logged before it could have ended, and then counts at once, in full.
 
 ### Names
 
@@ -118,8 +119,9 @@ doesn't check times or names in these ways.
 
 ## Reading the report
 
-For each version, `by_experience` has four bands of prior hours. In each, the students who used only
-that version before they were proficient are compared with those who used no simulator:
+For each version, `by_experience` has four bands of prior hours: under 10, 10 to 49, 50 to 249, and 250
+or more. In each, the students who used only that version before they were proficient are compared
+with those who used no simulator. A student who used several versions is in neither group.
 
     aircraft_minutes_saved     = students × the other group's mean aircraft minutes − aircraft_minutes
     saved_per_simulator_minute = aircraft_minutes_saved / simulator_minutes
