@@ -22,9 +22,16 @@ const admin_token: Str = "the admin's token for tests"
 with Keys, KeyChecks =
   FakeKeys.with_keys([("DATABASE_URL", "".bytes), ("ADMIN_TOKEN", admin_token.bytes)])
 
-// The smallest minimum keeps the scenes short.
-fn with_server(scene: fn()) {
-  test_db.run(main, database.Migrations.steps, settings: ["MIN_GROUP_SIZE=2"], scene)
+// The smallest minimum keeps the scenes short, and with none it's left unset. For the database of
+// an older build, give the migrations that it had, and its rows.
+fn with_server(
+  minimum: Int? = 2,
+  migrations: [db.Step] = database.Migrations.steps,
+  rows: [Sql] = [],
+  scene: fn(),
+) {
+  settings: List<Text> = if minimum is some(size) { ["MIN_GROUP_SIZE={size}"] } else { [] }
+  test_db.run(main, migrations, settings: settings.map(each => each[..]), inserts: rows, scene)
 }
 
 fn with_token(name: Str, token: Str) -> TestClient {
@@ -915,7 +922,7 @@ test "whatever is held up, a page shows the school as it was at one moment" {
 }
 
 test "the minimum is five unless it's set" {
-  test_db.run(main, database.Migrations.steps, () => {
+  with_server(minimum: none, () => {
     _ = open_school()
     for _ in 0..5 { _ = graduate(0, [1], 70) }
     for _ in 0..4 { _ = graduate(0, [], 100) }
@@ -929,7 +936,7 @@ test "the minimum is five unless it's set" {
 
 // The maneuvers 1 and 2 each take one grade of 3, and the versions are 1 to 6.
 fn with_one_pass_school(minimum: Int, scene: fn()) {
-  test_db.run(main, database.Migrations.steps, settings: ["MIN_GROUP_SIZE={minimum}"], () => {
+  with_server(minimum: minimum, () => {
     for name in ["Stall", "Spin"] { _ = post_maneuver(admin(), name, 3, 1) }
     for id in 1..=6 { _ = post_version(admin(), "v{id}") }
     scene()
@@ -1418,7 +1425,7 @@ fn add_class(year: Int, before: [Flight], flown: [Int], prior_hours: Int = 0) {
 
 // The teaching got better between the two years, and the new version 2 is useless.
 fn with_improved_school(new_without_simulator: [Int], scene: fn()) {
-  test_db.run(main, database.Migrations.steps, () => {
+  with_server(minimum: none, () => {
     _ = post_maneuver(admin(), "Stall", 3, 1)
     for name in ["v1", "v2"] { _ = post_version(admin(), name) }
     for _ in 0..2 { add_class(old_year, [], [160, 170, 180, 190, 200]) }
@@ -1799,7 +1806,7 @@ fn expect_reports(builder: TestClient, school: School) {
 // Fills a school and then corrects it, and compares it with the model both times. It has about
 // enough students for the groups of these bands to fall on either side of the minimum.
 fn play_school(seed: u64, minimum: Int, bands: [Int], afterward: fn()) {
-  test_db.run(main, database.Migrations.steps, settings: ["MIN_GROUP_SIZE={minimum}"], () => {
+  with_server(minimum: minimum, () => {
     (ann, bo) = (open_school(), add_account("bo", :builder))
     _ = post_maneuver(admin(), "Spin", 3, 2)
     var rng = random.new(seed), school = School { minimum }
@@ -1857,9 +1864,8 @@ test "they agree on a school that has a saving in all four bands" {
 // ## Older databases
 
 // Starts on the rows of a build that had only the first nine migrations, and laxer rules.
-fn with_old_database(inserts: [Sql], scene: fn()) {
-  steps = database.Migrations.steps[..9]
-  test_db.run(main, steps, settings: ["MIN_GROUP_SIZE=2"], inserts: inserts, scene)
+fn with_old_database(rows: Sql, scene: fn()) {
+  with_server(migrations: database.Migrations.steps[..9], rows: [rows], scene)
 }
 
 test "old attempts are in order, even if they're a microsecond or centuries apart" {
@@ -1873,7 +1879,7 @@ test "old attempts are in order, even if they're a microsecond or centuries apar
       (1, 1, 'aircraft', '0002-12-31 01:00Z BC', 10, 2, 1)
     """
 
-  with_old_database([rows], () => {
+  with_old_database(rows, () => {
     expect_grades_in_order()
 
     // The same start wins, though an earlier attempt is in the way too.
@@ -1888,7 +1894,7 @@ test "a token that was issued for account 1 ends, and the database won't hold an
     insert into account (name, role, token_hash) values ('eve', 'admin', sha256('issued for eve'))
     """
 
-  with_old_database([rows], () => {
+  with_old_database(rows, () => {
     expect with_token("eve", "issued for eve").get("/accounts").status() == 200
     expect with_token("old admin", "issued for account 1").get("/accounts").status() == 401
     with db.Pool = db.new_pool(), Db = test_db.of_scene() {
@@ -1910,7 +1916,7 @@ const old_school: Sql = """
   """
 
 test "overlapping and ancient attempts count until they're voided" {
-  with_old_database([old_school], () => {
+  with_old_database(old_school, () => {
     expect standing_of(1, "proficient_at") == `"2026-06-01T09:01:00.000Z"`
     expect standing_of(1, "aircraft_minutes") == "60"
     expect standing_of(2, "aircraft_minutes") == "30"
@@ -1929,7 +1935,7 @@ test "overlapping and ancient attempts count until they're voided" {
 }
 
 test "alike names stay, and a correction may leave one exactly as it is" {
-  with_old_database([old_school], () => {
+  with_old_database(old_school, () => {
     expect admin().patch("/maneuvers/2", `{"passing_grade":4}`).body
       == `{"id":2,"name":"stall","passing_grade":4,"required_run":2}`
     expect rename(admin(), "/maneuvers/2", "stall").status() == 200
@@ -1997,7 +2003,7 @@ fn rename_all(instructor: TestClient, ids: [Int], name: Str) -> Reply {
 
 // This is README.md's school of ten beginners.
 test "a student's name is taken out of a version's, whose id and figures stay" {
-  test_db.run(main, database.Migrations.steps, () => {
+  with_server(minimum: none, () => {
     (ann, bo) = (add_account("ann", :instructor), add_account("bo", :builder))
     (slip, name) = ("C172 for Amelia", "C172 trainer 2.1")
     _ = post_maneuver(admin(), "Steep turn", 3, 2)
