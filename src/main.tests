@@ -12,7 +12,7 @@ import server/scenarios {
 }
 import server/test_db
 import server/two_worlds
-import ./model { Flight, School }
+import ./model { DatedFlight, Flight, School }
 
 with scenarios
 
@@ -381,23 +381,77 @@ fn open_school() -> TestClient {
   add_account("ann", :instructor)
 }
 
-fn post_attempt(client: TestClient, student: Int, flight: Flight) -> Reply {
-  client.post("/students/{student}/attempts", flight.body())
+fn attempt_json(started_at: Str, flight: Flight) -> Text {
+  json.object()
+    .put("maneuver_id", flight.maneuver)
+    .put("device", if flight.version is none { "aircraft" } else { "simulator" })
+    .put("simulator_version_id", flight.version)
+    .put("started_at", started_at)
+    .put("minutes", flight.minutes)
+    .put("grade", flight.grade)
+    .finish()
 }
 
-// Returns the student's id.
-fn enroll(instructor: TestClient, prior_hours: Int, flights: [Flight] = []) -> Int {
+fn post_attempt(client: TestClient, student: Int, started_at: Str, flight: Flight) -> Reply {
+  client.post("/students/{student}/attempts", attempt_json(started_at, flight))
+}
+
+// For an attempt that has to be accepted.
+fn log_attempt(client: TestClient, student: Int, started_at: Str, flight: Flight) {
+  expect post_attempt(client, student, started_at, flight).status() == 201
+}
+
+// 08:00 on that day. Day 0 is 2027-01-01, and a scene's clock starts on day 59.
+fn on_day(day: Int) -> Text { time.format(model.morning_of(day)) }
+
+// These are at maneuver 1, whose passing grade is 3. A flight has no date until it's logged.
+fn pass_in(minutes: Int) -> Flight { Flight { minutes, grade: 3 } }
+
+fn fail_in(minutes: Int) -> Flight { Flight { minutes, grade: 2 } }
+fn hour_on(version: Int) -> Flight { Flight { minutes: 60, version } }
+
+// A run of two, which takes these minutes in all.
+fn two_passes(minutes: Int) -> List<Flight> { [pass_in(minutes - 10), pass_in(10)] }
+
+// Enrolls a student, and logs their flights in this order, one a day. Returns the student's id.
+fn enroll(
+  instructor: TestClient,
+  flights: [Flight] = [],
+  prior_hours: Int = 0,
+  from: Str = on_day(0),
+) -> Int {
   id = post_student(instructor, "Amelia Earhart", prior_hours).int_at("id")
-  for flight in flights { expect post_attempt(instructor, id, flight).status() == 201 }
+  first_start = time.parse(from) else panic("`from` is a time")
+  for n, flight in flights {
+    log_attempt(instructor, id, time.format(first_start + 24h * n), flight)
+  }
+
   id
+}
+
+// Enrolls a student for each of `flown`, who has the flights `before` and then a pass of that many
+// minutes. All of those are logged at `maneuver`.
+fn add_group(
+  before: [Flight],
+  flown: [Int],
+  prior_hours: Int = 0,
+  from: Str = on_day(0),
+  maneuver: Int = 1,
+) {
+  for minutes in flown {
+    flights = (before + [pass_in(minutes)]).map(each => Flight { ..each, maneuver })
+    _ = enroll(admin(), flights, prior_hours, from)
+  }
 }
 
 test "attempts are listed in the order that they were flown, with who logged them" {
   with_server(() => {
     ann = open_school()
     _ = post_maneuver(admin(), "Spin", 3, 2)
-    id = enroll(ann, 0, [Flight { day: 2, maneuver: 2 }, Flight { day: 1, version: 2, grade: 5 }])
-    _ = enroll(ann, 0, [Flight { day: 0 }])
+    id = enroll(ann)
+    log_attempt(ann, id, on_day(2), Flight { maneuver: 2 })
+    log_attempt(ann, id, on_day(1), Flight { version: 2, grade: 5 })
+    _ = enroll(ann, [pass_in(10)])
 
     listed = ann.get("/students/{id}/attempts")
     expect listed.int_at("items.size") == 2
@@ -413,24 +467,24 @@ test "attempts are listed in the order that they were flown, with who logged the
 test "an attempt that makes no sense is refused" {
   with_server(() => {
     ann = open_school()
-    id = enroll(ann, 0)
+    id = enroll(ann)
     bodies = [
-      Flight { day: 60 }.body(),
-      Flight { day: 1, minutes: 0 }.body(),
-      Flight { day: 1, minutes: 1441 }.body(),
-      Flight { day: 1, grade: 101 }.body(),
-      Flight { day: 1, maneuver: 9 }.body(),
-      Flight { day: 1, version: 9 }.body(),
-      Flight { day: 1 }.body().replace("aircraft", "simulator"),
-      Flight { day: 1, version: 1 }.body().replace(`"simulator"`, `"aircraft"`),
+      attempt_json(on_day(60), pass_in(10)),
+      attempt_json(on_day(1), Flight { minutes: 0 }),
+      attempt_json(on_day(1), Flight { minutes: 1441 }),
+      attempt_json(on_day(1), Flight { grade: 101 }),
+      attempt_json(on_day(1), Flight { maneuver: 9 }),
+      attempt_json(on_day(1), Flight { version: 9 }),
+      attempt_json(on_day(1), pass_in(10)).replace("aircraft", "simulator"),
+      attempt_json(on_day(1), Flight { version: 1 }).replace(`"simulator"`, `"aircraft"`),
     ]
 
     for body in bodies {
       expect ann.post("/students/{id}/attempts", body).status() == 400
     }
 
-    expect post_attempt(ann, id, Flight { day: 60 }).contains("started_at is in the future")
-    expect post_attempt(ann, 9, Flight { day: 1 }).status() == 404
+    expect post_attempt(ann, id, on_day(60), pass_in(10)).contains("started_at is in the future")
+    expect post_attempt(ann, 9, on_day(1), pass_in(10)).status() == 404
     expect ann.get("/students/{id}/attempts").int_at("items.size") == 0
   })
 }
@@ -438,12 +492,12 @@ test "an attempt that makes no sense is refused" {
 test "a voided attempt stays in the logbook, and makes room for its correction" {
   with_server(() => {
     ann = open_school()
-    id = enroll(ann, 0, [Flight { day: 1, grade: 1 }])
-    expect post_attempt(ann, id, Flight { day: 1, grade: 4 }).status() == 409
+    id = enroll(ann, [fail_in(10)], from: on_day(1))
+    expect post_attempt(ann, id, on_day(1), pass_in(10)).status() == 409
     expect ann.post("/attempts/1/void", "").int_at("voided_by") == 2
     expect admin().post("/attempts/1/void", "").int_at("voided_by") == 2
     expect ann.post("/attempts/9/void", "").status() == 404
-    expect post_attempt(ann, id, Flight { day: 1, grade: 4 }).status() == 201
+    expect post_attempt(ann, id, on_day(1), pass_in(10)).status() == 201
     expect ann.get("/students/{id}/attempts").int_at("items.size") == 2
   })
 }
@@ -451,11 +505,11 @@ test "a voided attempt stays in the logbook, and makes room for its correction" 
 test "when instructors log at once, the same attempt is kept once and the others all are" {
   with_server(() => {
     instructors = [open_school(), add_account("cy", :instructor)]
-    id = enroll(admin(), 0)
+    id = enroll(admin())
     days = [1, 1, 2, 3]
     statuses = tasks.map_index(
       4,
-      i => post_attempt(instructors[i % 2], id, Flight { day: days[i] }).status(),
+      i => post_attempt(instructors[i % 2], id, on_day(days[i]), pass_in(10)).status(),
     )
     expect statuses.sorted() == [201, 201, 201, 409]
     expect admin().get("/students/{id}/attempts").int_at("items.size") == 3
@@ -465,9 +519,9 @@ test "when instructors log at once, the same attempt is kept once and the others
 test "a retry after a lost reply logs the attempt once, and it outlasts a crash" {
   with_server(() => {
     ann = open_school().with_header("idempotency-key", "k")
-    id = enroll(admin(), 0)
-    _ = simulate(only: [:lost_reply], () => post_attempt(ann, id, Flight { day: 1 }))
-    expect post_attempt(ann, id, Flight { day: 1 }).status() == 201
+    id = enroll(admin())
+    _ = simulate(only: [:lost_reply], () => post_attempt(ann, id, on_day(1), pass_in(10)))
+    expect post_attempt(ann, id, on_day(1), pass_in(10)).status() == 201
     kill()
     start([])
     expect ann.get("/students/{id}/attempts").int_at("items.size") == 1
@@ -477,10 +531,10 @@ test "a retry after a lost reply logs the attempt once, and it outlasts a crash"
 test "when instructors correct the same attempt at once, one correction counts" {
   with_server(() => {
     instructors = [open_school(), add_account("cy", :instructor), admin()]
-    id = enroll(admin(), 0, [Flight { day: 1, minutes: 500 }])
+    id = enroll(admin(), [pass_in(500)], from: on_day(1))
     replies = simulate(only: [], () => tasks.map_index(3, i => {
       voided_by = instructors[i].post("/attempts/1/void", "").int_at("voided_by")
-      (voided_by, post_attempt(instructors[i], id, Flight { day: 1, minutes: 50 + i }))
+      (voided_by, post_attempt(instructors[i], id, on_day(1), pass_in(50 + i)))
     }))
 
     expect replies.all(each => each.0 == replies[0].0)
@@ -495,8 +549,8 @@ test "the database refuses to lose, rewrite, restore or double an attempt" {
   with_server(() => {
     ann = open_school()
     _ = post_maneuver(admin(), "Spin", 3, 2)
-    id = enroll(ann, 0, [Flight { day: 1, version: 1 }, Flight { day: 2 }])
-    _ = enroll(ann, 0)
+    id = enroll(ann, [hour_on(1), pass_in(10)])
+    _ = enroll(ann)
     _ = ann.post("/attempts/2/void", "")
     logbook = ann.get("/students/{id}/attempts").body
 
@@ -531,12 +585,6 @@ test "the database refuses to lose, rewrite, restore or double an attempt" {
 
 // ## Attempts' times
 
-const half_hour = Flight { day: 0, minutes: 30, grade: 4 }
-
-fn post_at(client: TestClient, student: Int, started_at: Str, flight: Flight = half_hour) -> Reply {
-  client.post("/students/{student}/attempts", flight.body_at(started_at))
-}
-
 fn june_1(time_of_day: Str) -> Text { "2026-06-01T{time_of_day}Z" }
 
 fn expect_overlap(reply: Reply, attempt: Int) {
@@ -547,17 +595,20 @@ fn expect_overlap(reply: Reply, attempt: Int) {
 test "a flight that's logged again with another start counts once" {
   with_server(() => {
     ann = open_school()
-    id = enroll(ann, 0)
-    expect post_at(ann, id, june_1("09:00:00")).status() == 201
+    id = enroll(ann)
+    expect post_attempt(ann, id, june_1("09:00:00"), pass_in(30)).status() == 201
     for at in ["09:01:00", "09:29:59", "08:31:00"] {
-      expect_overlap(post_at(ann, id, june_1(at)), 1)
+      expect_overlap(post_attempt(ann, id, june_1(at), pass_in(30)), 1)
     }
 
-    expect outcome(post_at(ann, id, june_1("09:00:00"))) == "409 already_logged"
+    expect outcome(post_attempt(ann, id, june_1("09:00:00"), pass_in(30))) == "409 already_logged"
     expect standing_of(id, "status") == `"still_learning"`
     expect standing_of(id, "aircraft_minutes") == "30"
 
-    for at in ["09:30:00", "08:30:00"] { expect post_at(ann, id, june_1(at)).status() == 201 }
+    for at in ["09:30:00", "08:30:00"] {
+      expect post_attempt(ann, id, june_1(at), pass_in(30)).status() == 201
+    }
+
     expect standing_of(id, "proficient_at") == `"2026-06-01T09:00:00.000Z"`
     expect standing_of(id, "aircraft_minutes") == "60"
   })
@@ -567,24 +618,24 @@ test "an overlap is refused on any device, but only for that student and maneuve
   with_server(() => {
     ann = open_school()
     _ = post_maneuver(admin(), "Spin", 3, 2)
-    id = enroll(ann, 0)
-    expect post_at(ann, id, june_1("09:00:00")).status() == 201
+    id = enroll(ann)
+    expect post_attempt(ann, id, june_1("09:00:00"), pass_in(30)).status() == 201
 
     during = june_1("09:10:00")
-    all_day = Flight { ..half_hour, minutes: 1440 }
-    expect_overlap(post_at(ann, id, during, Flight { ..half_hour, minutes: 5, version: 1 }), 1)
-    expect_overlap(post_at(ann, id, june_1("08:00:00"), Flight { ..half_hour, minutes: 120 }), 1)
-    expect_overlap(post_at(ann, id, "2026-05-31T09:01:00Z", all_day), 1)
-    expect post_at(ann, id, "2026-05-31T09:00:00Z", all_day).status() == 201
-    expect_overlap(post_at(ann, id, june_1("08:59:59.999999")), 2)
+    all_day = pass_in(1440)
+    expect_overlap(post_attempt(ann, id, during, Flight { minutes: 5, version: 1 }), 1)
+    expect_overlap(post_attempt(ann, id, june_1("08:00:00"), pass_in(120)), 1)
+    expect_overlap(post_attempt(ann, id, "2026-05-31T09:01:00Z", all_day), 1)
+    expect post_attempt(ann, id, "2026-05-31T09:00:00Z", all_day).status() == 201
+    expect_overlap(post_attempt(ann, id, june_1("08:59:59.999999"), pass_in(30)), 2)
 
-    expect post_at(ann, id, during, Flight { ..half_hour, grade: 101 }).status() == 400
-    expect post_at(ann, id, during, Flight { ..half_hour, version: 9 }).status() == 400
-    expect post_at(ann, id, during, Flight { ..half_hour, maneuver: 2 }).status() == 201
-    expect post_at(ann, enroll(ann, 0), during).status() == 201
+    expect post_attempt(ann, id, during, Flight { minutes: 30, grade: 101 }).status() == 400
+    expect post_attempt(ann, id, during, Flight { minutes: 30, version: 9 }).status() == 400
+    expect post_attempt(ann, id, during, Flight { minutes: 30, maneuver: 2 }).status() == 201
+    expect post_attempt(ann, enroll(ann), during, pass_in(30)).status() == 201
 
     expect ann.post("/attempts/1/void", "").status() == 200
-    expect post_at(ann, id, june_1("09:01:00")).status() == 201
+    expect post_attempt(ann, id, june_1("09:01:00"), pass_in(30)).status() == 201
   })
 }
 
@@ -598,7 +649,7 @@ test "an attempt is logged just when its student has all of its time free at tha
   with_server(() => {
     ann = open_school()
     _ = post_maneuver(admin(), "Spin", 3, 2)
-    for _ in 0..2 { _ = enroll(ann, 0) }
+    for _ in 0..2 { _ = enroll(ann) }
 
     var rng = random.new(seed), booked = List<Booking>()
     for _ in 0..30 {
@@ -606,8 +657,9 @@ test "an attempt is logged just when its student has all of its time free at tha
       start_slot = rng.below(6) + 46 * rng.below(2)  // Near either end of a whole day's attempt.
       slots = List.filled_by([1, 1, 2, 3, 48][rng.below(5)], i => start_slot + i)
       version = [none, some(1), some(2)][rng.below(3)]
-      flight = Flight { day: 0, minutes: 30 * slots.size, version, maneuver }
-      reply = post_at(ann, student, time.format(flight.started_at() + 30m * start_slot), flight)
+      flight = Flight { minutes: 30 * slots.size, version, maneuver }
+      started_at = time.format(model.morning_of(0) + 30m * start_slot)
+      reply = post_attempt(ann, student, started_at, flight)
 
       in_the_way = booked
         .filter(each => each.student == student and each.maneuver == maneuver)
@@ -628,9 +680,9 @@ test "an attempt is logged just when its student has all of its time free at tha
 test "of twenty overlapping attempts that are sent at once, one is logged" {
   with_server(() => {
     instructors = [open_school(), add_account("cy", :instructor)]
-    id = enroll(admin(), 0)
+    id = enroll(admin())
     outcomes = tasks.map_index(20, i => {
-      outcome(post_at(instructors[i % 2], id, june_1("09:{i.zero_pad(2)}:00")))
+      outcome(post_attempt(instructors[i % 2], id, june_1("09:{i.zero_pad(2)}:00"), pass_in(30)))
     })
 
     expect outcomes.filter(each => each != "409 overlaps") == ["201"]
@@ -641,14 +693,13 @@ test "of twenty overlapping attempts that are sent at once, one is logged" {
 test "a failure whose year is typed as 0026 doesn't join the passes around it into a run" {
   with_server(() => {
     ann = open_school()
-    id = enroll(ann, 0)
+    id = enroll(ann)
     for at in ["2026-06-01T09:00:00Z", "2026-06-03T09:00:00Z"] {
-      expect post_at(ann, id, at).status() == 201
+      expect post_attempt(ann, id, at, pass_in(30)).status() == 201
     }
 
-    failure = Flight { ..half_hour, grade: 1 }
-    expect post_at(ann, id, "0026-06-02T09:00:00Z", failure).status() == 400
-    expect post_at(ann, id, "2026-06-02T09:00:00Z", failure).status() == 201
+    expect post_attempt(ann, id, "0026-06-02T09:00:00Z", fail_in(30)).status() == 400
+    expect post_attempt(ann, id, "2026-06-02T09:00:00Z", fail_in(30)).status() == 201
     expect standing_of(id, "status") == `"still_learning"`
   })
 }
@@ -661,16 +712,18 @@ fn expect_too_early(reply: Reply) {
 test "the earliest start is the first instant of 2000 in UTC" {
   with_server(() => {
     ann = open_school()
-    id = enroll(ann, 0)
+    id = enroll(ann)
     times = [
       "0026-06-02T09:00:00Z", "1999-12-31T23:59:59Z", "2000-01-01T00:30:00+01:00",
       "1999-12-31T23:59:59.999999Z", "0001-01-01T00:00:00Z", "0000-01-01T00:00:00+23:00",
     ]
 
-    for at in times { expect_too_early(post_at(ann, id, at)) }
+    for at in times { expect_too_early(post_attempt(ann, id, at, pass_in(30))) }
     expect ann.get("/students/{id}/attempts").int_at("items.size") == 0
-    expect post_at(ann, id, "2000-01-01T00:00:00Z").status() == 201
-    expect_too_early(post_at(ann, id, "1999-12-31T23:59:59Z"))  // It overlaps too.
+    expect post_attempt(ann, id, "2000-01-01T00:00:00Z", pass_in(30)).status() == 201
+
+    // It overlaps too.
+    expect_too_early(post_attempt(ann, id, "1999-12-31T23:59:59Z", pass_in(30)))
   })
 }
 
@@ -692,7 +745,7 @@ test "a past start is refused just when it's before 2000, whatever its offset" (
   with_server(() => {
     ann = open_school()
     for (at, is_allowed) in cases {
-      reply = post_at(ann, enroll(ann, 0), at)
+      reply = post_attempt(ann, enroll(ann), at, pass_in(30))
       if is_allowed { expect reply.status() == 201 } else { expect_too_early(reply) }
     }
   })
@@ -708,13 +761,13 @@ test "progress shows when each maneuver was mastered, and the minutes until then
   with_server(() => {
     ann = open_school()
     _ = post_maneuver(admin(), "Spin", 3, 2)
-    id = enroll(ann, 0, [
-      Flight { day: 0, version: 2, minutes: 45 },
-      Flight { day: 1, minutes: 20 },
-      Flight { day: 2, maneuver: 2, grade: 1 },
-      Flight { day: 3, minutes: 15 },
-      Flight { day: 4, minutes: 99, grade: 1 },
-      Flight { day: 5, minutes: 99, version: 1 },
+    id = enroll(ann, [
+      Flight { version: 2, minutes: 45 },
+      pass_in(20),
+      Flight { maneuver: 2, grade: 1 },
+      pass_in(15),
+      fail_in(99),
+      hour_on(1),
     ])
 
     shown = ann.get("/students/{id}/progress")
@@ -723,7 +776,7 @@ test "progress shows when each maneuver was mastered, and the minutes until then
         + `"status":"proficient","proficient_at":"2027-01-04T08:00:00.000Z",`
         + `"aircraft_minutes":35,"simulator_minutes":45,"simulator_version_ids":[2]}`
     expect shown.text_at("maneuvers.1.status") == "still_learning"
-    expect ann.get("/students/{enroll(ann, 0)}/progress").body == `{"maneuvers":[]}`
+    expect ann.get("/students/{enroll(ann)}/progress").body == `{"maneuvers":[]}`
     expect ann.get("/students/9/progress").status() == 404
   })
 }
@@ -731,10 +784,11 @@ test "progress shows when each maneuver was mastered, and the minutes until then
 test "progress follows a late entry, a voided one and a new standard" {
   with_server(() => {
     ann = open_school()
-    id = enroll(ann, 0, [Flight { day: 1 }, Flight { day: 3 }])
+    id = enroll(ann)
+    for day in [1, 3] { log_attempt(ann, id, on_day(day), pass_in(10)) }
     expect standing_of(id, "status") == `"proficient"`
 
-    late = post_attempt(ann, id, Flight { day: 2, grade: 2 }).int_at("id")
+    late = post_attempt(ann, id, on_day(2), fail_in(10)).int_at("id")
     expect standing_of(id, "status") == `"still_learning"`
     _ = ann.post("/attempts/{late}/void", "")
     expect standing_of(id, "aircraft_minutes") == "20"
@@ -755,14 +809,14 @@ fn expect_grades_in_order() {
 test "attempts are ordered by the instant, whatever its offset, fraction or year" {
   with_server(() => {
     ann = open_school()
-    id = enroll(ann, 0)
+    id = enroll(ann)
     times = [
       "2027-01-01T23:10:00.000001Z", "2027-01-02T01:00:00.000001+02:00", "2001-01-01T00:00:00Z",
       "2000-01-01T23:00:00+23:00",
     ]
 
     for i, at in times {
-      expect post_at(ann, id, at, Flight { day: 0, grade: 5 - i }).status() == 201
+      expect post_attempt(ann, id, at, Flight { grade: 5 - i }).status() == 201
     }
 
     expect_grades_in_order()
@@ -771,22 +825,21 @@ test "attempts are ordered by the instant, whatever its offset, fraction or year
 
 // ## Savings
 
-// Enrolls a student who practices for 30 minutes on each version, and is then proficient after
-// these minutes in an aircraft.
-fn graduate(prior_hours: Int, versions: [Int], aircraft_minutes: Int) -> Int {
-  practice = versions.map(version => Flight { day: version, version, minutes: 30 })
-  run = [Flight { day: 10, minutes: aircraft_minutes - 10 }, Flight { day: 11, minutes: 10 }]
-  enroll(admin(), prior_hours, practice + run)
-}
+fn half_hour_on(version: Int) -> Flight { Flight { minutes: 30, version } }
 
 fn savings() -> Reply { admin().get("/maneuvers/1/savings") }
 
 test "a builder gets the aircraft minutes saved per simulator minute, for each version" {
   with_server(() => {
     _ = open_school()
-    for minutes in [90, 110] { _ = graduate(0, [], minutes) }
-    for minutes in [80, 90] { _ = graduate(9, [1], minutes) }
-    for minutes in [100, 120] { _ = graduate(5, [2], minutes) }
+    for minutes in [90, 110] { _ = enroll(admin(), two_passes(minutes)) }
+    for minutes in [80, 90] {
+      _ = enroll(admin(), [half_hour_on(1)] + two_passes(minutes), prior_hours: 9)
+    }
+
+    for minutes in [100, 120] {
+      _ = enroll(admin(), [half_hour_on(2)] + two_passes(minutes), prior_hours: 5)
+    }
 
     bo = add_account("bo", :builder)
     report = bo.get("/maneuvers/1/savings")
@@ -804,11 +857,11 @@ test "a builder gets the aircraft minutes saved per simulator minute, for each v
 test "learners, students of several versions and other bands don't fill a group" {
   with_server(() => {
     ann = open_school()
-    for minutes in [90, 110] { _ = graduate(0, [], minutes) }
-    _ = graduate(0, [1], 70)
-    _ = graduate(0, [1, 2], 70)
-    _ = graduate(10, [1], 70)
-    learner = enroll(ann, 0, [Flight { day: 0, version: 1, minutes: 30 }, Flight { day: 1 }])
+    for minutes in [90, 110] { _ = enroll(admin(), two_passes(minutes)) }
+    _ = enroll(admin(), [half_hour_on(1)] + two_passes(70))
+    _ = enroll(admin(), [half_hour_on(1), half_hour_on(2)] + two_passes(70))
+    _ = enroll(admin(), [half_hour_on(1)] + two_passes(70), prior_hours: 10)
+    learner = enroll(ann, [half_hour_on(1), pass_in(10)])
 
     report = savings()
     expect report.json_at("versions.0.saving") == "null" and not report.contains("minutes")
@@ -817,7 +870,7 @@ test "learners, students of several versions and other bands don't fill a group"
       == `{"experience":"hours_0_to_9","with_simulator":{"proficient":1,"still_learning":1},`
         + `"without_simulator":{"proficient":2,"still_learning":0},"saving":null}`
 
-    _ = post_attempt(ann, learner, Flight { day: 2 })
+    _ = post_attempt(ann, learner, on_day(2), pass_in(10))
     expect savings().json_at("versions.0.saving.aircraft_minutes_saved") == "110.000"
   })
 }
@@ -826,16 +879,17 @@ test "what students do once they're proficient, or on another maneuver, leaves t
   with_server(() => {
     ann = open_school()
     _ = post_maneuver(admin(), "Spin", 3, 2)
-    ids = [graduate(0, [], 90), graduate(0, [], 99), graduate(0, [1], 70), graduate(0, [1], 75)]
+    ids = [
+      enroll(admin(), two_passes(90)),
+      enroll(admin(), two_passes(99)),
+      enroll(admin(), [half_hour_on(1)] + two_passes(70)),
+      enroll(admin(), [half_hour_on(1)] + two_passes(75)),
+    ]
     before = savings().body
     for id in ids {
-      for flight in [
-        Flight { day: 20, grade: 0 },
-        Flight { day: 21, version: 2 },
-        Flight { day: 0, version: 2, maneuver: 2 },
-      ] {
-        expect post_attempt(ann, id, flight).status() == 201
-      }
+      log_attempt(ann, id, on_day(20), fail_in(10))
+      log_attempt(ann, id, on_day(21), hour_on(2))
+      log_attempt(ann, id, on_day(-1), Flight { version: 2, maneuver: 2 })
     }
 
     expect savings().body == before
@@ -855,9 +909,9 @@ fn retried(send: fn() -> Reply) -> Reply {
 test "a slow report doesn't judge a new attempt by a standard that was replaced before it" {
   with_server(() => {
     ann = open_school()
-    for minutes in [90, 110] { _ = graduate(0, [], minutes) }
-    _ = graduate(0, [1], 70)
-    learner = enroll(ann, 0, [Flight { day: 0, version: 1 }, Flight { day: 1 }])
+    for minutes in [90, 110] { _ = enroll(admin(), two_passes(minutes)) }
+    _ = enroll(admin(), [hour_on(1)] + two_passes(70))
+    learner = enroll(ann, [hour_on(1), pass_in(10)])
     (report, _) = simulate(
       only: [:slow],
       () => tasks.all(
@@ -865,7 +919,7 @@ test "a slow report doesn't judge a new attempt by a standard that was replaced 
         () => {
           wait(1ms)
           expect retried(() => admin().patch("/maneuvers/1", `{"required_run":3}`)).status() == 200
-          expect retried(() => post_attempt(ann, learner, Flight { day: 2 })).status() == 201
+          expect retried(() => post_attempt(ann, learner, on_day(2), pass_in(10))).status() == 201
         },
       ),
     )
@@ -882,7 +936,7 @@ const corrections: List<(Text, Text, Text)> = [
 
 fn with_one_student(scene: fn()) {
   with_server(() => {
-    _ = enroll(open_school(), 0, [Flight { day: 1 }, Flight { day: 2 }])
+    _ = enroll(open_school(), [pass_in(10), pass_in(10)])
     scene()
   })
 }
@@ -924,10 +978,10 @@ test "whatever is held up, a page shows the school as it was at one moment" {
 test "the minimum is five unless it's set" {
   with_server(minimum: none, () => {
     _ = open_school()
-    for _ in 0..5 { _ = graduate(0, [1], 70) }
-    for _ in 0..4 { _ = graduate(0, [], 100) }
+    for _ in 0..5 { _ = enroll(admin(), [half_hour_on(1)] + two_passes(70)) }
+    for _ in 0..4 { _ = enroll(admin(), two_passes(100)) }
     expect savings().json_at("versions.0.saving") == "null"
-    _ = graduate(0, [], 100)
+    _ = enroll(admin(), two_passes(100))
     expect savings().json_at("versions.0.saving.saved_per_simulator_minute") == "1.000"
   })
 }
@@ -941,19 +995,6 @@ fn with_one_pass_school(minimum: Int, scene: fn()) {
     for id in 1..=6 { _ = post_version(admin(), "v{id}") }
     scene()
   })
-}
-
-fn pass_in(minutes: Int) -> Flight { Flight { day: 10, minutes, grade: 4 } }
-fn hour_on(version: Int) -> Flight { Flight { day: version, minutes: 60, version } }
-const early_failure = Flight { day: 0, minutes: 30, grade: 2 }
-
-// Enrolls a student for each of `flown`, who passes in that many minutes after the flights
-// `before`.
-fn add_group(before: [Flight], flown: [Int], prior_hours: Int = 0, maneuver: Int = 1) {
-  for minutes in flown {
-    flights = (before + [pass_in(minutes)]).map(each => Flight { ..each, maneuver })
-    _ = enroll(admin(), prior_hours, flights)
-  }
 }
 
 const usual_five: List<Int> = [80, 90, 100, 110, 120]
@@ -1051,13 +1092,13 @@ test "an experience that isn't one band's name is refused" {
 
 test "a student is remedial if they failed in an aircraft before any practice, until that's voided" {
   with_one_pass_school(5, () => {
-    add_group([early_failure, hour_on(1)], [100, 100])
+    add_group([fail_in(30), hour_on(1)], [100, 100])
     add_group([hour_on(1)], [130; 5])
     add_group([], usual_five)
-    _ = enroll(admin(), 0, [
-      Flight { day: 0, minutes: 30, version: 1, grade: 1 },
-      Flight { day: 1, minutes: 30, grade: 2 },
-      Flight { day: 2, minutes: 30, version: 1 },
+    _ = enroll(admin(), [
+      Flight { minutes: 30, version: 1, grade: 1 },
+      fail_in(30),
+      Flight { minutes: 30, version: 1 },
       pass_in(100),
     ])
 
@@ -1072,7 +1113,7 @@ test "a student is remedial if they failed in an aircraft before any practice, u
 test "remedial students stay in the figures" {
   with_one_pass_school(5, () => {
     add_group([], usual_five)
-    add_group([early_failure, hour_on(1)], [20, 30, 40, 50, 60])
+    add_group([fail_in(30), hour_on(1)], [20, 30, 40, 50, 60])
     expect figures_at(savings(), "versions.0.saving") == "0.500 ± 0.381, 5 remedial"
     expect lines_of(ranking()) == ["1 on 1: 0.500 ± 0.381, 5 remedial, saves_time"]
   })
@@ -1084,7 +1125,7 @@ test "exercises are ranked by their low ends, and then by the students that they
     add_group([hour_on(2)], [10, 20, 60, 100, 110])
     add_group([hour_on(3)], [110, 120, 130, 140, 150])
     add_group([hour_on(5)], [70; 3])
-    for version in [4, 5, 5] { _ = enroll(admin(), 0, [hour_on(version)]) }
+    for version in [4, 5, 5] { _ = enroll(admin(), [hour_on(version)]) }
     add_group([hour_on(1), hour_on(6)], [70])
 
     expect lines_of(ranking()) == [
@@ -1117,18 +1158,13 @@ test "learners and later attempts move no verdict, until a run is voided" {
   with_one_pass_school(5, () => {
     add_first_ten()
     before = ranking().body
-    long_failure = Flight { day: 0, minutes: 500, grade: 2 }
     for id in 1..=10 {
-      for flight in [
-        Flight { day: 11, minutes: 500, version: 2 },
-        Flight { ..long_failure, day: 12 },
-      ] {
-        expect post_attempt(admin(), id, flight).status() == 201
-      }
+      log_attempt(admin(), id, on_day(11), Flight { minutes: 500, version: 2 })
+      log_attempt(admin(), id, on_day(12), fail_in(500))
     }
 
-    _ = enroll(admin(), 0, [long_failure, hour_on(1)])
-    _ = enroll(admin(), 0, [long_failure])
+    _ = enroll(admin(), [fail_in(500), hour_on(1)])
+    _ = enroll(admin(), [fail_in(500)])
     expect ranking().body == before.replace(`"still_learning":0`, `"still_learning":1`)
 
     expect admin().post("/attempts/1/void", "").int_at("minutes") == 80
@@ -1146,7 +1182,7 @@ test "the students needed are for the nearest band, even if nobody in it has use
 
 test "the largest minimum still gets a list" {
   with_one_pass_school(Int.max_value(), () => {
-    _ = enroll(admin(), 0, [hour_on(1)])
+    _ = enroll(admin(), [hour_on(1)])
     expect lines_of(ranking()) == ["1 on 1: too_few, needs 18446744073709551614"]
   })
 }
@@ -1200,7 +1236,9 @@ fn change_both_exercises(after_each: fn()) -> Text {
   }
 
   added = retried(() => post_version(admin(), "v2"))
-  expect retried(() => post_attempt(admin(), 3, hour_on(added.int_at("id")))).status() == 201
+  practice = hour_on(added.int_at("id"))
+  before_their_run = on_day(-1)
+  expect retried(() => post_attempt(admin(), 3, before_their_run, practice)).status() == 201
   after_each()
   added.body
 }
@@ -1227,12 +1265,6 @@ test "whatever is held up, the list shows all of its maneuvers as they were at o
 
 // ## Verdicts that could mislead
 
-// Enrolls `count` students who each have these flights, a day apart.
-fn add_students(count: Int, flights: [Flight], prior_hours: Int = 0) {
-  daily = List.filled_by(flights.size, day => Flight { ..flights[day], day })
-  for _ in 0..count { _ = enroll(admin(), prior_hours, daily) }
-}
-
 // Version 1's entry in the list, whose saving has to be the report's.
 fn first_exercise() -> Text {
   list = ranking()
@@ -1252,9 +1284,9 @@ fn counts() -> Text {
 
 // Seven in ten of a hundred students need one lesson, and so do all of the other five.
 fn add_lucky_school(hundred_begin_with: [Flight], five_begin_with: [Flight]) {
-  add_students(70, hundred_begin_with + [pass_in(60)])
-  add_students(30, hundred_begin_with + [pass_in(120)])
-  add_students(5, five_begin_with + [pass_in(60)])
+  add_group(hundred_begin_with, [60; 70])
+  add_group(hundred_begin_with, [120; 30])
+  add_group(five_begin_with, [60; 5])
 }
 
 test "five lucky students don't make a version save time" {
@@ -1277,7 +1309,7 @@ test "a lucky band takes its wider margin before the bands are added up" {
   with_one_pass_school(5, () => {
     add_lucky_school([], [hour_on(1)])
     for (count, minutes) in [(4, 95), (12, 100), (4, 105)] {
-      add_students(count, [pass_in(minutes)], prior_hours: 50)
+      add_group([], List.filled(count, minutes), prior_hours: 50)
     }
 
     add_group([hour_on(1)], [30, 50, 70, 90, 110], prior_hours: 50)
@@ -1288,15 +1320,12 @@ test "a lucky band takes its wider margin before the bands are added up" {
   })
 }
 
-const passes = Flight { day: 0, minutes: 60, grade: 4 }
-const flunks = Flight { day: 0, minutes: 60, grade: 2 }
-
 test "a useless version doesn't save time because its slower students moved on" {
   with_one_pass_school(5, () => {
-    add_students(10, [passes])
-    add_students(10, [flunks, passes])
-    add_students(10, [hour_on(1), passes])
-    add_students(10, [hour_on(1), flunks, hour_on(2), passes])
+    add_group([], [60; 10])
+    add_group([fail_in(60)], [60; 10])
+    add_group([hour_on(1)], [60; 10])
+    add_group([hour_on(1), fail_in(60), hour_on(2)], [60; 10])
     expect first_exercise() == "0.500 ± 0.339, 0 remedial, unclear"
     expect count_of("students") == 10
     expect counts() == "compared with 20, 10 moved on, 0 remedial elsewhere"
@@ -1305,29 +1334,29 @@ test "a useless version doesn't save time because its slower students moved on" 
 
 test "a version saves time until a quarter as many have moved on as have stayed" {
   with_one_pass_school(5, () => {
-    add_students(8, [hour_on(1), pass_in(70)])
-    add_students(12, [pass_in(100)])
-    add_students(1, [hour_on(1), hour_on(2), passes])
+    add_group([hour_on(1)], [70; 8])
+    add_group([], [100; 12])
+    add_group([hour_on(1), hour_on(2)], [60])
     expect first_exercise() == "0.500 ± 0.000, 0 remedial, saves_time"
     expect counts() == "compared with 12, 1 moved on, 0 remedial elsewhere"
 
     before = savings().json_at("versions.0.saving")
     others: List<(Int, List<Flight>)> = [
-      (0, [hour_on(2), hour_on(1), passes]),   // They began on the other version.
-      (0, [hour_on(1), hour_on(2), flunks]),   // They're still learning.
-      (50, [hour_on(1), hour_on(2), passes]),  // Their band has no saving.
+      (0, [hour_on(2), hour_on(1), pass_in(60)]),   // They began on the other version.
+      (0, [hour_on(1), hour_on(2), fail_in(60)]),   // They're still learning.
+      (50, [hour_on(1), hour_on(2), pass_in(60)]),  // Their band has no saving.
     ]
 
     for (prior_hours, flights) in others {
-      add_students(1, flights, prior_hours)
+      _ = enroll(admin(), flights, prior_hours)
       expect savings().json_at("versions.0.saving") == before
     }
 
-    expect post_attempt(admin(), 1, hour_on(2)).status() == 201  // That's after their run.
+    log_attempt(admin(), 1, on_day(2), hour_on(2))  // That's after their run.
     expect savings().json_at("versions.0.saving") == before
     expect first_exercise() == "0.500 ± 0.000, 0 remedial, saves_time"
 
-    add_students(1, [hour_on(1), hour_on(2), passes])
+    add_group([hour_on(1), hour_on(2)], [60])
     expect first_exercise() == "0.500 ± 0.000, 0 remedial, unclear"
     expect counts() == "compared with 12, 2 moved on, 0 remedial elsewhere"
   })
@@ -1335,10 +1364,10 @@ test "a version saves time until a quarter as many have moved on as have stayed"
 
 test "remedial practice on one version doesn't make another cost time" {
   with_one_pass_school(5, () => {
-    add_students(10, [passes])
-    add_students(10, [flunks, hour_on(2), passes])
-    add_students(10, [hour_on(1), passes])
-    add_students(10, [hour_on(1), flunks, passes])
+    add_group([], [60; 10])
+    add_group([fail_in(60), hour_on(2)], [60; 10])
+    add_group([hour_on(1)], [60; 10])
+    add_group([hour_on(1), fail_in(60)], [60; 10])
     expect first_exercise() == "-0.500 ± 0.339, 0 remedial, unclear"
     expect counts() == "compared with 10, 0 moved on, 10 remedial elsewhere"
     expect lines_of(ranking())[1] == "1 on 2: -1.000 ± 0.000, 10 remedial, unclear"
@@ -1348,27 +1377,27 @@ test "remedial practice on one version doesn't make another cost time" {
 
 test "a version costs time until those remedial elsewhere are a quarter of its comparison group" {
   with_one_pass_school(5, () => {
-    add_students(12, [pass_in(70)])
-    add_students(8, [hour_on(1), pass_in(100)])
-    add_students(1, [flunks, hour_on(2), passes])
-    add_students(1, [flunks, hour_on(2), hour_on(1), passes])
+    add_group([], [70; 12])
+    add_group([hour_on(1)], [100; 8])
+    add_group([fail_in(60), hour_on(2)], [60])
+    add_group([fail_in(60), hour_on(2), hour_on(1)], [60])
     expect first_exercise() == "-0.500 ± 0.000, 0 remedial, costs_time"
     expect counts() == "compared with 12, 0 moved on, 2 remedial elsewhere"
 
     before = savings().json_at("versions.0.saving")
     others: List<(Int, List<Flight>)> = [
-      (0, [hour_on(2), flunks, passes]),   // They practiced before they failed.
-      (0, [flunks, hour_on(2)]),           // They're still learning.
-      (50, [flunks, hour_on(2), passes]),  // Their band has no saving.
+      (0, [hour_on(2), fail_in(60), pass_in(60)]),   // They practiced before they failed.
+      (0, [fail_in(60), hour_on(2)]),                // They're still learning.
+      (50, [fail_in(60), hour_on(2), pass_in(60)]),  // Their band has no saving.
     ]
 
     for (prior_hours, flights) in others {
-      add_students(1, flights, prior_hours)
+      _ = enroll(admin(), flights, prior_hours)
       expect savings().json_at("versions.0.saving") == before
       expect first_exercise() == "-0.500 ± 0.000, 0 remedial, costs_time"
     }
 
-    add_students(1, [flunks, hour_on(1), hour_on(2), passes])
+    add_group([fail_in(60), hour_on(1), hour_on(2)], [60])
     expect first_exercise() == "-0.500 ± 0.000, 0 remedial, unclear"
     expect counts() == "compared with 12, 1 moved on, 3 remedial elsewhere"
   })
@@ -1376,9 +1405,9 @@ test "a version costs time until those remedial elsewhere are a quarter of its c
 
 test "a student of three versions moved on from just the first, and is remedial elsewhere for all" {
   with_one_pass_school(2, () => {
-    add_students(2, [passes])
-    for version in 1..=4 { add_students(2, [hour_on(version), passes]) }
-    add_students(1, [flunks, hour_on(2), hour_on(3), hour_on(1), hour_on(2), passes])
+    add_group([], [60; 2])
+    for version in 1..=4 { add_group([hour_on(version)], [60; 2]) }
+    add_group([fail_in(60), hour_on(2), hour_on(3), hour_on(1), hour_on(2)], [60])
     for i, moved_on in [0, 1, 0, 0] {
       expect savings().int_at("versions.{i}.saving.moved_on") == moved_on
       expect savings().int_at("versions.{i}.saving.remedial_elsewhere") == 1
@@ -1389,8 +1418,8 @@ test "a student of three versions moved on from just the first, and is remedial 
 test "the list shows who is still learning with no simulator, though they move no verdict" {
   with_one_pass_school(5, () => {
     add_group([], [50, 60, 70, 80, 90])
-    add_students(20, [flunks])
-    add_students(1, [passes], prior_hours: 50)
+    for _ in 0..20 { _ = enroll(admin(), [fail_in(60)]) }
+    add_group([], [60], prior_hours: 50)
     add_group([hour_on(1)], usual_five)
     expect first_exercise() == "-0.500 ± 0.381, 0 remedial, costs_time"
     expect counts() == "compared with 5, 0 moved on, 0 remedial elsewhere"
@@ -1403,35 +1432,18 @@ test "the list shows who is still learning with no simulator, though they move n
 
 // ## Recent training
 
-const old_year = 2024
-const new_year = 2025
-
-// Enrolls a student with these flights, each of which starts at the time beside it.
-fn enroll_at(flights: [(Text, Flight)], prior_hours: Int = 0) -> Int {
-  id = enroll(admin(), prior_hours)
-  for (at, flight) in flights { expect post_at(admin(), id, at, flight).status() == 201 }
-  id
-}
-
-// Enrolls a student who has one of these flights each day, from June 1.
-fn train_in(year: Int, flights: [Flight], prior_hours: Int = 0) {
-  dated = List.filled_by(flights.size, i => ("{year}-06-0{i + 1}T09:00:00Z", flights[i]))
-  _ = enroll_at(dated, prior_hours)
-}
-
-fn add_class(year: Int, before: [Flight], flown: [Int], prior_hours: Int = 0) {
-  for minutes in flown { train_in(year, before + [pass_in(minutes)], prior_hours) }
-}
+const june_2024: Str = "2024-06-01T09:00:00Z"
+const june_2025: Str = "2025-06-01T09:00:00Z"
 
 // The teaching got better between the two years, and the new version 2 is useless.
 fn with_improved_school(new_without_simulator: [Int], scene: fn()) {
   with_server(minimum: none, () => {
     _ = post_maneuver(admin(), "Stall", 3, 1)
     for name in ["v1", "v2"] { _ = post_version(admin(), name) }
-    for _ in 0..2 { add_class(old_year, [], [160, 170, 180, 190, 200]) }
-    add_class(old_year, [hour_on(1)], [130, 140, 150, 160, 170])
-    add_class(new_year, [], new_without_simulator)
-    add_class(new_year, [hour_on(2)], usual_five)
+    for _ in 0..2 { add_group([], [160, 170, 180, 190, 200], from: june_2024) }
+    add_group([hour_on(1)], [130, 140, 150, 160, 170], from: june_2024)
+    add_group([], new_without_simulator, from: june_2025)
+    add_group([hour_on(2)], usual_five, from: june_2025)
     scene()
   })
 }
@@ -1477,10 +1489,10 @@ test "older students don't fill a recent group" {
 test "only recent learners and recent students of several versions are counted" {
   with_improved_school(usual_five, () => {
     before = [ranking(), ranking_since("2025-01-01")].map(list => lines_of(list))
-    for year in [old_year, new_year] {
-      train_in(year, [early_failure])
-      train_in(year, [hour_on(2)])
-      train_in(year, [hour_on(1), hour_on(2), pass_in(70)])
+    for from in [june_2024, june_2025] {
+      _ = enroll(admin(), [fail_in(30)], from: from)
+      _ = enroll(admin(), [hour_on(2)], from: from)
+      _ = enroll(admin(), [hour_on(1), hour_on(2), pass_in(70)], from: from)
     }
 
     for (shown, count) in [(savings_since("2025-01-01"), 1), (savings(), 2)] {
@@ -1495,8 +1507,10 @@ test "only recent learners and recent students of several versions are counted" 
 
 test "recent training begins at midnight in UTC, and includes that moment" {
   with_improved_school(usual_five, () => {
-    _ = enroll_at([("2025-01-01T00:00:00Z", pass_in(100))])
-    _ = enroll_at([("2025-01-01T01:00:00+03:00", pass_in(100))])
+    for at in ["2025-01-01T00:00:00Z", "2025-01-01T01:00:00+03:00"] {
+      log_attempt(admin(), enroll(admin()), at, pass_in(100))
+    }
+
     cases = [("2025-01-01", 6, "0.342"), ("2024-12-31", 7, "0.318"), ("2025-01-02", 5, "0.381")]
     for (date, proficient, margin) in cases {
       shown = savings_since(date)
@@ -1508,9 +1522,9 @@ test "recent training begins at midnight in UTC, and includes that moment" {
 
 test "the list can be made from one band's recent training" {
   with_improved_school(usual_five, () => {
-    add_class(old_year, [], [300], prior_hours: 50)
-    add_class(new_year, [], usual_five, prior_hours: 50)
-    add_class(new_year, [hour_on(2)], [50, 60, 70, 80, 90], prior_hours: 50)
+    add_group([], [300], prior_hours: 50, from: june_2024)
+    add_group([], usual_five, prior_hours: 50, from: june_2025)
+    add_group([hour_on(2)], [50, 60, 70, 80, 90], prior_hours: 50, from: june_2025)
 
     whole = ranking_since("2025-01-01")
     expect whole.int_at("exercises.0.with_simulator.proficient") == 10
@@ -1563,17 +1577,19 @@ test "a student who began before the date is left out, whatever they did after i
   with_improved_school(usual_five, () => {
     before = (savings_since("2025-01-01").body, ranking_since("2025-01-01").body)
     earlier_and_later = [
-      (pass_in(200), pass_in(5)),     // A refresher isn't a whole training.
-      (pass_in(200), early_failure),  // A failure doesn't take proficiency away.
-      (pass_in(200), hour_on(1)),     // Practice after the run adds no exercise.
-      (hour_on(2), pass_in(5)),       // They did use a simulator.
-      (early_failure, pass_in(5)),    // It took them longer than that.
-      (early_failure, hour_on(2)),    // A learner is left out too.
+      (pass_in(200), pass_in(5)),   // A refresher isn't a whole training.
+      (pass_in(200), fail_in(30)),  // A failure doesn't take proficiency away.
+      (pass_in(200), hour_on(1)),   // Practice after the run adds no exercise.
+      (hour_on(2), pass_in(5)),     // They did use a simulator.
+      (fail_in(30), pass_in(5)),    // It took them longer than that.
+      (fail_in(30), hour_on(2)),    // A learner is left out too.
     ]
 
     // The earlier attempt is still under way at midnight, and is logged last.
     for (earlier, later) in earlier_and_later {
-      _ = enroll_at([("2025-01-02T09:00:00Z", later), ("2024-12-31T23:59:59.999999Z", earlier)])
+      id = enroll(admin())
+      log_attempt(admin(), id, "2025-01-02T09:00:00Z", later)
+      log_attempt(admin(), id, "2024-12-31T23:59:59.999999Z", earlier)
       expect (savings_since("2025-01-01").body, ranking_since("2025-01-01").body) == before
     }
   })
@@ -1581,11 +1597,10 @@ test "a student who began before the date is left out, whatever they did after i
 
 test "an old attempt doesn't leave a student out if it's voided, or at another maneuver" {
   with_one_pass_school(5, () => {
-    id = enroll_at([
-      ("2024-06-01T09:00:00Z", early_failure),
-      ("2024-06-01T09:00:00Z", Flight { ..early_failure, maneuver: 2 }),
-      ("2025-06-01T09:00:00Z", pass_in(80)),
-    ])
+    id = enroll(admin())
+    log_attempt(admin(), id, june_2024, fail_in(30))
+    log_attempt(admin(), id, june_2024, Flight { ..fail_in(30), maneuver: 2 })
+    log_attempt(admin(), id, june_2025, pass_in(80))
 
     page = "/students/{id}/progress"
     expect admin().get("{page}?since=2025-01-01").body == admin().get(page).body
@@ -1716,6 +1731,12 @@ fn draw_standard(edit rng: random.Rng, edit maneuver: model.Maneuver) {
   expect admin().patch("/maneuvers/{maneuver.id}", body.finish()).status() == 200
 }
 
+// Logs the flight with the server, and with the model's student.
+fn log_in_both(edit student: model.Student, day: Int, flight: Flight) {
+  id = post_attempt(admin(), student.id, on_day(day), flight).int_at("id")
+  student.flights_by_id[id] = DatedFlight { day, flight }
+}
+
 // Logs up to six flights, in a random order. The earliest is on one of the days 0 to 3.
 fn log_at_random(edit rng: random.Rng, edit student: model.Student, maneuver: Int) {
   first_day = (student.id + maneuver) % 4
@@ -1733,8 +1754,7 @@ fn log_at_random(edit rng: random.Rng, edit student: model.Student, maneuver: In
 
     minutes = if rng.below(30) == 0 { 1440 } else { 1 + rng.below(90) }
     grade = [0, 2, 3, 4, 69, 70, 70, 100, 100, 100][rng.below(10)]
-    flight = Flight { day: first_day + day, version, minutes, grade, maneuver }
-    student.flights_by_id[post_attempt(admin(), student.id, flight).int_at("id")] = flight
+    log_in_both(edit student, first_day + day, Flight { version, minutes, grade, maneuver })
   }
 }
 
@@ -1744,16 +1764,15 @@ fn add_strugglers(seed: u64, edit school: School, bands: [Int]) {
   var rng = random.new(seed)
   for _ in 0..2 * bands.size {
     prior_hours = draw_hours(edit rng, bands)
-    var student = model.Student { id: enroll(admin(), prior_hours), prior_hours }
+    var student = model.Student { id: enroll(admin(), [], prior_hours), prior_hours }
     first_day = rng.below(4)
     for n in 0..6 {
       flight = Flight {
-        day: first_day + n,
         version: if n < 3 { [none, some(1), some(2)][rng.below(3)] } else { none },
         grade: if n < 3 or rng.below(8) == 0 { 0 } else { 100 },
       }
 
-      student.flights_by_id[post_attempt(admin(), student.id, flight).int_at("id")] = flight
+      log_in_both(edit student, first_day + n, flight)
     }
 
     school.students.push(student)
@@ -1778,7 +1797,7 @@ fn correct_at_random(edit rng: random.Rng, edit school: School, bands: [Int]) {
 }
 
 fn expect_reports_since(builder: TestClient, school: School, day: Int) {
-  (recent, date) = (school.since(day), time.date(Flight { day }.started_at()))
+  (recent, date) = (school.since(day), time.date(model.morning_of(day)))
   for maneuver in school.maneuvers {
     expect builder.get("/maneuvers/{maneuver.id}/savings?since={date}").body
       == recent.report(maneuver)
@@ -1818,7 +1837,7 @@ fn play_school(seed: u64, minimum: Int, bands: [Int], afterward: fn()) {
 
     for _ in 0..6 * minimum * bands.size {
       prior_hours = draw_hours(edit rng, bands)
-      var student = model.Student { id: enroll(ann, prior_hours), prior_hours }
+      var student = model.Student { id: enroll(ann, [], prior_hours), prior_hours }
       for maneuver in school.maneuvers { log_at_random(edit rng, edit student, maneuver.id) }
       school.students.push(student)
     }
@@ -1883,8 +1902,9 @@ test "old attempts are in order, even if they're a microsecond or centuries apar
     expect_grades_in_order()
 
     // The same start wins, though an earlier attempt is in the way too.
-    expect outcome(post_at(admin(), 1, "2027-01-01T23:00:00.000002Z")) == "409 already_logged"
-    expect_overlap(post_at(admin(), 1, "2027-01-01T23:00:00.000003Z"), 2)
+    expect outcome(post_attempt(admin(), 1, "2027-01-01T23:00:00.000002Z", pass_in(30)))
+      == "409 already_logged"
+    expect_overlap(post_attempt(admin(), 1, "2027-01-01T23:00:00.000003Z", pass_in(30)), 2)
   })
 }
 
@@ -1958,7 +1978,12 @@ test "nothing that a builder is sent depends on a student's name" {
   set_time_limit(5m)
   two_worlds.run(with_server, worlds => {
     (ann, bo) = (open_school(), add_account("bo", :builder))
-    ids = [graduate(0, [], 90), graduate(0, [], 99), graduate(0, [1], 70), graduate(0, [1], 75)]
+    ids = [
+      enroll(admin(), two_passes(90)),
+      enroll(admin(), two_passes(99)),
+      enroll(admin(), [hour_on(1)] + two_passes(70)),
+      enroll(admin(), [hour_on(1)] + two_passes(75)),
+    ]
     _ = worlds.secretly_either(
       owner: ann,
       outsiders: [bo, anonymous()],
@@ -1974,13 +1999,13 @@ test "a builder learns no name of any kind of student, nor their order" {
   two_worlds.run(with_server, worlds => {
     (ann, bo) = (open_school(), add_account("bo", :builder))
     ids = [
-      graduate(0, [], 90),
-      graduate(0, [], 99),
-      graduate(0, [1], 70),
-      graduate(0, [1], 75),
-      graduate(50, [1, 2], 80),
-      enroll(ann, 0, [Flight { day: 0, version: 2 }]),
-      enroll(ann, 250),
+      enroll(admin(), two_passes(90)),
+      enroll(admin(), two_passes(99)),
+      enroll(admin(), [hour_on(1)] + two_passes(70)),
+      enroll(admin(), [hour_on(1)] + two_passes(75)),
+      enroll(admin(), [hour_on(1), hour_on(2)] + two_passes(80), prior_hours: 50),
+      enroll(ann, [hour_on(2)]),
+      enroll(ann, prior_hours: 250),
     ]
 
     _ = worlds.secretly_either(
@@ -2009,9 +2034,8 @@ test "a student's name is taken out of a version's, whose id and figures stay" {
     _ = post_maneuver(admin(), "Steep turn", 3, 2)
     _ = post_version(admin(), slip)
     for _ in 0..5 {
-      practice = Flight { day: 0, version: 1, minutes: 60 }
-      _ = enroll(ann, 0, [practice, Flight { day: 1, minutes: 35 }, Flight { day: 2, minutes: 35 }])
-      _ = enroll(ann, 0, [Flight { day: 1, minutes: 50 }, Flight { day: 2, minutes: 50 }])
+      _ = enroll(ann, [hour_on(1), pass_in(35), pass_in(35)])
+      _ = enroll(ann, [pass_in(50), pass_in(50)])
     }
 
     (before, logbook) = (savings().body, ann.get("/students/1/attempts").body)
@@ -2050,8 +2074,8 @@ fn set_up_roles(name: Str) -> Customer {
   maneuver = post_maneuver(admin(), "{name}'s stall", 3, 1).int_at("id")
   version = post_version(admin(), "{name}'s simulator").int_at("id")
   student = post_student(instructor, "{name} the student", 0).int_at("id")
-  _ = post_attempt(instructor, student, Flight { day: 0, maneuver, version })
-  _ = post_attempt(instructor, student, Flight { day: 1, maneuver })
+  log_attempt(instructor, student, on_day(0), Flight { maneuver, version })
+  log_attempt(instructor, student, on_day(1), Flight { maneuver })
   Customer {
     people: [admin(), instructor, builder],
     refused: [
@@ -2069,7 +2093,7 @@ fn set_up_roles(name: Str) -> Customer {
 test "no route serves a request whose token was revoked or replaced while it was arriving" {
   ending = each("DELETE", "POST")
   with_server(() => {
-    _ = enroll(open_school(), 0, [Flight { day: 0 }])
+    _ = enroll(open_school(), [pass_in(10)])
     id = admin().post("/accounts", `{"name":"eve","role":"admin"}`).int_at("id")
     routes = served_routes().filter(((_, pattern)) => pattern != "/healthz")
     expect not routes.is_empty()

@@ -5,35 +5,16 @@ import big { Integer }
 import json { Json }
 import time
 
-// `day` counts from 2027-01-01. A scene's clock starts on day 59.
-pub data Flight {
-  day: Int,
-  minutes: Int = 10,
-  grade: Int = 3,
-  version: Int? = none,
-  maneuver: Int = 1,
-}
+pub data Flight { minutes: Int = 10, grade: Int = 3, version: Int? = none, maneuver: Int = 1 }
+pub data DatedFlight { day: Int, flight: Flight }
 
-pub fn Flight.started_at(self) -> Moment {
-  (time.parse("2027-01-01T08:00:00Z") else panic("that's a time")) + 24h * @day
-}
-
-pub fn Flight.body(self) -> Text { @body_at(time.format(@started_at())) }
-
-// The start is sent as it's written here, in place of the flight's day.
-pub fn Flight.body_at(self, started_at: Str) -> Text {
-  json.object()
-    .put("maneuver_id", @maneuver)
-    .put("device", if @version is none { "aircraft" } else { "simulator" })
-    .put("simulator_version_id", @version)
-    .put("started_at", started_at)
-    .put("minutes", @minutes)
-    .put("grade", @grade)
-    .finish()
+// Days count from 2027-01-01. A scene's clock starts on day 59.
+pub fn morning_of(day: Int) -> Moment {
+  (time.parse("2027-01-01T08:00:00Z") else panic("that's a time")) + 24h * day
 }
 
 pub data Maneuver { id: Int, name: Text, passing_grade: Int, required_run: Int }
-pub data Student { id: Int, prior_hours: Int, flights_by_id: Map<Int, Flight> = Map() }
+pub data Student { id: Int, prior_hours: Int, flights_by_id: Map<Int, DatedFlight> = Map() }
 
 // Its simulator versions are 1 and 2, named v1 and v2.
 pub data School { minimum: Int, maneuvers: List<Maneuver> = [], students: List<Student> = [] }
@@ -41,16 +22,24 @@ pub data School { minimum: Int, maneuvers: List<Maneuver> = [], students: List<S
 // ## One student at one maneuver
 
 // `flights` has only those that count: oldest first, and none after the run.
-data Course { prior_hours: Int, flights: List<Flight>, is_proficient: Bool, is_remedial: Bool }
+data Course {
+  prior_hours: Int,
+  flights: List<Flight>,
+  last_day: Int,
+  is_proficient: Bool,
+  is_remedial: Bool,
+}
 
 fn Student.course(self, maneuver: Maneuver) -> Course? {
-  logged = @flights_by_id.values().filter(each => each.maneuver == maneuver.id)
+  logged = @flights_by_id.values().filter(each => each.flight.maneuver == maneuver.id)
   if logged.is_empty() { return none }
 
   run = "P".repeat(maneuver.required_run)
-  var flights = List<Flight>(), marks = "", marks_before_practice: Text? = none
-  for flight in logged.sorted_by(each => each.day) {
+  var flights = List<Flight>(), last_day = 0, marks = "", marks_before_practice: Text? = none
+  for dated in logged.sorted_by(each => each.day) {
+    flight = dated.flight
     flights.push(flight)
+    last_day = dated.day
     if flight.version is none {
       marks += if flight.grade >= maneuver.passing_grade { "P" } else { "F" }
     } else if marks_before_practice is none {
@@ -63,6 +52,7 @@ fn Student.course(self, maneuver: Maneuver) -> Course? {
   Course {
     prior_hours: @prior_hours,
     flights,
+    last_day,
     is_proficient: marks.ends_with(run),
     is_remedial: marks_before_practice is some(early) and early.contains("F"),
   }
@@ -102,7 +92,7 @@ pub fn School.progress(self, student: Student) -> Text {
     some(Standing {
       maneuver,
       status: if course.is_proficient { "proficient" } else { "still_learning" },
-      proficient_at: if course.is_proficient { course.flights.last()?.started_at() } else { none },
+      proficient_at: if course.is_proficient { morning_of(course.last_day) } else { none },
       aircraft_minutes: course.minutes_on(none),
       simulator_minutes: course.minutes_on(1) + course.minutes_on(2),
       simulator_version_ids: course.versions(),
@@ -118,9 +108,11 @@ pub fn School.progress(self, student: Student) -> Text {
 // day has never attempted it.
 pub fn School.since(self, day: Int) -> School {
   students = @students.map(student => {
-    begun = student.flights_by_id.values().filter(each => each.day < day).map(each => each.maneuver)
+    begun = student.flights_by_id.values()
+      .filter(each => each.day < day)
+      .map(each => each.flight.maneuver)
     var recent = student
-    recent.flights_by_id.retain((_, flight) => not begun.has(flight.maneuver))
+    recent.flights_by_id.retain((_, dated) => not begun.has(dated.flight.maneuver))
     recent
   })
 
