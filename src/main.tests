@@ -865,7 +865,7 @@ test "learners, students of several versions and other bands don't fill a group"
 
     report = savings()
     expect report.json_at("versions.0.saving") == "null" and not report.contains("minutes")
-    expect report.json_at("several_versions") == `{"proficient":1,"still_learning":0}`
+    expect report.json_at("several_versions") == headcount(1, 0)
     expect report.json_at("versions.0.by_experience.0")
       == `{"experience":"hours_0_to_9","with_simulator":{"proficient":1,"still_learning":1},`
         + `"without_simulator":{"proficient":2,"still_learning":0},"saving":null}`
@@ -1004,16 +1004,29 @@ fn add_first_ten(maneuver: Int = 1) {
   add_group([hour_on(1)], [50, 60, 70, 80, 90], maneuver: maneuver)
 }
 
-// The saving at this path, as in "0.500 ± 0.381, 0 remedial".
-fn figures_at(reply: Reply, path: Str) -> Text {
+// The saving at this path, as in "0.500 ± 0.381, 8 against 12, 1 moved on". That's its figure per
+// simulator minute, its margin, the sizes of its two groups, and each other count that isn't zero.
+fn saving_at(reply: Reply, path: Str) -> Text {
   ratio = reply.json_at("{path}.saved_per_simulator_minute")
   margin = reply.json_at("{path}.margin")
-  "{ratio} ± {margin}, {reply.int_at("{path}.remedial_students")} remedial"
+  sizes = "{reply.int_at("{path}.students")} against {reply.int_at("{path}.compared_with")}"
+  var described = "{ratio} ± {margin}, {sizes}"
+  for (field, label) in [
+    ("remedial_students", "remedial"),
+    ("moved_on", "moved on"),
+    ("remedial_elsewhere", "remedial elsewhere"),
+  ] {
+    count = reply.int_at("{path}.{field}")
+    if count != 0 { described += ", {count} {label}" }
+  }
+
+  described
 }
 
 fn ranking() -> Reply { admin().get("/exercises") }
 
-// A line for each entry, which begins with its maneuver's id and its version's.
+// A line for each entry: its maneuver's id and its version's, and then either its saving and its
+// verdict, or how many students it needs.
 fn lines_of(list: Reply) -> List<Text> {
   List.filled_by(list.int_at("exercises.size"), i => {
     at = "exercises.{i}"
@@ -1021,18 +1034,29 @@ fn lines_of(list: Reply) -> List<Text> {
     (verdict, needed) = (list.text_at("{at}.verdict"), list.json_at("{at}.students_needed"))
     if list.json_at("{at}.saving") == "null" { return "{ids}: {verdict}, needs {needed}" }
     expect needed == "0"
-    "{ids}: {figures_at(list, "{at}.saving")}, {verdict}"
+    "{ids}: {saving_at(list, "{at}.saving")}, {verdict}"
   })
+}
+
+// The whole list has just these lines, and each of its savings is the one in the maneuver's report.
+fn expect_list(lines: List<Text>) {
+  list = ranking()
+  expect lines_of(list) == lines
+  for i in 0..lines.size {
+    reported = admin().get("/maneuvers/{list.int_at("exercises.{i}.maneuver.id")}/savings")
+    place = list.int_at("exercises.{i}.version.id") - 1  // A scene's versions count from 1.
+    expect list.json_at("exercises.{i}.saving") == reported.json_at("versions.{place}.saving")
+  }
 }
 
 test "a saving says how far chance may have moved it" {
   with_one_pass_school(5, () => {
     add_first_ten()
     for path in ["versions.0.saving", "versions.0.by_experience.0.saving"] {
-      expect figures_at(savings(), path) == "0.500 ± 0.381, 0 remedial"
+      expect saving_at(savings(), path) == "0.500 ± 0.381, 5 against 5"
     }
 
-    expect lines_of(ranking()) == ["1 on 1: 0.500 ± 0.381, 0 remedial, saves_time"]
+    expect_list(["1 on 1: 0.500 ± 0.381, 5 against 5, saves_time"])
   })
 }
 
@@ -1040,8 +1064,7 @@ test "the same saving from two students a group may be chance" {
   with_one_pass_school(2, () => {
     add_group([], [90, 110])
     add_group([hour_on(1)], [60, 80])
-    expect figures_at(savings(), "versions.0.saving") == "0.500 ± 0.943, 0 remedial"
-    expect lines_of(ranking()) == ["1 on 1: 0.500 ± 0.943, 0 remedial, unclear"]
+    expect_list(["1 on 1: 0.500 ± 0.943, 2 against 2, unclear"])
   })
 }
 
@@ -1056,10 +1079,9 @@ fn add_three_bands() {
 test "a version's margin comes from just the bands that have a saving" {
   with_one_pass_school(5, () => {
     add_three_bands()
-    expect savings().int_at("versions.0.saving.students") == 11
     expect ranking().int_at("exercises.0.with_simulator.proficient") == 15
-    expect figures_at(savings(), "versions.0.saving") == "0.318 ± 0.192, 0 remedial"
-    expect lines_of(ranking()) == ["1 on 1: 0.318 ± 0.192, 0 remedial, saves_time"]
+    expect saving_at(savings(), "versions.0.saving") == "0.318 ± 0.192, 11 against 12"
+    expect_list(["1 on 1: 0.318 ± 0.192, 11 against 12, saves_time"])
   })
 }
 
@@ -1068,7 +1090,7 @@ test "the list can be made from one band alone" {
     add_three_bands()
     middle = admin().get("/exercises?experience=hours_50_to_249")
     expect middle.int_at("exercises.0.with_simulator.proficient") == 6
-    expect lines_of(middle) == ["1 on 1: 0.167 ± 0.204, 0 remedial, unclear"]
+    expect lines_of(middle) == ["1 on 1: 0.167 ± 0.204, 6 against 7, unclear"]
 
     top = admin().get("/exercises?experience=hours_250_and_up")
     expect top.int_at("exercises.0.with_simulator.proficient") == 4
@@ -1102,11 +1124,9 @@ test "a student is remedial if they failed in an aircraft before any practice, u
       pass_in(100),
     ])
 
-    expect figures_at(savings(), "versions.0.saving") == "-0.500 ± 0.259, 2 remedial"
-    expect lines_of(ranking()) == ["1 on 1: -0.500 ± 0.259, 2 remedial, unclear"]
+    expect_list(["1 on 1: -0.500 ± 0.259, 8 against 5, 2 remedial, unclear"])
     expect admin().post("/attempts/1/void", "").status() == 200
-    expect figures_at(savings(), "versions.0.saving") == "-0.438 ± 0.293, 1 remedial"
-    expect lines_of(ranking()) == ["1 on 1: -0.438 ± 0.293, 1 remedial, costs_time"]
+    expect_list(["1 on 1: -0.438 ± 0.293, 8 against 5, 1 remedial, costs_time"])
   })
 }
 
@@ -1114,8 +1134,7 @@ test "remedial students stay in the figures" {
   with_one_pass_school(5, () => {
     add_group([], usual_five)
     add_group([fail_in(30), hour_on(1)], [20, 30, 40, 50, 60])
-    expect figures_at(savings(), "versions.0.saving") == "0.500 ± 0.381, 5 remedial"
-    expect lines_of(ranking()) == ["1 on 1: 0.500 ± 0.381, 5 remedial, saves_time"]
+    expect_list(["1 on 1: 0.500 ± 0.381, 5 against 5, 5 remedial, saves_time"])
   })
 }
 
@@ -1128,14 +1147,14 @@ test "exercises are ranked by their low ends, and then by the students that they
     for version in [4, 5, 5] { _ = enroll(admin(), [hour_on(version)]) }
     add_group([hour_on(1), hour_on(6)], [70])
 
-    expect lines_of(ranking()) == [
-      "1 on 1: 0.500 ± 0.381, 0 remedial, saves_time",
-      "2 on 1: 0.500 ± 0.381, 0 remedial, saves_time",
-      "1 on 2: 0.667 ± 0.817, 0 remedial, unclear",
-      "1 on 3: -0.500 ± 0.381, 0 remedial, costs_time",
+    expect_list([
+      "1 on 1: 0.500 ± 0.381, 5 against 5, 1 moved on, saves_time",
+      "2 on 1: 0.500 ± 0.381, 5 against 5, saves_time",
+      "1 on 2: 0.667 ± 0.817, 5 against 5, unclear",
+      "1 on 3: -0.500 ± 0.381, 5 against 5, costs_time",
       "1 on 5: too_few, needs 2",
       "1 on 4: too_few, needs 5",
-    ]
+    ])
   })
 }
 
@@ -1146,11 +1165,11 @@ test "a range that just touches zero, once it's rounded, is unclear" {
     add_group([hour_on(2)], [69, 76, 83, 90, 97])
     add_group([hour_on(3)], [102, 109, 116, 123, 130])
 
-    expect lines_of(ranking()) == [
-      "1 on 2: 0.283 ± 0.267, 0 remedial, saves_time",
-      "1 on 1: 0.267 ± 0.267, 0 remedial, unclear",
-      "1 on 3: -0.267 ± 0.267, 0 remedial, unclear",
-    ]
+    expect_list([
+      "1 on 2: 0.283 ± 0.267, 5 against 5, saves_time",
+      "1 on 1: 0.267 ± 0.267, 5 against 5, unclear",
+      "1 on 3: -0.267 ± 0.267, 5 against 5, unclear",
+    ])
   })
 }
 
@@ -1165,10 +1184,10 @@ test "learners and later attempts move no verdict, until a run is voided" {
 
     _ = enroll(admin(), [fail_in(500), hour_on(1)])
     _ = enroll(admin(), [fail_in(500)])
-    expect ranking().body == before.replace(`"still_learning":0`, `"still_learning":1`)
+    expect ranking().body == before.replace(headcount(5, 0), headcount(5, 1))
 
     expect admin().post("/attempts/1/void", "").int_at("minutes") == 80
-    expect lines_of(ranking()) == ["1 on 1: too_few, needs 1", "1 on 2: too_few, needs 6"]
+    expect_list(["1 on 1: too_few, needs 1", "1 on 2: too_few, needs 6"])
   })
 }
 
@@ -1176,14 +1195,14 @@ test "the students needed are for the nearest band, even if nobody in it has use
   with_one_pass_school(5, () => {
     add_group([hour_on(1)], [70])
     add_group([], [100; 6], prior_hours: 50)
-    expect lines_of(ranking()) == ["1 on 1: too_few, needs 5"]
+    expect_list(["1 on 1: too_few, needs 5"])
   })
 }
 
 test "the largest minimum still gets a list" {
   with_one_pass_school(Int.max_value(), () => {
     _ = enroll(admin(), [hour_on(1)])
-    expect lines_of(ranking()) == ["1 on 1: too_few, needs 18446744073709551614"]
+    expect_list(["1 on 1: too_few, needs 18446744073709551614"])
   })
 }
 
@@ -1265,23 +1284,6 @@ test "whatever is held up, the list shows all of its maneuvers as they were at o
 
 // ## Verdicts that could mislead
 
-// Version 1's entry in the list, whose saving has to be the report's.
-fn first_exercise() -> Text {
-  list = ranking()
-  line = lines_of(list).find_where(each => each.starts_with("1 on 1:")) else panic("it's listed")
-  at = "exercises.{line}"
-  expect list.json_at("{at}.saving") == savings().json_at("versions.0.saving")
-  "{figures_at(list, "{at}.saving")}, {list.text_at("{at}.verdict")}"
-}
-
-// One of the counts in version 1's saving.
-fn count_of(field: Str) -> Int { savings().int_at("versions.0.saving.{field}") }
-
-fn counts() -> Text {
-  "compared with {count_of("compared_with")}, {count_of("moved_on")} moved on, "
-    + "{count_of("remedial_elsewhere")} remedial elsewhere"
-}
-
 // Seven in ten of a hundred students need one lesson, and so do all of the other five.
 fn add_lucky_school(hundred_begin_with: [Flight], five_begin_with: [Flight]) {
   add_group(hundred_begin_with, [60; 70])
@@ -1292,16 +1294,14 @@ fn add_lucky_school(hundred_begin_with: [Flight], five_begin_with: [Flight]) {
 test "five lucky students don't make a version save time" {
   with_one_pass_school(5, () => {
     add_lucky_school([], [hour_on(1)])
-    expect first_exercise() == "0.300 ± 0.418, 0 remedial, unclear"
-    expect counts() == "compared with 100, 0 moved on, 0 remedial elsewhere"
+    expect_list(["1 on 1: 0.300 ± 0.418, 5 against 100, unclear"])
   })
 }
 
 test "five lucky students with no simulator don't make a version cost time" {
   with_one_pass_school(5, () => {
     add_lucky_school([hour_on(1)], [])
-    expect first_exercise() == "-0.300 ± 0.418, 0 remedial, unclear"
-    expect counts() == "compared with 5, 0 moved on, 0 remedial elsewhere"
+    expect_list(["1 on 1: -0.300 ± 0.418, 100 against 5, unclear"])
   })
 }
 
@@ -1313,10 +1313,9 @@ test "a lucky band takes its wider margin before the bands are added up" {
     }
 
     add_group([hour_on(1)], [30, 50, 70, 90, 110], prior_hours: 50)
-    expect figures_at(savings(), "versions.0.by_experience.2.saving") == "0.500 ± 0.493, 0 remedial"
-    expect savings().int_at("versions.0.by_experience.2.saving.compared_with") == 20
-    expect first_exercise() == "0.400 ± 0.316, 0 remedial, saves_time"
-    expect counts() == "compared with 120, 0 moved on, 0 remedial elsewhere"
+    expect saving_at(savings(), "versions.0.by_experience.2.saving")
+      == "0.500 ± 0.493, 5 against 20"
+    expect_list(["1 on 1: 0.400 ± 0.316, 10 against 120, saves_time"])
   })
 }
 
@@ -1326,9 +1325,7 @@ test "a useless version doesn't save time because its slower students moved on" 
     add_group([fail_in(60)], [60; 10])
     add_group([hour_on(1)], [60; 10])
     add_group([hour_on(1), fail_in(60), hour_on(2)], [60; 10])
-    expect first_exercise() == "0.500 ± 0.339, 0 remedial, unclear"
-    expect count_of("students") == 10
-    expect counts() == "compared with 20, 10 moved on, 0 remedial elsewhere"
+    expect_list(["1 on 1: 0.500 ± 0.339, 10 against 20, 10 moved on, unclear"])
   })
 }
 
@@ -1337,8 +1334,7 @@ test "a version saves time until a quarter as many have moved on as have stayed"
     add_group([hour_on(1)], [70; 8])
     add_group([], [100; 12])
     add_group([hour_on(1), hour_on(2)], [60])
-    expect first_exercise() == "0.500 ± 0.000, 0 remedial, saves_time"
-    expect counts() == "compared with 12, 1 moved on, 0 remedial elsewhere"
+    expect_list(["1 on 1: 0.500 ± 0.000, 8 against 12, 1 moved on, saves_time"])
 
     before = savings().json_at("versions.0.saving")
     others: List<(Int, List<Flight>)> = [
@@ -1354,11 +1350,10 @@ test "a version saves time until a quarter as many have moved on as have stayed"
 
     log_attempt(admin(), 1, on_day(2), hour_on(2))  // That's after their run.
     expect savings().json_at("versions.0.saving") == before
-    expect first_exercise() == "0.500 ± 0.000, 0 remedial, saves_time"
+    expect_list(["1 on 1: 0.500 ± 0.000, 8 against 12, 1 moved on, saves_time"])
 
     add_group([hour_on(1), hour_on(2)], [60])
-    expect first_exercise() == "0.500 ± 0.000, 0 remedial, unclear"
-    expect counts() == "compared with 12, 2 moved on, 0 remedial elsewhere"
+    expect_list(["1 on 1: 0.500 ± 0.000, 8 against 12, 2 moved on, unclear"])
   })
 }
 
@@ -1368,10 +1363,10 @@ test "remedial practice on one version doesn't make another cost time" {
     add_group([fail_in(60), hour_on(2)], [60; 10])
     add_group([hour_on(1)], [60; 10])
     add_group([hour_on(1), fail_in(60)], [60; 10])
-    expect first_exercise() == "-0.500 ± 0.339, 0 remedial, unclear"
-    expect counts() == "compared with 10, 0 moved on, 10 remedial elsewhere"
-    expect lines_of(ranking())[1] == "1 on 2: -1.000 ± 0.000, 10 remedial, unclear"
-    expect savings().int_at("versions.1.saving.remedial_elsewhere") == 0
+    expect_list([
+      "1 on 1: -0.500 ± 0.339, 20 against 10, 10 remedial elsewhere, unclear",
+      "1 on 2: -1.000 ± 0.000, 10 against 10, 10 remedial, unclear",
+    ])
   })
 }
 
@@ -1381,8 +1376,8 @@ test "a version costs time until those remedial elsewhere are a quarter of its c
     add_group([hour_on(1)], [100; 8])
     add_group([fail_in(60), hour_on(2)], [60])
     add_group([fail_in(60), hour_on(2), hour_on(1)], [60])
-    expect first_exercise() == "-0.500 ± 0.000, 0 remedial, costs_time"
-    expect counts() == "compared with 12, 0 moved on, 2 remedial elsewhere"
+    costs_time = "1 on 1: -0.500 ± 0.000, 8 against 12, 2 remedial elsewhere, costs_time"
+    expect_list([costs_time, "1 on 2: too_few, needs 4"])
 
     before = savings().json_at("versions.0.saving")
     others: List<(Int, List<Flight>)> = [
@@ -1394,12 +1389,14 @@ test "a version costs time until those remedial elsewhere are a quarter of its c
     for (prior_hours, flights) in others {
       _ = enroll(admin(), flights, prior_hours)
       expect savings().json_at("versions.0.saving") == before
-      expect first_exercise() == "-0.500 ± 0.000, 0 remedial, costs_time"
+      expect_list([costs_time, "1 on 2: too_few, needs 3"])
     }
 
     add_group([fail_in(60), hour_on(1), hour_on(2)], [60])
-    expect first_exercise() == "-0.500 ± 0.000, 0 remedial, unclear"
-    expect counts() == "compared with 12, 1 moved on, 3 remedial elsewhere"
+    expect_list([
+      "1 on 1: -0.500 ± 0.000, 8 against 12, 1 moved on, 3 remedial elsewhere, unclear",
+      "1 on 2: too_few, needs 3",
+    ])
   })
 }
 
@@ -1421,8 +1418,7 @@ test "the list shows who is still learning with no simulator, though they move n
     for _ in 0..20 { _ = enroll(admin(), [fail_in(60)]) }
     add_group([], [60], prior_hours: 50)
     add_group([hour_on(1)], usual_five)
-    expect first_exercise() == "-0.500 ± 0.381, 0 remedial, costs_time"
-    expect counts() == "compared with 5, 0 moved on, 0 remedial elsewhere"
+    expect_list(["1 on 1: -0.500 ± 0.381, 5 against 5, costs_time"])
 
     at = "exercises.0.without_simulator"
     expect ranking().json_at(at) == headcount(6, 20)
@@ -1451,6 +1447,7 @@ fn with_improved_school(new_without_simulator: [Int], scene: fn()) {
 fn savings_since(date: Str) -> Reply { admin().get("/maneuvers/1/savings?since={date}") }
 fn ranking_since(date: Str) -> Reply { admin().get("/exercises?since={date}") }
 
+// A headcount is written by hand only where a test spells out the whole entry that it's in.
 fn headcount(proficient: Int, still_learning: Int) -> Text {
   json.object().put("proficient", proficient).put("still_learning", still_learning).finish()
 }
@@ -1459,13 +1456,13 @@ test "on recent training alone, a version gets no credit for better teaching" {
   with_improved_school(usual_five, () => {
     for list in [ranking(), ranking_since("2024-01-01")] {
       expect lines_of(list) == [
-        "1 on 2: 0.889 ± 0.684, 0 remedial, saves_time",
-        "1 on 1: 0.056 ± 0.684, 0 remedial, unclear",
+        "1 on 2: 0.889 ± 0.684, 5 against 15, saves_time",
+        "1 on 1: 0.056 ± 0.684, 5 against 15, unclear",
       ]
     }
 
     (recent, listed) = (savings_since("2025-01-01"), ranking_since("2025-01-01"))
-    expect lines_of(listed) == ["1 on 2: 0.000 ± 0.381, 0 remedial, unclear"]
+    expect lines_of(listed) == ["1 on 2: 0.000 ± 0.381, 5 against 5, unclear"]
     expect recent.json_at("versions.1.saving") == listed.json_at("exercises.0.saving")
     expect recent.json_at("without_simulator") == headcount(5, 0)
     expect recent.json_at("versions.0.with_simulator") == headcount(0, 0)
@@ -1482,13 +1479,12 @@ test "older students don't fill a recent group" {
   with_improved_school([80, 90, 100], () => {
     expect lines_of(ranking_since("2025-01-01")) == ["1 on 2: too_few, needs 2"]
     expect savings_since("2025-01-01").json_at("versions.1.saving") == "null"
-    expect figures_at(savings(), "versions.1.saving") == "0.987 ± 0.692, 0 remedial"
+    expect saving_at(savings(), "versions.1.saving") == "0.987 ± 0.692, 5 against 13"
   })
 }
 
 test "only recent learners and recent students of several versions are counted" {
   with_improved_school(usual_five, () => {
-    before = [ranking(), ranking_since("2025-01-01")].map(list => lines_of(list))
     for from in [june_2024, june_2025] {
       _ = enroll(admin(), [fail_in(30)], from: from)
       _ = enroll(admin(), [hour_on(2)], from: from)
@@ -1501,7 +1497,11 @@ test "only recent learners and recent students of several versions are counted" 
       expect shown.int_at("several_versions.proficient") == count
     }
 
-    expect [ranking(), ranking_since("2025-01-01")].map(list => lines_of(list)) == before
+    expect lines_of(ranking_since("2025-01-01")) == ["1 on 2: 0.000 ± 0.381, 5 against 5, unclear"]
+    expect_list([
+      "1 on 2: 0.889 ± 0.684, 5 against 15, saves_time",
+      "1 on 1: 0.056 ± 0.684, 5 against 15, 2 moved on, unclear",
+    ])
   })
 }
 
@@ -1515,7 +1515,7 @@ test "recent training begins at midnight in UTC, and includes that moment" {
     for (date, proficient, margin) in cases {
       shown = savings_since(date)
       expect shown.int_at("without_simulator.proficient") == proficient
-      expect figures_at(shown, "versions.1.saving") == "0.000 ± {margin}, 0 remedial"
+      expect saving_at(shown, "versions.1.saving") == "0.000 ± {margin}, 5 against {proficient}"
     }
   })
 }
@@ -1528,11 +1528,11 @@ test "the list can be made from one band's recent training" {
 
     whole = ranking_since("2025-01-01")
     expect whole.int_at("exercises.0.with_simulator.proficient") == 10
-    expect lines_of(whole) == ["1 on 2: 0.250 ± 0.251, 0 remedial, unclear"]
+    expect lines_of(whole) == ["1 on 2: 0.250 ± 0.251, 10 against 10, unclear"]
 
     band = admin().get("/exercises?since=2025-01-01&experience=hours_50_to_249")
     expect band.int_at("exercises.0.with_simulator.proficient") == 5
-    expect lines_of(band) == ["1 on 2: 0.500 ± 0.381, 0 remedial, saves_time"]
+    expect lines_of(band) == ["1 on 2: 0.500 ± 0.381, 5 against 5, saves_time"]
   })
 }
 
@@ -1874,7 +1874,10 @@ test "they agree on a school that has a saving in all four bands" {
       expect savings().int_at("versions.0.by_experience.{band}.saving.students") >= 3
     }
 
-    expect count_of("moved_on") > 0 and count_of("remedial_elsewhere") > 0
+    for count in ["moved_on", "remedial_elsewhere"] {
+      expect savings().int_at("versions.0.saving.{count}") > 0
+    }
+
     recent = savings_since("2027-01-02").int_at("versions.0.saving.students")
     expect 3 <= recent < savings().int_at("versions.0.saving.students")
   })
@@ -1940,7 +1943,7 @@ test "overlapping and ancient attempts count until they're voided" {
     expect standing_of(1, "proficient_at") == `"2026-06-01T09:01:00.000Z"`
     expect standing_of(1, "aircraft_minutes") == "60"
     expect standing_of(2, "aircraft_minutes") == "30"
-    expect savings().json_at("without_simulator") == `{"proficient":1,"still_learning":1}`
+    expect savings().json_at("without_simulator") == headcount(1, 1)
     expect admin().get("/students/1/attempts").int_at("items.size") == 2
     expect admin().get("/students/2/attempts").contains("0026-06-02T09:00:00.000Z")
 
@@ -1950,7 +1953,7 @@ test "overlapping and ancient attempts count until they're voided" {
 
     expect standing_of(1, "status") == `"still_learning"`
     expect standing_of(1, "aircraft_minutes") == "30"
-    expect savings().json_at("without_simulator") == `{"proficient":0,"still_learning":1}`
+    expect savings().json_at("without_simulator") == headcount(0, 1)
   })
 }
 
@@ -2051,8 +2054,8 @@ test "a student's name is taken out of a version's, whose id and figures stay" {
     expect bo.get("/simulator-versions").json_at("items") == "[{renamed.body}]"
     after = bo.get("/maneuvers/1/savings")
     expect after.body == before.replace(slip, name)
-    expect figures_at(after, "versions.0.saving") == "0.500 ± 0.000, 0 remedial"
-    expect lines_of(ranking()) == ["1 on 1: 0.500 ± 0.000, 0 remedial, saves_time"]
+    expect saving_at(after, "versions.0.saving") == "0.500 ± 0.000, 5 against 5"
+    expect_list(["1 on 1: 0.500 ± 0.000, 5 against 5, saves_time"])
     expect ann.get("/students/1/attempts").body == logbook
   })
 }
