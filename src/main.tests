@@ -1,6 +1,5 @@
 // These tests run the real server beside an empty database, on a simulated network and clock.
 import json
-import keys { FakeKeys }
 import random
 import sql { Sql }
 import tasks
@@ -13,18 +12,18 @@ import server/scenarios {
 import server/test_db
 import server/two_worlds
 import ./model { DatedFlight, Flight, School }
+import ./scenes/helpers {
+  add_account, add_first_ten, add_group, add_three_bands, admin, attempt_json, enroll, expect_list,
+  fail_in, headcount, hour_on, lines_of, log_attempt, on_day, open_school, outcome, pass_in,
+  post_attempt, post_maneuver, post_student, post_version, ranking, rename, retried, saving_at,
+  savings, standing_of, two_passes, usual_five, with_one_pass_school, with_one_student, with_token,
+}
 
-with scenarios
-
-const admin_token: Str = "the admin's token for tests"
-
-// The test database accepts any client, so its password is empty.
-with Keys, KeyChecks =
-  FakeKeys.with_keys([("DATABASE_URL", "".bytes), ("ADMIN_TOKEN", admin_token.bytes)])
+with main
 
 // The smallest minimum keeps the scenes short, and with none it's left unset. For the database of
 // an older build, give the migrations that it had, and its rows.
-fn with_server(
+pub fn with_server(
   minimum: Int? = 2,
   migrations: [db.Step] = database.Migrations.steps,
   rows: [Sql] = [],
@@ -34,21 +33,9 @@ fn with_server(
   test_db.run(main, migrations, settings: settings.map(each => each[..]), inserts: rows, scene)
 }
 
-fn with_token(name: Str, token: Str) -> TestClient {
-  as_user(name).with_header("authorization", "Bearer {token}")
-}
-
-fn admin() -> TestClient { with_token("admin", admin_token) }
-
-fn add_account(name: Str, role: Role) -> TestClient {
-  body = json.object().put("name", name).put("role", role).finish()
-  id = admin().post("/accounts", body).int_at("id")
-  with_token(name, admin().post("/accounts/{id}/token", "").text_at("token"))
-}
-
-// The status, and a conflict's code too, as in "409 name_taken".
-fn outcome(reply: Reply) -> Text {
-  if reply.status() == 409 { "409 {reply.text_at("code")}" } else { "{reply.status()}" }
+// Starts on the rows of a build that had only the first nine migrations, and laxer rules.
+pub fn with_old_database(rows: Sql, scene: fn()) {
+  with_server(migrations: database.Migrations.steps[..9], rows: [rows], scene)
 }
 
 // ## Accounts
@@ -196,14 +183,6 @@ test "a token works until an admin is told that it's replaced or revoked, or its
 
 // ## Maneuvers
 
-fn post_maneuver(client: TestClient, name: Str, passing_grade: Int, required_run: Int) -> Reply {
-  body = json.object()
-    .put("name", name)
-    .put("passing_grade", passing_grade)
-    .put("required_run", required_run)
-  client.post("/maneuvers", body.finish())
-}
-
 test "an admin adds a maneuver with its standard" {
   with_server(() => {
     added = post_maneuver(admin(), "Stall", 3, 2)
@@ -234,14 +213,6 @@ test "an admin corrects a maneuver, and everyone can list them" {
 }
 
 // ## Simulator versions
-
-fn post_version(client: TestClient, name: Str) -> Reply {
-  client.post("/simulator-versions", json.object().put("name", name).finish())
-}
-
-fn rename(client: TestClient, path: Str, name: Str) -> Reply {
-  client.patch(path, json.object().put("name", name).finish())
-}
 
 test "an admin adds simulator versions, and everyone can list them" {
   with_server(() => {
@@ -345,10 +316,6 @@ test "when requests race to add or rename to alike names, one of them wins" {
 
 // ## Students
 
-fn post_student(client: TestClient, name: Str, prior_hours: Int) -> Reply {
-  client.post("/students", json.object().put("name", name).put("prior_hours", prior_hours).finish())
-}
-
 test "an instructor enrolls a student, and corrects their details" {
   with_server(() => {
     ann = add_account("ann", :instructor)
@@ -372,77 +339,6 @@ test "a builder can't reach students" {
 }
 
 // ## Attempts
-
-// Adds the maneuver 1, which takes two grades of 3 in a row, and the simulator versions 1 and 2.
-// Returns an instructor.
-fn open_school() -> TestClient {
-  _ = post_maneuver(admin(), "Stall", 3, 2)
-  for name in ["v1", "v2"] { _ = post_version(admin(), name) }
-  add_account("ann", :instructor)
-}
-
-fn attempt_json(started_at: Str, flight: Flight) -> Text {
-  json.object()
-    .put("maneuver_id", flight.maneuver)
-    .put("device", if flight.version is none { "aircraft" } else { "simulator" })
-    .put("simulator_version_id", flight.version)
-    .put("started_at", started_at)
-    .put("minutes", flight.minutes)
-    .put("grade", flight.grade)
-    .finish()
-}
-
-fn post_attempt(client: TestClient, student: Int, started_at: Str, flight: Flight) -> Reply {
-  client.post("/students/{student}/attempts", attempt_json(started_at, flight))
-}
-
-// For an attempt that has to be accepted.
-fn log_attempt(client: TestClient, student: Int, started_at: Str, flight: Flight) {
-  expect post_attempt(client, student, started_at, flight).status() == 201
-}
-
-// 08:00 on that day. Day 0 is 2027-01-01, and a scene's clock starts on day 59.
-fn on_day(day: Int) -> Text { time.format(model.morning_of(day)) }
-
-// These are at maneuver 1, whose passing grade is 3. A flight has no date until it's logged.
-fn pass_in(minutes: Int) -> Flight { Flight { minutes, grade: 3 } }
-
-fn fail_in(minutes: Int) -> Flight { Flight { minutes, grade: 2 } }
-fn hour_on(version: Int) -> Flight { Flight { minutes: 60, version } }
-
-// A run of two, which takes these minutes in all.
-fn two_passes(minutes: Int) -> List<Flight> { [pass_in(minutes - 10), pass_in(10)] }
-
-// Enrolls a student, and logs their flights in this order, one a day. Returns the student's id.
-fn enroll(
-  instructor: TestClient,
-  flights: [Flight] = [],
-  prior_hours: Int = 0,
-  from: Str = on_day(0),
-) -> Int {
-  id = post_student(instructor, "Amelia Earhart", prior_hours).int_at("id")
-  first_start = time.parse(from) else panic("`from` is a time")
-  for n, flight in flights {
-    log_attempt(instructor, id, time.format(first_start + 24h * n), flight)
-  }
-
-  id
-}
-
-// Enrolls a student for each of `flown`, who has the flights `before` and then a pass of that many
-// minutes. All of those are logged at `maneuver`.
-fn add_group(
-  before: [Flight],
-  flown: [Int],
-  prior_hours: Int = 0,
-  from: Str = on_day(0),
-  maneuver: Int = 1,
-) {
-  for minutes in flown {
-    flights = (before + [pass_in(minutes)]).map(each => Flight { ..each, maneuver })
-    _ = enroll(admin(), flights, prior_hours, from)
-  }
-}
 
 test "attempts are listed in the order that they were flown, with who logged them" {
   with_server(() => {
@@ -753,10 +649,6 @@ test "a past start is refused just when it's before 2000, whatever its offset" (
 
 // ## Progress
 
-fn standing_of(student: Int, field: Str) -> Text {
-  admin().get("/students/{student}/progress").json_at("maneuvers.0.{field}")
-}
-
 test "progress shows when each maneuver was mastered, and the minutes until then" {
   with_server(() => {
     ann = open_school()
@@ -827,8 +719,6 @@ test "attempts are ordered by the instant, whatever its offset, fraction or year
 
 fn half_hour_on(version: Int) -> Flight { Flight { minutes: 30, version } }
 
-fn savings() -> Reply { admin().get("/maneuvers/1/savings") }
-
 test "a builder gets the aircraft minutes saved per simulator minute, for each version" {
   with_server(() => {
     _ = open_school()
@@ -896,14 +786,6 @@ test "what students do once they're proficient, or on another maneuver, leaves t
   })
 }
 
-// A transaction that's held up for too long is rolled back with 503, and the client tries again.
-fn retried(send: fn() -> Reply) -> Reply {
-  loop {
-    reply = send()
-    if reply.status() != 503 { return reply }
-  }
-}
-
 // Under the old standard the second group is one flight short, and under the new one nobody is
 // proficient. The flight is logged after the change, so there's never a saving.
 test "a slow report doesn't judge a new attempt by a standard that was replaced before it" {
@@ -933,13 +815,6 @@ const corrections: List<(Text, Text, Text)> = [
   ("PATCH", "/students/1", `{"prior_hours":10}`),
   ("POST", "/attempts/1/void", ""),
 ]
-
-fn with_one_student(scene: fn()) {
-  with_server(() => {
-    _ = enroll(open_school(), [pass_in(10), pass_in(10)])
-    scene()
-  })
-}
 
 // The first server shows what each page is before and after each correction. Any page that more
 // than one of them changes is then read from a second server, while they're being made.
@@ -988,67 +863,6 @@ test "the minimum is five unless it's set" {
 
 // ## How sure a saving is, and the list of exercises
 
-// The maneuvers 1 and 2 each take one grade of 3, and the versions are 1 to 6.
-fn with_one_pass_school(minimum: Int, scene: fn()) {
-  with_server(minimum: minimum, () => {
-    for name in ["Stall", "Spin"] { _ = post_maneuver(admin(), name, 3, 1) }
-    for id in 1..=6 { _ = post_version(admin(), "v{id}") }
-    scene()
-  })
-}
-
-const usual_five: List<Int> = [80, 90, 100, 110, 120]
-
-fn add_first_ten(maneuver: Int = 1) {
-  add_group([], usual_five, maneuver: maneuver)
-  add_group([hour_on(1)], [50, 60, 70, 80, 90], maneuver: maneuver)
-}
-
-// The saving at this path, as in "0.500 ± 0.381, 8 against 12, 1 moved on". That's its figure per
-// simulator minute, its margin, the sizes of its two groups, and each other count that isn't zero.
-fn saving_at(reply: Reply, path: Str) -> Text {
-  ratio = reply.json_at("{path}.saved_per_simulator_minute")
-  margin = reply.json_at("{path}.margin")
-  sizes = "{reply.int_at("{path}.students")} against {reply.int_at("{path}.compared_with")}"
-  var described = "{ratio} ± {margin}, {sizes}"
-  for (field, label) in [
-    ("remedial_students", "remedial"),
-    ("moved_on", "moved on"),
-    ("remedial_elsewhere", "remedial elsewhere"),
-  ] {
-    count = reply.int_at("{path}.{field}")
-    if count != 0 { described += ", {count} {label}" }
-  }
-
-  described
-}
-
-fn ranking() -> Reply { admin().get("/exercises") }
-
-// A line for each entry: its maneuver's id and its version's, and then either its saving and its
-// verdict, or how many students it needs.
-fn lines_of(list: Reply) -> List<Text> {
-  List.filled_by(list.int_at("exercises.size"), i => {
-    at = "exercises.{i}"
-    ids = "{list.int_at("{at}.maneuver.id")} on {list.int_at("{at}.version.id")}"
-    (verdict, needed) = (list.text_at("{at}.verdict"), list.json_at("{at}.students_needed"))
-    if list.json_at("{at}.saving") == "null" { return "{ids}: {verdict}, needs {needed}" }
-    expect needed == "0"
-    "{ids}: {saving_at(list, "{at}.saving")}, {verdict}"
-  })
-}
-
-// The whole list has just these lines, and each of its savings is the one in the maneuver's report.
-fn expect_list(lines: List<Text>) {
-  list = ranking()
-  expect lines_of(list) == lines
-  for i in 0..lines.size {
-    reported = admin().get("/maneuvers/{list.int_at("exercises.{i}.maneuver.id")}/savings")
-    place = list.int_at("exercises.{i}.version.id") - 1  // A scene's versions count from 1.
-    expect list.json_at("exercises.{i}.saving") == reported.json_at("versions.{place}.saving")
-  }
-}
-
 test "a saving says how far chance may have moved it" {
   with_one_pass_school(5, () => {
     add_first_ten()
@@ -1066,14 +880,6 @@ test "the same saving from two students a group may be chance" {
     add_group([hour_on(1)], [60, 80])
     expect_list(["1 on 1: 0.500 ± 0.943, 2 against 2, unclear"])
   })
-}
-
-fn add_three_bands() {
-  add_first_ten()
-  add_group([hour_on(1)], [30, 30, 40, 40, 50, 50], prior_hours: 50)
-  add_group([], [35, 40, 45, 50, 55, 60, 65], prior_hours: 50)
-  add_group([hour_on(1)], [10, 20, 30, 400], prior_hours: 250)
-  add_group([], [30; 3], prior_hours: 250)
 }
 
 test "a version's margin comes from just the bands that have a saving" {
@@ -1446,11 +1252,6 @@ fn with_improved_school(new_without_simulator: [Int], scene: fn()) {
 
 fn savings_since(date: Str) -> Reply { admin().get("/maneuvers/1/savings?since={date}") }
 fn ranking_since(date: Str) -> Reply { admin().get("/exercises?since={date}") }
-
-// A headcount is written by hand only where a test spells out the whole entry that it's in.
-fn headcount(proficient: Int, still_learning: Int) -> Text {
-  json.object().put("proficient", proficient).put("still_learning", still_learning).finish()
-}
 
 test "on recent training alone, a version gets no credit for better teaching" {
   with_improved_school(usual_five, () => {
@@ -1884,11 +1685,6 @@ test "they agree on a school that has a saving in all four bands" {
 }
 
 // ## Older databases
-
-// Starts on the rows of a build that had only the first nine migrations, and laxer rules.
-fn with_old_database(rows: Sql, scene: fn()) {
-  with_server(migrations: database.Migrations.steps[..9], rows: [rows], scene)
-}
 
 test "old attempts are in order, even if they're a microsecond or centuries apart" {
   rows: Sql = """
