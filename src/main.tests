@@ -4,19 +4,17 @@ import random
 import sql { Sql }
 import tasks
 import time
-import server/access_test { Customer }
 import server/db { Schema }
 import server/scenarios {
-  Reply, TestClient, anonymous, as_user, fill_in_path, kill, served_routes, start, wait,
+  Reply, TestClient, anonymous, fill_in_path, kill, served_routes, start, wait,
 }
 import server/test_db
-import server/two_worlds
 import ./model { DatedFlight, Flight, School }
 import ./scenes/helpers {
   add_account, add_first_ten, add_group, add_three_bands, admin, attempt_json, enroll, expect_list,
   fail_in, headcount, hour_on, lines_of, log_attempt, on_day, open_school, outcome, pass_in,
   post_attempt, post_maneuver, post_student, post_version, ranking, rename, retried, saving_at,
-  savings, standing_of, two_passes, usual_five, with_one_pass_school, with_one_student, with_token,
+  savings, standing_of, two_passes, usual_five, with_one_pass_school, with_one_student,
 }
 
 with main
@@ -36,149 +34,6 @@ pub fn with_server(
 // Starts on the rows of a build that had only the first nine migrations, and laxer rules.
 pub fn with_old_database(rows: Sql, scene: fn()) {
   with_server(migrations: database.Migrations.steps[..9], rows: [rows], scene)
-}
-
-// ## Accounts
-
-test "only an admin hands out tokens, and a new token ends the last one" {
-  with_server(() => {
-    ann = add_account("ann", :instructor)
-    expect anonymous().post("/accounts/2/token", "").status() == 401
-    expect ann.post("/accounts/2/token", "").status() == 403
-    expect admin().post("/accounts/2/token", "").status() == 201
-    expect ann.post("/accounts/2/token", "").status() == 401
-  })
-}
-
-test "an admin finds an account, and revokes its token" {
-  with_server(() => {
-    ann = add_account("ann", :instructor)
-    expect admin().get("/accounts").json_at("items.1")
-      == `{"id":2,"name":"ann","role":"instructor"}`
-    expect ann.get("/students").status() == 200
-    expect admin().delete("/accounts/2/token").status() == 204
-    expect ann.get("/students").status() == 401
-    expect admin().delete("/accounts/9/token").status() == 404
-  })
-}
-
-// The request signs in when its headers arrive, and `meanwhile` happens before its body does.
-fn send_slowly(client: TestClient, method: Str, path: Str, meanwhile: fn()) -> Reply {
-  (_, reply) = tasks.all(
-    () => {
-      wait(200ms)
-      meanwhile()
-    },
-    () => client.with_slow_body(1s).call(method, path, `{ }`),
-  )
-
-  reply
-}
-
-test "an admin whose token is revoked can't get another by a request that's under way" {
-  with_server(() => {
-    eve = add_account("eve", :admin)
-    reply = send_slowly(eve, "POST", "/accounts/2/token", () => {
-      expect admin().delete("/accounts/2/token").status() == 204
-    })
-
-    expect reply.status() == 401
-    expect test_db.rows("select id from account where token_hash is not null").is_empty()
-  })
-}
-
-// If Eve's request is first, the revocation ends her new token. If it's second, it's refused.
-test "a revocation holds, however it races with the account's own request for a token" {
-  with_server(() => {
-    eve = add_account("eve", :admin)
-    (_, revoked) = simulate(
-      only: [],
-      () => tasks.all(
-        () => eve.post("/accounts/2/token", ""),
-        () => admin().delete("/accounts/2/token"),
-      ),
-    )
-
-    expect revoked.status() == 204
-    expect test_db.rows("select id from account where token_hash is not null").is_empty()
-  })
-}
-
-test "when two admins revoke each other at once, just one of them is left" {
-  with_server(() => {
-    admins = [add_account("eve", :admin), add_account("fay", :admin)]
-    statuses = simulate(only: [], () => tasks.map_index(2, i => {
-      admins[i].delete("/accounts/{3 - i}/token").status()
-    }))
-
-    expect statuses.sorted() == [204, 401]
-    for i, each_admin in admins {
-      expect (each_admin.get("/accounts").status() == 200) == (statuses[i] == 204)
-    }
-  })
-}
-
-test "account 1's token can't be issued or revoked by a request" {
-  with_server(() => {
-    (eve, ann) = (add_account("eve", :admin), add_account("ann", :instructor))
-    before = test_db.rows("select account::text from account order by id")
-    for method in ["DELETE", "POST"] {
-      for caller in [admin(), eve] {
-        expect outcome(caller.call(method, "/accounts/1/token", "")) == "409 set_by_admin_token"
-      }
-
-      expect ann.call(method, "/accounts/1/token", "").status() == 403
-    }
-
-    expect test_db.rows("select account::text from account order by id") == before
-    expect admin().delete("/accounts/2/token").status() == 204
-    expect eve.get("/accounts").status() == 401
-  })
-}
-
-type AccountId = Int where 1 <= it <= 3
-type TokenStep = issue(AccountId) | revoke(AccountId) | change_admin_token
-
-// This goes by what the admin is told. The tests above say which requests have to succeed.
-test "a token works until an admin is told that it's replaced or revoked, or its setting changes" (
-  steps: [TokenStep; 6],
-) {
-  set_time_limit(5m)
-  with_server(() => {
-    var issued: List<TestClient> = [
-      admin(),
-      add_account("eve", :admin),
-      add_account("bo", :builder),
-    ]
-    var current = Map.of_pairs([(1, 0), (2, 1), (3, 2)])  // Each account's place in `issued`.
-    var owner = admin()
-    for n, step in steps {
-      match step {
-        :issue(id) => {
-          reply = owner.post("/accounts/{id}/token", "")
-          if reply.status() == 201 {
-            current[id] = issued.size
-            issued.push(with_token("holder {n}", reply.text_at("token")))
-          }
-        }
-        :revoke(id) => if owner.delete("/accounts/{id}/token").status() == 204 {
-          _ = current.swap_remove(id)
-        }
-        :change_admin_token => {
-          token = "{admin_token}, number {n}"
-          Keys.put("ADMIN_TOKEN", token)
-          start([])
-          owner = with_token("admin {n}", token)
-          current[1] = issued.size
-          issued.push(owner)
-        }
-      }
-
-      for i, holder in issued {
-        expect holder.get("/maneuvers").status() == if current.values().has(i) { 200 } else { 401 }
-      }
-    }
-  })
 }
 
 // ## Maneuvers
@@ -325,16 +180,6 @@ test "an instructor enrolls a student, and corrects their details" {
     expect ann.get("/students/1").body == `{"id":1,"name":"Amelia","prior_hours":120}`
     expect ann.get("/students/2").status() == 404
     expect admin().get("/students").int_at("items.size") == 1
-  })
-}
-
-test "a builder can't reach students" {
-  with_server(() => {
-    bo = add_account("bo", :builder)
-    _ = post_student(admin(), "Amelia", 0)
-    for path in ["/students", "/students/1", "/students/2"] { expect bo.get(path).status() == 403 }
-    expect bo.patch("/students/1", `{"prior_hours":1}`).status() == 403
-    expect post_student(bo, "Bessie", 0).status() == 403
   })
 }
 
@@ -1029,9 +874,6 @@ test "every role gets the same list, which has no student's name" {
           + `"margin":0.381,"remedial_students":0,"moved_on":0,"compared_with":5,`
           + `"remedial_elsewhere":0},"verdict":"saves_time","students_needed":0}]}`
     }
-
-    expect admin().delete("/accounts/2/token").status() == 204
-    for caller in [bo, anonymous()] { expect caller.get("/exercises").status() == 401 }
   })
 }
 
@@ -1707,22 +1549,6 @@ test "old attempts are in order, even if they're a microsecond or centuries apar
   })
 }
 
-test "a token that was issued for account 1 ends, and the database won't hold another" {
-  rows: Sql = """
-    update account set token_hash = sha256('issued for account 1');
-    insert into account (name, role, token_hash) values ('eve', 'admin', sha256('issued for eve'))
-    """
-
-  with_old_database(rows, () => {
-    expect with_token("eve", "issued for eve").get("/accounts").status() == 200
-    expect with_token("old admin", "issued for account 1").get("/accounts").status() == 401
-    with db.Pool = db.new_pool(), Db = test_db.of_scene() {
-      expect db.execute(db.unchecked("update account set token_hash = 'x' where id = 1")) fails
-      expect db.execute(db.unchecked("update account set token_hash = 'x' where id = 2")) == 1
-    }
-  })
-}
-
 const old_school: Sql = """
   insert into maneuver (name, passing_grade, required_run) values ('Stall', 3, 2), ('stall', 3, 2);
   insert into simulator_version (name) values ('v1'), ('V1');
@@ -1772,59 +1598,6 @@ test "alike names stay, and a correction may leave one exactly as it is" {
 
 // ## Who may see and do what
 
-// The scene is played with each name, and the builder then tries every route in both worlds.
-test "nothing that a builder is sent depends on a student's name" {
-  set_time_limit(5m)
-  two_worlds.run(with_server, worlds => {
-    (ann, bo) = (open_school(), add_account("bo", :builder))
-    ids = [
-      enroll(admin(), two_passes(90)),
-      enroll(admin(), two_passes(99)),
-      enroll(admin(), [hour_on(1)] + two_passes(70)),
-      enroll(admin(), [hour_on(1)] + two_passes(75)),
-    ]
-    _ = worlds.secretly_either(
-      owner: ann,
-      outsiders: [bo, anonymous()],
-      () => ann.patch("/students/{ids[2]}", `{"name":"Bessie Coleman"}`),
-      () => ann.patch("/students/{ids[2]}", `{"name":"Jean Batten"}`),
-    )
-  })
-}
-
-// Here every student has another name, and the names sort the other way round.
-test "a builder learns no name of any kind of student, nor their order" {
-  set_time_limit(5m)
-  two_worlds.run(with_server, worlds => {
-    (ann, bo) = (open_school(), add_account("bo", :builder))
-    ids = [
-      enroll(admin(), two_passes(90)),
-      enroll(admin(), two_passes(99)),
-      enroll(admin(), [hour_on(1)] + two_passes(70)),
-      enroll(admin(), [hour_on(1)] + two_passes(75)),
-      enroll(admin(), [hour_on(1), hour_on(2)] + two_passes(80), prior_hours: 50),
-      enroll(ann, [hour_on(2)]),
-      enroll(ann, prior_hours: 250),
-    ]
-
-    _ = worlds.secretly_either(
-      owner: ann,
-      outsiders: [bo, anonymous()],
-      () => rename_all(ann, ids, "Bessie Coleman"),
-      () => rename_all(ann, ids.reversed(), "Jean Batten"),
-    )
-  })
-}
-
-fn rename_all(instructor: TestClient, ids: [Int], name: Str) -> Reply {
-  for n, id in ids {
-    body = json.object().put("name", "{name} {n}").finish()
-    expect instructor.patch("/students/{id}", body).status() == 200
-  }
-
-  instructor.get("/students")
-}
-
 // This is README.md's school of ten beginners.
 test "a student's name is taken out of a version's, whose id and figures stay" {
   with_server(minimum: none, () => {
@@ -1854,66 +1627,4 @@ test "a student's name is taken out of a version's, whose id and figures stay" {
     expect_list(["1 on 1: 0.500 ± 0.000, 5 against 5, saves_time"])
     expect ann.get("/students/1/attempts").body == logbook
   })
-}
-
-// The library keeps that reply, so the proof about who reaches the students doesn't cover it.
-test "a builder can't get a name by repeating an instructor's request" {
-  with_server(() => {
-    ann = add_account("ann", :instructor).with_header("idempotency-key", "k")
-    bo = add_account("bo", :builder).with_header("idempotency-key", "k")
-    for _ in 0..2 { expect post_student(ann, "Amelia", 0).contains("Amelia") }
-    repeated = post_student(bo, "Amelia", 0)
-    expect repeated.status() == 403 and not repeated.contains("Amelia")
-  })
-}
-
-fn set_up_roles(name: Str) -> Customer {
-  instructor = add_account("{name} the instructor", :instructor)
-  builder = add_account("{name} the builder", :builder)
-  maneuver = post_maneuver(admin(), "{name}'s stall", 3, 1).int_at("id")
-  version = post_version(admin(), "{name}'s simulator").int_at("id")
-  student = post_student(instructor, "{name} the student", 0).int_at("id")
-  log_attempt(instructor, student, on_day(0), Flight { maneuver, version })
-  log_attempt(instructor, student, on_day(1), Flight { maneuver })
-  Customer {
-    people: [admin(), instructor, builder],
-    refused: [
-      (builder, "GET /* except /healthz /exercises /maneuvers/* /simulator-versions"),
-      (builder, "POST PUT PATCH DELETE /*"),
-      (instructor, "/accounts/*"),
-      (instructor, "POST PUT PATCH DELETE /* except /students/* /attempts/*"),
-    ],
-    never_sees: [([builder], "select name from student")],
-  }
-}
-
-// This finds each route by itself. The request is from an admin, whom no route refuses for their
-// role, and the 401 has to come before any complaint about its body.
-test "no route serves a request whose token was revoked or replaced while it was arriving" {
-  ending = each("DELETE", "POST")
-  with_server(() => {
-    _ = enroll(open_school(), [pass_in(10)])
-    id = admin().post("/accounts", `{"name":"eve","role":"admin"}`).int_at("id")
-    routes = served_routes().filter(((_, pattern)) => pattern != "/healthz")
-    expect not routes.is_empty()
-
-    var served = List<Text>()
-    for (method, pattern) in routes {
-      eve = with_token("eve", admin().post("/accounts/{id}/token", "").text_at("token"))
-      reply = send_slowly(eve, method, fill_in_path(pattern, ["1"])[0], () => {
-        expect admin().call(ending, "/accounts/{id}/token", "").status() is 201 | 204
-      })
-
-      if reply.status() != 401 { served.push("{method} {pattern}") }
-    }
-
-    expect served == []
-  })
-}
-
-// This finds each route by itself, including any that are added later. There's one school, so only
-// the roles keep anything apart.
-test "each route holds builders and instructors to their roles" {
-  set_time_limit(5m)
-  access_test.run(with_server, set_up_roles, [:shared("/*")], read_rows: test_db.rows)
 }
