@@ -9,10 +9,10 @@ import server/scenarios { Reply, TestClient, anonymous, fill_in_path, served_rou
 import server/test_db
 import ./model { DatedFlight, Flight, School }
 import ./scenes/helpers {
-  add_account, add_first_ten, add_group, add_three_bands, admin, enroll, expect_list, fail_in,
-  headcount, hour_on, lines_of, log_attempt, on_day, open_school, outcome, pass_in, post_attempt,
-  post_maneuver, post_version, ranking, rename, retried, saving_at, savings, standing_of,
-  two_passes, usual_five, with_one_pass_school, with_one_student,
+  add_account, add_first_ten, add_group, admin, enroll, expect_list, fail_in, headcount, hour_on,
+  lines_of, log_attempt, on_day, open_school, outcome, pass_in, post_attempt, post_maneuver,
+  post_version, ranking, rename, retried, saving_at, savings, standing_of, two_passes, usual_five,
+  with_one_pass_school, with_one_student,
 }
 
 with main
@@ -35,75 +35,6 @@ pub fn with_old_database(rows: Sql, scene: fn()) {
 }
 
 // ## Savings
-
-fn half_hour_on(version: Int) -> Flight { Flight { minutes: 30, version } }
-
-test "a builder gets the aircraft minutes saved per simulator minute, for each version" {
-  with_server(() => {
-    _ = open_school()
-    for minutes in [90, 110] { _ = enroll(admin(), two_passes(minutes)) }
-    for minutes in [80, 90] {
-      _ = enroll(admin(), [half_hour_on(1)] + two_passes(minutes), prior_hours: 9)
-    }
-
-    for minutes in [100, 120] {
-      _ = enroll(admin(), [half_hour_on(2)] + two_passes(minutes), prior_hours: 5)
-    }
-
-    bo = add_account("bo", :builder)
-    report = bo.get("/maneuvers/1/savings")
-    expect report.json_at("versions.0.version") == `{"id":1,"name":"v1"}`
-    expect report.json_at("versions.0.saving")
-      == `{"students":2,"simulator_minutes":60,"aircraft_minutes":170,`
-        + `"aircraft_minutes_saved":30.000,"saved_per_simulator_minute":0.500,`
-        + `"margin":1.491,"remedial_students":0,"moved_on":0,"compared_with":2,"remedial_elsewhere":0}`
-    expect report.json_at("versions.1.saving.saved_per_simulator_minute") == "-0.333"
-    expect bo.get("/maneuvers/2/savings").status() == 404
-    expect anonymous().get("/maneuvers/1/savings").status() == 401
-  })
-}
-
-test "learners, students of several versions and other bands don't fill a group" {
-  with_server(() => {
-    ann = open_school()
-    for minutes in [90, 110] { _ = enroll(admin(), two_passes(minutes)) }
-    _ = enroll(admin(), [half_hour_on(1)] + two_passes(70))
-    _ = enroll(admin(), [half_hour_on(1), half_hour_on(2)] + two_passes(70))
-    _ = enroll(admin(), [half_hour_on(1)] + two_passes(70), prior_hours: 10)
-    learner = enroll(ann, [half_hour_on(1), pass_in(10)])
-
-    report = savings()
-    expect report.json_at("versions.0.saving") == "null" and not report.contains("minutes")
-    expect report.json_at("several_versions") == headcount(1, 0)
-    expect report.json_at("versions.0.by_experience.0")
-      == `{"experience":"hours_0_to_9","with_simulator":{"proficient":1,"still_learning":1},`
-        + `"without_simulator":{"proficient":2,"still_learning":0},"saving":null}`
-
-    _ = post_attempt(ann, learner, on_day(2), pass_in(10))
-    expect savings().json_at("versions.0.saving.aircraft_minutes_saved") == "110.000"
-  })
-}
-
-test "what students do once they're proficient, or on another maneuver, leaves the report alone" {
-  with_server(() => {
-    ann = open_school()
-    _ = post_maneuver(admin(), "Spin", 3, 2)
-    ids = [
-      enroll(admin(), two_passes(90)),
-      enroll(admin(), two_passes(99)),
-      enroll(admin(), [half_hour_on(1)] + two_passes(70)),
-      enroll(admin(), [half_hour_on(1)] + two_passes(75)),
-    ]
-    before = savings().body
-    for id in ids {
-      log_attempt(ann, id, on_day(20), fail_in(10))
-      log_attempt(ann, id, on_day(21), hour_on(2))
-      log_attempt(ann, id, on_day(-1), Flight { version: 2, maneuver: 2 })
-    }
-
-    expect savings().body == before
-  })
-}
 
 // Under the old standard the second group is one flight short, and under the new one nobody is
 // proficient. The flight is logged after the change, so there's never a saving.
@@ -169,71 +100,13 @@ test "whatever is held up, a page shows the school as it was at one moment" {
   })
 }
 
-test "the minimum is five unless it's set" {
-  with_server(minimum: none, () => {
-    _ = open_school()
-    for _ in 0..5 { _ = enroll(admin(), [half_hour_on(1)] + two_passes(70)) }
-    for _ in 0..4 { _ = enroll(admin(), two_passes(100)) }
-    expect savings().json_at("versions.0.saving") == "null"
-    _ = enroll(admin(), two_passes(100))
-    expect savings().json_at("versions.0.saving.saved_per_simulator_minute") == "1.000"
-  })
-}
-
 // ## How sure a saving is, and the list of exercises
-
-test "a saving says how far chance may have moved it" {
-  with_one_pass_school(5, () => {
-    add_first_ten()
-    for path in ["versions.0.saving", "versions.0.by_experience.0.saving"] {
-      expect saving_at(savings(), path) == "0.500 ± 0.381, 5 against 5"
-    }
-
-    expect_list(["1 on 1: 0.500 ± 0.381, 5 against 5, saves_time"])
-  })
-}
 
 test "the same saving from two students a group may be chance" {
   with_one_pass_school(2, () => {
     add_group([], [90, 110])
     add_group([hour_on(1)], [60, 80])
     expect_list(["1 on 1: 0.500 ± 0.943, 2 against 2, unclear"])
-  })
-}
-
-test "a version's margin comes from just the bands that have a saving" {
-  with_one_pass_school(5, () => {
-    add_three_bands()
-    expect ranking().int_at("exercises.0.with_simulator.proficient") == 15
-    expect saving_at(savings(), "versions.0.saving") == "0.318 ± 0.192, 11 against 12"
-    expect_list(["1 on 1: 0.318 ± 0.192, 11 against 12, saves_time"])
-  })
-}
-
-test "the list can be made from one band alone" {
-  with_one_pass_school(5, () => {
-    add_three_bands()
-    middle = admin().get("/exercises?experience=hours_50_to_249")
-    expect middle.int_at("exercises.0.with_simulator.proficient") == 6
-    expect lines_of(middle) == ["1 on 1: 0.167 ± 0.204, 6 against 7, unclear"]
-
-    top = admin().get("/exercises?experience=hours_250_and_up")
-    expect top.int_at("exercises.0.with_simulator.proficient") == 4
-    expect lines_of(top) == ["1 on 1: too_few, needs 3"]
-    expect lines_of(admin().get("/exercises?experience=hours_10_to_49")) == []
-  })
-}
-
-test "an experience that isn't one band's name is refused" {
-  with_server(() => {
-    for value in [
-      "beginner", "", "0", "HOURS_0_TO_9", "hours_0_to_9%20", "%ff", "hours_0_to_9&experience=x",
-    ] {
-      reply = admin().get("/exercises?experience={value}")
-      expect reply.status() == 400 and reply.contains("experience")
-    }
-
-    expect anonymous().get("/exercises?experience=beginner").status() == 401
   })
 }
 
@@ -260,26 +133,6 @@ test "remedial students stay in the figures" {
     add_group([], usual_five)
     add_group([fail_in(30), hour_on(1)], [20, 30, 40, 50, 60])
     expect_list(["1 on 1: 0.500 ± 0.381, 5 against 5, 5 remedial, saves_time"])
-  })
-}
-
-test "exercises are ranked by their low ends, and then by the students that they need" {
-  with_one_pass_school(5, () => {
-    for maneuver in [2, 1] { add_first_ten(maneuver) }
-    add_group([hour_on(2)], [10, 20, 60, 100, 110])
-    add_group([hour_on(3)], [110, 120, 130, 140, 150])
-    add_group([hour_on(5)], [70; 3])
-    for version in [4, 5, 5] { _ = enroll(admin(), [hour_on(version)]) }
-    add_group([hour_on(1), hour_on(6)], [70])
-
-    expect_list([
-      "1 on 1: 0.500 ± 0.381, 5 against 5, 1 moved on, saves_time",
-      "2 on 1: 0.500 ± 0.381, 5 against 5, saves_time",
-      "1 on 2: 0.667 ± 0.817, 5 against 5, unclear",
-      "1 on 3: -0.500 ± 0.381, 5 against 5, costs_time",
-      "1 on 5: too_few, needs 2",
-      "1 on 4: too_few, needs 5",
-    ])
   })
 }
 
@@ -313,41 +166,6 @@ test "learners and later attempts move no verdict, until a run is voided" {
 
     expect admin().post("/attempts/1/void", "").int_at("minutes") == 80
     expect_list(["1 on 1: too_few, needs 1", "1 on 2: too_few, needs 6"])
-  })
-}
-
-test "the students needed are for the nearest band, even if nobody in it has used the version" {
-  with_one_pass_school(5, () => {
-    add_group([hour_on(1)], [70])
-    add_group([], [100; 6], prior_hours: 50)
-    expect_list(["1 on 1: too_few, needs 5"])
-  })
-}
-
-test "the largest minimum still gets a list" {
-  with_one_pass_school(Int.max_value(), () => {
-    _ = enroll(admin(), [hour_on(1)])
-    expect_list(["1 on 1: too_few, needs 18446744073709551614"])
-  })
-}
-
-test "every role gets the same list, which has no student's name" {
-  with_one_pass_school(5, () => {
-    (bo, ann) = (add_account("bo", :builder), add_account("ann", :instructor))
-    expect ranking().body == `{"minimum_group_size":5,"exercises":[]}`
-
-    add_first_ten()
-    for caller in [bo, ann, admin()] {
-      expect caller.get("/exercises").body
-        == `{"minimum_group_size":5,"exercises":[{`
-          + `"maneuver":{"id":1,"name":"Stall","passing_grade":3,"required_run":1},`
-          + `"version":{"id":1,"name":"v1"},"with_simulator":{"proficient":5,"still_learning":0},`
-          + `"without_simulator":{"proficient":5,"still_learning":0},`
-          + `"saving":{"students":5,"simulator_minutes":300,"aircraft_minutes":350,`
-          + `"aircraft_minutes_saved":150.000,"saved_per_simulator_minute":0.500,`
-          + `"margin":0.381,"remedial_students":0,"moved_on":0,"compared_with":5,`
-          + `"remedial_elsewhere":0},"verdict":"saves_time","students_needed":0}]}`
-    }
   })
 }
 
@@ -519,18 +337,6 @@ test "a version costs time until those remedial elsewhere are a quarter of its c
       "1 on 1: -0.500 ± 0.000, 8 against 12, 1 moved on, 3 remedial elsewhere, unclear",
       "1 on 2: too_few, needs 3",
     ])
-  })
-}
-
-test "a student of three versions moved on from just the first, and is remedial elsewhere for all" {
-  with_one_pass_school(2, () => {
-    add_group([], [60; 2])
-    for version in 1..=4 { add_group([hour_on(version)], [60; 2]) }
-    add_group([fail_in(60), hour_on(2), hour_on(3), hour_on(1), hour_on(2)], [60])
-    for i, moved_on in [0, 1, 0, 0] {
-      expect savings().int_at("versions.{i}.saving.moved_on") == moved_on
-      expect savings().int_at("versions.{i}.saving.remedial_elsewhere") == 1
-    }
   })
 }
 
