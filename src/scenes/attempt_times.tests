@@ -120,7 +120,7 @@ test "of twenty overlapping attempts that are sent at once, one is logged" {
   })
 }
 
-// ## The earliest start
+// ## The earliest and latest starts
 
 test "a failure whose year is typed as 0026 doesn't join the passes around it into a run" {
   with_server(() => {
@@ -180,6 +180,16 @@ test "a past start is refused just when it's before 2000, whatever its offset" (
       reply = post_attempt(ann, enroll(ann), at, pass_in(30))
       if is_allowed { expect reply.status() == 201 } else { expect_too_early(reply) }
     }
+  })
+}
+
+test "an attempt that can't have ended yet counts at once, in full" {
+  with_server(() => {
+    ann = open_school(required_run: 1)
+    id = enroll(ann)
+    expect post_attempt(ann, id, time.format(Clock.now() - 1m), pass_in(1440)).status() == 201
+    expect standing_of(id, "status") == `"proficient"`
+    expect standing_of(id, "aircraft_minutes") == "1440"
   })
 }
 

@@ -97,6 +97,23 @@ test "a retry after a lost reply logs the attempt once, and it outlasts a crash"
   })
 }
 
+test "a voided attempt that's sent again is logged afresh, unless it has its first key" {
+  with_server(() => {
+    ann = open_school(required_run: 1)
+    (id, with_key) = (enroll(ann), ann.with_header("idempotency-key", "k"))
+    first = post_attempt(with_key, id, on_day(1), pass_in(70))
+    expect ann.post("/attempts/{first.int_at("id")}/void", "").status() == 200
+
+    repeated = post_attempt(with_key, id, on_day(1), pass_in(70))
+    expect repeated.status() == 201 and repeated.body == first.body
+    expect ann.get("/students/{id}/progress").body == `{"maneuvers":[]}`
+
+    afresh = post_attempt(ann, id, on_day(1), pass_in(70))
+    expect afresh.status() == 201 and afresh.int_at("id") != first.int_at("id")
+    expect ann.get("/students/{id}/attempts").int_at("items.size") == 2
+  })
+}
+
 test "when instructors correct the same attempt at once, one correction counts" {
   with_server(() => {
     instructors = [open_school(), add_account("cy", :instructor), admin()]

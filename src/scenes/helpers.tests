@@ -143,10 +143,10 @@ pub fn add_three_bands() {
 
 // ## Schools
 
-// Adds the maneuver 1, which takes two grades of 3 in a row, and the simulator versions 1 and 2.
-// Returns an instructor.
-pub fn open_school() -> TestClient {
-  _ = post_maneuver(admin(), "Stall", 3, 2)
+// Adds the maneuver 1, whose passing grade is 3, and the simulator versions 1 and 2. Returns an
+// instructor.
+pub fn open_school(required_run: Int = 2) -> TestClient {
+  _ = post_maneuver(admin(), "Stall", 3, required_run)
   for name in ["v1", "v2"] { _ = post_version(admin(), name) }
   add_account("ann", :instructor)
 }

@@ -4,8 +4,8 @@ import tasks
 import server/scenarios { Reply }
 import /src/main { with_server }
 import ./helpers {
-  add_account, admin, enroll, expect_list, hour_on, outcome, pass_in, post_maneuver, post_version,
-  rename, saving_at, savings,
+  add_account, admin, enroll, expect_list, hour_on, open_school, outcome, pass_in, post_maneuver,
+  post_version, rename, saving_at, savings,
 }
 
 with main
@@ -48,6 +48,15 @@ test "an admin adds simulator versions, and everyone can list them" {
     expect post_version(admin(), "C172 2.0").status() == 409
     expect post_version(bo, "C172 2.1").status() == 403
     expect bo.get("/simulator-versions").json_at("items") == `[{"id":1,"name":"C172 2.0"}]`
+  })
+}
+
+test "a correction with no name leaves a version as it was" {
+  with_server(() => {
+    _ = open_school()
+    unchanged = admin().patch("/simulator-versions/1", `{}`)
+    expect unchanged.status() == 200 and unchanged.body == `{"id":1,"name":"v1"}`
+    expect admin().get("/simulator-versions").json_at("items.0") == unchanged.body
   })
 }
 

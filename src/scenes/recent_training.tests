@@ -4,8 +4,7 @@ import /src/main { with_server }
 import /src/model { Flight, School }
 import ./helpers {
   add_account, add_group, admin, enroll, expect_list, fail_in, headcount, hour_on, lines_of,
-  log_attempt, open_school, pass_in, post_maneuver, post_version, ranking, saving_at, savings,
-  usual_five, with_one_pass_school,
+  log_attempt, open_school, pass_in, ranking, saving_at, savings, usual_five, with_one_pass_school,
 }
 
 with main
@@ -16,8 +15,7 @@ const june_2025: Str = "2025-06-01T09:00:00Z"
 // The teaching got better between the two years, and the new version 2 is useless.
 fn with_improved_school(new_without_simulator: [Int], scene: fn()) {
   with_server(minimum: none, () => {
-    _ = post_maneuver(admin(), "Stall", 3, 1)
-    for name in ["v1", "v2"] { _ = post_version(admin(), name) }
+    _ = open_school(required_run: 1)
     for _ in 0..2 { add_group([], [160, 170, 180, 190, 200], from: june_2024) }
     add_group([hour_on(1)], [130, 140, 150, 160, 170], from: june_2024)
     add_group([], new_without_simulator, from: june_2025)

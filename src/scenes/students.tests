@@ -22,6 +22,15 @@ test "an instructor enrolls a student, and corrects their details" {
   })
 }
 
+test "a student's name has up to 200 characters, and they have up to 100,000 prior hours" {
+  with_server(() => {
+    ann = add_account("ann", :instructor)
+    expect post_student(ann, "é".repeat(200), 100_000).status() == 201
+    expect post_student(ann, "é".repeat(201), 100_000).status() == 400
+    expect post_student(ann, "é".repeat(200), 100_001).status() == 400
+  })
+}
+
 // ## Progress
 
 test "progress shows when each maneuver was mastered, and the minutes until then" {

@@ -42,6 +42,23 @@ test "a builder whose token is revoked gets no list, as a stranger doesn't" {
   })
 }
 
+test "a repeated request issues another token, which outlasts the admin who asked for it" {
+  with_server(() => {
+    eve = add_account("eve", :admin)
+    _ = add_account("bo", :builder)
+    holders = ["first", "second"].map(name => {
+      issued = eve.with_header("idempotency-key", "k").post("/accounts/3/token", "")
+      expect issued.status() == 201
+      with_token(name, issued.text_at("token"))
+    })
+
+    expect holders.map(holder => holder.get("/exercises").status()) == [401, 200]
+    expect admin().delete("/accounts/2/token").status() == 204
+    expect eve.get("/exercises").status() == 401
+    expect holders[1].get("/exercises").status() == 200
+  })
+}
+
 type AccountId = Int where 1 <= it <= 3
 type TokenStep = issue(AccountId) | revoke(AccountId) | change_admin_token
 

@@ -1,9 +1,10 @@
 // When an exercise is said to save or cost time, and what mustn't pass for either.
+import /src/main { with_server }
 import /src/model { Flight }
-import /src/main
 import ./helpers {
-  add_first_ten, add_group, admin, enroll, expect_list, fail_in, headcount, hour_on, log_attempt,
-  on_day, pass_in, ranking, saving_at, savings, usual_five, with_one_pass_school,
+  add_first_ten, add_group, admin, enroll, expect_list, fail_in, headcount, hour_on, lines_of,
+  log_attempt, on_day, open_school, pass_in, ranking, saving_at, savings, usual_five,
+  with_one_pass_school,
 }
 
 with main
@@ -105,6 +106,44 @@ test "a version saves time until a quarter as many have moved on as have stayed"
 
     add_group([hour_on(1), hour_on(2)], [60])
     expect_list(["1 on 1: 0.500 ± 0.000, 8 against 12, 2 moved on, unclear"])
+  })
+}
+
+// Five beginners use no simulator, five use each version, and two move on from the first.
+fn with_upgraded_school(scene: fn()) {
+  with_server(minimum: 5, () => {
+    _ = open_school(required_run: 1)
+    add_group([], [100; 5])
+    add_group([hour_on(1)], [70; 5])
+    add_group([hour_on(2)], [85; 5])
+    add_group([hour_on(1), hour_on(2)], [60; 2])
+    scene()
+  })
+}
+
+fn add_ten_with_50_hours() {
+  add_group([], [100; 5], prior_hours: 50)
+  add_group([hour_on(1)], [70; 5], prior_hours: 50)
+}
+
+test "a version that's unclear because students moved on still ranks by its low end" {
+  with_upgraded_school(() => {
+    expect_list([
+      "1 on 1: 0.500 ± 0.000, 5 against 5, 2 moved on, unclear",
+      "1 on 2: 0.250 ± 0.000, 5 against 5, saves_time",
+    ])
+  })
+}
+
+test "those who moved on are weighed against all who stayed, in the bands that were asked for" {
+  with_upgraded_school(() => {
+    add_ten_with_50_hours()
+    second = "1 on 2: 0.250 ± 0.000, 5 against 5, saves_time"
+    expect_list(["1 on 1: 0.500 ± 0.000, 10 against 10, 2 moved on, saves_time", second])
+    expect lines_of(admin().get("/exercises?experience=hours_0_to_9"))
+      == ["1 on 1: 0.500 ± 0.000, 5 against 5, 2 moved on, unclear", second]
+    expect lines_of(admin().get("/exercises?experience=hours_50_to_249"))
+      == ["1 on 1: 0.500 ± 0.000, 5 against 5, saves_time"]
   })
 }
 
@@ -210,5 +249,21 @@ test "the list shows who is still learning with no simulator, though they move n
     at = "exercises.0.without_simulator"
     expect ranking().json_at(at) == headcount(6, 20)
     expect admin().get("/exercises?experience=hours_0_to_9").json_at(at) == headcount(5, 20)
+  })
+}
+
+test "a longer run turns past students back into learners, until it's changed back" {
+  with_upgraded_school(() => {
+    add_ten_with_50_hours()
+    before = ranking().body
+
+    expect admin().patch("/maneuvers/1", `{"required_run":2}`).status() == 200
+    expect_list(["1 on 1: too_few, needs 10", "1 on 2: too_few, needs 10"])
+    for i in 0..2 {
+      expect ranking().json_at("exercises.{i}.without_simulator") == headcount(0, 10)
+    }
+
+    expect admin().patch("/maneuvers/1", `{"required_run":1}`).status() == 200
+    expect ranking().body == before
   })
 }
