@@ -4,18 +4,18 @@ part of exercises
 // No exercise is said to save or cost time unless the logbook has enough proficient students on
 // both sides of it, in a band that was asked for, and its whole range is on that side of zero.
 pub proof fn verdicts_need_evidence(
-  logbook: Logbook,
+  students: ManeuverCohort,
   versions: [SimulatorVersion],
   experience: Experience?,
   minimum: GroupSize,
 ) {
-  claim every entry in exercises_of(logbook, versions, experience, minimum) {
+  claim every entry in exercises_of(students, versions, experience, minimum) {
     if entry.verdict is not :too_few {
-      has_full_groups(logbook.cohort, entry.version, experience, minimum)
+      has_full_groups(students.cohort, entry.version, experience, minimum)
     }
   }
 
-  claim every entry in exercises_of(logbook, versions, experience, minimum) {
+  claim every entry in exercises_of(students, versions, experience, minimum) {
     every thousandths: Int {
       if may_be(entry.saving, thousandths) {
         (entry.verdict is not :saves_time or thousandths > 0)
@@ -24,12 +24,12 @@ pub proof fn verdicts_need_evidence(
     }
   }
 
-  prove every entry in exercises_of(logbook, versions, experience, minimum) {
+  prove every entry in exercises_of(students, versions, experience, minimum) {
     if entry.saving is not none {
-      has_full_groups(logbook.cohort, entry.version, experience, minimum)
+      has_full_groups(students.cohort, entry.version, experience, minimum)
     }
   } by {
-    saving_has_full_groups(logbook.cohort, entry.version, experience, minimum)
+    saving_has_full_groups(students.cohort, entry.version, experience, minimum)
   }
 }
 
@@ -57,17 +57,17 @@ spec fn is_compared(
 
 // A saving counts just the logbook's proficient students, in the bands that are compared.
 pub proof fn counts_come_from_the_logbook(
-  logbook: Logbook,
+  students: ManeuverCohort,
   versions: [SimulatorVersion],
   experience: Experience?,
   minimum: GroupSize,
 ) {
-  claim every entry in exercises_of(logbook, versions, experience, minimum) {
+  claim every entry in exercises_of(students, versions, experience, minimum) {
     if entry.saving is some(saving) {
-      has_right_counts(saving, logbook.cohort, entry.version, experience, minimum)
+      has_right_counts(saving, students.cohort, entry.version, experience, minimum)
     }
   } by {
-    saving_has_right_counts(logbook.cohort, entry.version, experience, minimum)
+    saving_has_right_counts(students.cohort, entry.version, experience, minimum)
   }
 }
 
@@ -89,18 +89,18 @@ spec fn has_right_counts(
 // However the students are grouped, no version is praised on a figure that many of its own students
 // are missing from. In the bands that are compared, over four stayed for each one who moved on.
 pub proof fn praise_needs_students_who_stayed(
-  logbook: Logbook,
+  students: ManeuverCohort,
   versions: [SimulatorVersion],
   experience: Experience?,
   minimum: GroupSize,
 ) {
-  claim every entry in exercises_of(logbook, versions, experience, minimum) {
+  claim every entry in exercises_of(students, versions, experience, minimum) {
     if entry.verdict is :saves_time {
-      few_moved_on(logbook.cohort, entry.version, experience, minimum)
+      few_moved_on(students.cohort, entry.version, experience, minimum)
     }
   }
 
-  counts_come_from_the_logbook(logbook, versions, experience, minimum)
+  counts_come_from_the_logbook(students, versions, experience, minimum)
 }
 
 spec fn few_moved_on(
@@ -118,18 +118,18 @@ spec fn few_moved_on(
 // those bands, over four used no simulator for each one who was sent to another for remedial
 // practice.
 pub proof fn blame_needs_a_fair_comparison(
-  logbook: Logbook,
+  students: ManeuverCohort,
   versions: [SimulatorVersion],
   experience: Experience?,
   minimum: GroupSize,
 ) {
-  claim every entry in exercises_of(logbook, versions, experience, minimum) {
+  claim every entry in exercises_of(students, versions, experience, minimum) {
     if entry.verdict is :costs_time {
-      few_remedial_elsewhere(logbook.cohort, entry.version, experience, minimum)
+      few_remedial_elsewhere(students.cohort, entry.version, experience, minimum)
     }
   }
 
-  counts_come_from_the_logbook(logbook, versions, experience, minimum)
+  counts_come_from_the_logbook(students, versions, experience, minimum)
 }
 
 spec fn few_remedial_elsewhere(
@@ -154,13 +154,13 @@ spec fn may_be(measured: Saving?, thousandths: Int) -> Bool {
 
 // No learner in the comparison group is hidden. An entry has the report's own headcount for it.
 pub proof fn entries_show_the_comparison_group(
-  logbook: Logbook,
+  students: ManeuverCohort,
   versions: [SimulatorVersion],
   experience: Experience?,
   minimum: GroupSize,
 ) {
-  spec all = logbook.cohort.groups()
-  claim every entry in exercises_of(logbook, versions, experience, minimum) {
+  spec all = students.cohort.groups()
+  claim every entry in exercises_of(students, versions, experience, minimum) {
     if experience is some(asked) {
       entry.without_simulator == report.headcount(all, :no_simulator, [asked])
     } else {

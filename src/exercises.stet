@@ -7,17 +7,16 @@ import json { Json }
 import settings
 import tasks
 import time
-import server/db
 import server/http
 import server/verbs { Verbs }
 import ./access { Builder }
 import ./cohorts { Cohort }
+import ./evidence { ManeuverCohort }
 import ./groups { Experience, Groups }
-import ./histories { Attempted }
 import ./maneuvers { Maneuver }
 import ./queries
-import ./report { BandReport, Headcount, Logbook, Policy, VersionReport, report_version }
-import ./savings { Figure, GroupSize, Saving }
+import ./report { BandReport, Headcount, VersionReport, report_version }
+import ./savings { Figure, GroupSize, Policy, Saving }
 import ./simulators { SimulatorVersion }
 
 pub fn add_routes(edit router: http.Router<access.Token>) {
@@ -48,15 +47,12 @@ fn list_exercises(_: Builder, request: http.Request, filter: Filter) -> Ranking 
 
   queries.check_names(request, ["experience", "since"])
   minimum = settings.Given<Policy>.get().minimum_group_size
-  logbooks = read_logbooks(filter.since)
-
-  // Versions are never deleted, so reading them last finds each one that the logbooks mention.
-  versions = db.all<SimulatorVersion>("select * from {access.simulator_versions()}")
-  versions_by_id = Map.of(versions, version => (version.id.value, version))
+  gathered = evidence.read(none, filter.since)
+  versions_by_id = Map.of(gathered.versions, version => (version.id.value, version))
   var exercises = List<Exercise>()
-  for _, logbook in logbooks {
-    used = logbook.cohort.version_ids().map(id => versions_by_id[id])
-    exercises.append(exercises_of(logbook, used, filter.experience, minimum))
+  for _, students in gathered.by_maneuver {
+    used = students.cohort.version_ids().map(id => versions_by_id[id])
+    exercises.append(exercises_of(students, used, filter.experience, minimum))
     if not tasks.yield_now() {
       fail error.unavailable("The request ended before the list did.")
     }
@@ -65,23 +61,8 @@ fn list_exercises(_: Builder, request: http.Request, filter: Filter) -> Ranking 
   Ranking { minimum_group_size: minimum, exercises: ranked(exercises) }
 }
 
-// One statement reads every maneuver's standard and attempts, so that they're from the same moment.
-fn read_logbooks(since: time.Date?) -> Map<Int, Logbook> {
-  var logbooks = Map<Int, Logbook>()
-  db.each_batch<Attempted>(
-    "select * from {histories.with_maneuvers()} as attempted",
-    batch => for each in batch {
-      edit logbook =
-        logbooks.get_or_insert_by(each.maneuver.id.value, () => Logbook(each.maneuver, since))
-      logbook.add(each.history)
-    },
-  )
-
-  logbooks
-}
-
 fn exercises_of(
-  logbook: Logbook,
+  students: ManeuverCohort,
   versions: [SimulatorVersion],
   experience: Experience?,
   minimum: GroupSize,
@@ -89,17 +70,17 @@ fn exercises_of(
   // Each entry is made from its version's part of the maneuver's report.
   claim every entry in result {
     entry == Exercise(
-      logbook.maneuver,
-      report_version(logbook.cohort.groups(), entry.version, minimum),
+      students.maneuver,
+      report_version(students.cohort.groups(), entry.version, minimum),
       experience,
       minimum,
     )
   }
 
-  all = logbook.cohort.groups()
+  all = students.cohort.groups()
   versions
     .map(version => report_version(all, version, minimum))
-    .map(reported => Exercise(logbook.maneuver, reported, experience, minimum))
+    .map(reported => Exercise(students.maneuver, reported, experience, minimum))
     .filter(each => each.with_simulator.proficient + each.with_simulator.still_learning > 0)
 }
 

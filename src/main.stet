@@ -19,6 +19,7 @@ import ./attempts
 import ./progress
 import ./report
 import ./exercises
+import ./savings
 
 // A request reaches the students' names only once its own caller has been let in as an instructor
 // or an admin. This covers every route, including those that are added later.
@@ -64,7 +65,7 @@ fn main() {
     fail config.invalid("ADMIN_TOKEN", "it's under 16 bytes, so it could be guessed")
   }
 
-  policy = report.Policy { minimum_group_size: settings.int("MIN_GROUP_SIZE", min: 2) else 5 }
+  policy = savings.Policy { minimum_group_size: settings.int("MIN_GROUP_SIZE", min: 2) else 5 }
   http_config = http.Config { max_body: 65_536, staff_role: Int(Role.admin) }
 
   // Check the settings first, since a migration can't be undone.

@@ -2,23 +2,19 @@
 // from the logbook, and has only counts and totals.
 part report_rules, proofs/report
 
-import error
 import json { Json }
 import settings
 import time
-import server/db
 import server/http
 import server/verbs { Verbs }
 import ./access { Builder }
 import ./cohorts { Cohort }
+import ./evidence
 import ./groups { Experience, Groups, Practice }
-import ./histories { Attempted, History }
 import ./maneuvers { Maneuver }
 import ./queries
-import ./savings { GroupSize, Saving }
+import ./savings { GroupSize, Policy, Saving }
 import ./simulators { SimulatorVersion }
-
-pub data Policy { minimum_group_size: GroupSize }
 
 pub fn add_routes(edit router: http.Router<access.Token>) {
   router.read("GET /maneuvers/:id/savings", show_savings)
@@ -56,12 +52,13 @@ data Filter { since: time.Date? = none }
 Filter is http.Query { null_is_none = false }
 
 fn show_savings(_: Builder, request: http.Request, id: Int, filter: Filter) -> Report {
-  // The reply is the report on the maneuver and cohort that were read, under the school's minimum.
+  // The reply is the report on what was read, under the school's minimum.
   claim if succeeds { last Report.new returned made and result == made }
-  claim before Report.new(shown, students, _, least) {
-    (last read_logbook(id, filter.since) returned found
-        and shown == found.maneuver
-        and identical(students, found.cohort))
+  claim before Report.new(shown, cohort, versions, least) {
+    (last evidence.read(some(id), filter.since) returned found
+        and shown == found.by_maneuver[id].maneuver
+        and identical(cohort, found.by_maneuver[id].cohort)
+        and versions == found.versions)
       and (last settings.Given<Policy>.get returned policy and least == policy.minimum_group_size)
   }
 
@@ -69,36 +66,9 @@ fn show_savings(_: Builder, request: http.Request, id: Int, filter: Filter) -> R
 
   queries.check_names(request, ["since"])
   minimum = settings.Given<Policy>.get().minimum_group_size
-  logbook = read_logbook(id, filter.since)
-
-  // Versions are never deleted, so reading them last finds each one that the outcomes mention.
-  versions = db.all<SimulatorVersion>("select * from {access.simulator_versions()} order by id")
-  Report(logbook.maneuver, logbook.cohort, versions, minimum)
-}
-
-pub type Logbook { pub readonly maneuver: Maneuver, pub readonly cohort: Cohort }
-  claim @cohort.standard == @maneuver.standard()
-
-pub fn Logbook.new(maneuver: Maneuver, since: time.Date?) -> Logbook {
-  Logbook { maneuver, cohort: Cohort(maneuver.standard(), since) }
-}
-
-pub fn Logbook.add(edit self, history: History) { @cohort.add(history) }
-
-// The standard comes in the same statement as the attempts, so that they're from the same moment.
-// That's read in batches, so the attempts never have to fit in memory.
-fn read_logbook(maneuver_id: Int, since: time.Date?) -> Logbook {
-  var logbook: Logbook? = none
-  db.each_batch<Attempted>(
-    "select * from {histories.with_maneuvers()} as attempted where maneuver_id = {maneuver_id}",
-    batch => for each in batch {
-      if logbook is none { logbook = Logbook(each.maneuver, since) }
-      if edit logbook is some(found) { found.add(each.history) }
-    },
-  )
-
-  // With no attempts there's nobody to judge, so the maneuver can be read by itself.
-  logbook else Logbook(error.found(db.find<Maneuver>(access.maneuvers(), maneuver_id)), since)
+  gathered = evidence.read(id, filter.since)
+  students = gathered.by_maneuver[id]
+  Report(students.maneuver, students.cohort, gathered.versions, minimum)
 }
 
 fn Report.new(

@@ -6,6 +6,9 @@ import ./margins { Spread }
 // A group of one would give away that student's minutes.
 pub type GroupSize = Int where it >= 2
 
+// What the school has set, for every report and list.
+pub data Policy { minimum_group_size: GroupSize }
+
 pub type Figure = Decimal(3)
 
 // The minutes are totals for the proficient students who practiced on the version. A saving is
