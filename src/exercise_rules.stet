@@ -152,8 +152,9 @@ spec fn may_be(measured: Saving?, thousandths: Int) -> Bool {
     <= saving.margin.units
 }
 
-// No learner in the comparison group is hidden. An entry has the report's own headcount for it.
-pub proof fn entries_show_the_comparison_group(
+// An entry has the saving and both headcounts that the report shows, for the whole version or for
+// the band that was asked for. So no learner in the comparison group is hidden.
+pub proof fn entries_agree_with_the_report(
   students: ManeuverCohort,
   versions: [SimulatorVersion],
   experience: Experience?,
@@ -161,13 +162,20 @@ pub proof fn entries_show_the_comparison_group(
 ) {
   spec all = students.cohort.groups()
   claim every entry in exercises_of(students, versions, experience, minimum) {
+    reported = report_version(all, entry.version, minimum)
     if experience is some(asked) {
-      entry.without_simulator == report.headcount(all, :no_simulator, [asked])
+      any band in reported.by_experience {
+        band.experience == asked
+          and entry.saving == band.saving
+          and entry.with_simulator == band.with_simulator
+          and entry.without_simulator == band.without_simulator
+      }
     } else {
-      entry.without_simulator == report.headcount(all, :no_simulator, Experience.all)
+      entry.saving == reported.saving
+        and entry.with_simulator == reported.with_simulator
+        and entry.without_simulator == headcount(all, :no_simulator, Experience.all)
     }
   } by {
-    bands_add_up(all, entry.version, minimum)
     if experience is some(asked) { prove Experience.all[Int(asked)] == asked }
   }
 }
@@ -188,15 +196,14 @@ pub proof fn only_graduates_move_a_verdict(
     cohorts.graduates(theirs.counted(), theirs.standard),
   )
 
-  spec our_report = report_version(ours.groups(), version, minimum)
-  spec their_report = report_version(theirs.groups(), version, minimum)
-  claim if Exercise(maneuver, our_report, experience, minimum) returns our_entry {
-    if Exercise(maneuver, their_report, experience, minimum) returns their_entry {
+  claim if Exercise(maneuver, ours.groups(), version, experience, minimum) returns our_entry {
+    if Exercise(maneuver, theirs.groups(), version, experience, minimum) returns their_entry {
       our_entry.saving == their_entry.saving and our_entry.verdict == their_entry.verdict
     }
   }
 
   cohorts.only_graduates_matter(ours, theirs)
-  report.same_graduates_same_savings(ours.groups(), theirs.groups(), version, minimum)
-  same_saving_in(our_report, their_report, experience)
+  if experience is none {
+    report.same_graduates_same_savings(ours.groups(), theirs.groups(), version, minimum)
+  }
 }

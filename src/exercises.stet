@@ -1,5 +1,6 @@
 // The builders' ranking of the exercises, each of which is one maneuver on one simulator version.
-// It's made from the maneuvers' reports, so that it can't disagree with them.
+// Its figures come from the same functions as the maneuvers' reports, and are proved to agree with
+// them in exercise_rules.stet.
 part exercise_rules, proofs/exercises
 
 import error
@@ -12,10 +13,10 @@ import server/verbs { Verbs }
 import ./access { Builder }
 import ./cohorts { Cohort }
 import ./evidence { ManeuverCohort }
-import ./groups { Experience, Groups }
+import ./groups { Experience, Groups, Practice }
 import ./maneuvers { Maneuver }
 import ./queries
-import ./report { BandReport, Headcount, VersionReport, report_version }
+import ./report { BandReport, Headcount, headcount, report_version }
 import ./savings { Figure, GroupSize, Policy, Saving }
 import ./simulators { SimulatorVersion }
 
@@ -67,86 +68,62 @@ fn exercises_of(
   experience: Experience?,
   minimum: GroupSize,
 ) -> List<Exercise> {
-  // Each entry is made from its version's part of the maneuver's report.
   claim every entry in result {
-    entry == Exercise(
-      students.maneuver,
-      report_version(students.cohort.groups(), entry.version, minimum),
-      experience,
-      minimum,
-    )
+    entry
+      == Exercise(students.maneuver, students.cohort.groups(), entry.version, experience, minimum)
   }
 
   all = students.cohort.groups()
   versions
-    .map(version => report_version(all, version, minimum))
-    .map(reported => Exercise(students.maneuver, reported, experience, minimum))
+    .map(version => Exercise(students.maneuver, all, version, experience, minimum))
     .filter(each => each.with_simulator.proficient + each.with_simulator.still_learning > 0)
 }
 
 // With an `experience`, it's made from that band alone.
 fn Exercise.new(
   maneuver: Maneuver,
-  reported: VersionReport,
+  all: Groups,
+  version: SimulatorVersion,
   experience: Experience?,
   minimum: GroupSize,
 ) -> Exercise {
-  claim result.maneuver == maneuver and result.version == reported.version
-  claim if experience is some(asked) {
-    result.with_simulator == reported.by_experience[Int(asked)].with_simulator
-  } else {
-    result.with_simulator == reported.with_simulator
-  }
-
-  claim if experience is some(asked) {
-    result.without_simulator == reported.by_experience[Int(asked)].without_simulator
-  } else {
-    result.without_simulator.proficient
-        == reported.by_experience.sum(band => band.without_simulator.proficient)
-      and result.without_simulator.still_learning
-        == reported.by_experience.sum(band => band.without_simulator.still_learning)
-  }
-
-  claim result.saving == saving_in(reported, experience)
+  claim result.maneuver == maneuver and result.version == version
+  claim result.saving == saving_of(all, version, experience, minimum)
   claim result.verdict == verdict_on(result.saving)
 
-  (with_simulator, without_simulator, saving, students_needed) = if experience is some(chosen) {
-    band = reported.by_experience[Int(chosen)]
-    (band.with_simulator, band.without_simulator, band.saving, shortfall(band, minimum))
-  } else {
-    bands = reported.by_experience
-    control = Headcount {
-      proficient: bands.sum(band => band.without_simulator.proficient),
-      still_learning: bands.sum(band => band.without_simulator.still_learning),
-    }
-
-    fewest = bands.map(band => shortfall(band, minimum)).min() else panic("a report has every band")
-    (reported.with_simulator, control, reported.saving, fewest)
-  }
-
+  practice = Practice.one_version(version.id.value)
+  bands: List<Experience> = if experience is some(band) { [band] } else { Experience.all }
+  saving = saving_of(all, version, experience, minimum)
   Exercise {
     maneuver,
-    version: reported.version,
-    with_simulator,
-    without_simulator,
+    version,
+    with_simulator: headcount(all, practice, bands),
+    without_simulator: headcount(all, :no_simulator, bands),
     saving,
     verdict: verdict_on(saving),
-    students_needed,
+    students_needed: bands.map(band => shortfall(all, practice, band, minimum)).min()
+      else panic("there's always a band"),
   }
 }
 
-spec fn saving_in(reported: VersionReport, experience: Experience?) -> Saving? {
-  asked = experience else return reported.saving
-  try reported.by_experience.map(band => band.saving).get(Int(asked))
+fn saving_of(
+  all: Groups,
+  version: SimulatorVersion,
+  experience: Experience?,
+  minimum: GroupSize,
+) -> Saving? {
+  band = experience else return report_version(all, version, minimum).saving
+  savings.in_band(all, version.id.value, band, minimum)
 }
 
 // How many more proficient students would give this band a saving.
-fn shortfall(band: BandReport, minimum: GroupSize) -> u64 {
-  u64(max(minimum - band.with_simulator.proficient, 0))
-    + u64(max(minimum - band.without_simulator.proficient, 0))
+fn shortfall(all: Groups, practice: Practice, band: Experience, minimum: GroupSize) -> u64 {
+  u64(max(minimum - all.get(practice, band).proficient, 0))
+    + u64(max(minimum - all.get(:no_simulator, band).proficient, 0))
 }
 
 fn verdict_on(measured: Saving?) -> Verdict {
+  // This is README.md's table. It spells the quarter out, so that it checks `is_under_a_quarter`.
   claim (result is :too_few) == (measured is none)
   claim if measured is some(shown) {
     (ratio, margin) = (shown.saved_per_simulator_minute.units, shown.margin.units)
@@ -160,14 +137,18 @@ fn verdict_on(measured: Saving?) -> Verdict {
   saving = measured else return :too_few
 
   // Those who moved on to another version may well have been this one's slower students.
-  if saving.low_end() > 0 and 4 * saving.moved_on < saving.students { return :saves_time }
+  if saving.low_end() > 0 and is_under_a_quarter(saving.moved_on, saving.students) {
+    return :saves_time
+  }
 
   // Students who were sent to practice because they were failing would have flown longer anyway.
   // Those who were sent here slow this group down, and those sent elsewhere speed the other one up.
-  is_seldom_remedial = 4 * saving.remedial_students < saving.students
-    and 4 * saving.remedial_elsewhere < saving.compared_with
+  is_seldom_remedial = is_under_a_quarter(saving.remedial_students, saving.students)
+    and is_under_a_quarter(saving.remedial_elsewhere, saving.compared_with)
   if saving.high_end() < 0 and is_seldom_remedial { :costs_time } else { :unclear }
 }
+
+fn is_under_a_quarter(count: Int, group_size: Int) -> Bool { 4 * count < group_size }
 
 fn ranked(take exercises: List<Exercise>) -> List<Exercise> {
   claim is_permutation(result, old exercises)

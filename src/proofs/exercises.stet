@@ -7,7 +7,7 @@ proof fn saving_has_full_groups(
   experience: Experience?,
   minimum: GroupSize,
 ) {
-  claim if saving_in(report_version(cohort.groups(), version, minimum), experience) is not none {
+  claim if saving_of(cohort.groups(), version, experience, minimum) is not none {
     has_full_groups(cohort, version, experience, minimum)
   }
 
@@ -16,24 +16,6 @@ proof fn saving_has_full_groups(
       and cohort.groups().get(:one_version(version.id.value), band).proficient
         == cohort.proficient_in(:one_version(version.id.value), band)
   }
-
-  if experience is some(asked) { prove Experience.all[Int(asked)] == asked }
-}
-
-proof fn same_saving_in(ours: VersionReport, theirs: VersionReport, experience: Experience?) {
-  require report.same_savings(ours, theirs)
-
-  claim saving_in(ours, experience) == saving_in(theirs, experience)
-}
-
-proof fn bands_add_up(all: Groups, version: SimulatorVersion, minimum: GroupSize) {
-  spec bands = report_version(all, version, minimum).by_experience
-  claim bands.sum(band => band.without_simulator.proficient)
-    == Experience.all.sum(band => all.get(:no_simulator, band).proficient)
-  claim bands.sum(band => band.without_simulator.still_learning)
-    == Experience.all.sum(band => all.get(:no_simulator, band).still_learning)
-
-  prove bands == [bands[0], bands[1], bands[2], bands[3]]
 }
 
 proof fn saving_has_right_counts(
@@ -42,8 +24,7 @@ proof fn saving_has_right_counts(
   experience: Experience?,
   minimum: GroupSize,
 ) {
-  spec reported = report_version(cohort.groups(), version, minimum)
-  claim if saving_in(reported, experience) is some(saving) {
+  claim if saving_of(cohort.groups(), version, experience, minimum) is some(saving) {
     has_right_counts(saving, cohort, version, experience, minimum)
   }
 
@@ -53,9 +34,8 @@ proof fn saving_has_right_counts(
         == cohort.proficient_in(:one_version(version.id.value), band)
   }
 
-  if experience is some(asked) {
-    prove Experience.all[Int(asked)] == asked
-  } else {
+  if experience is none {
+    reported = report_version(cohort.groups(), version, minimum)
     counts_add_up(reported.by_experience, Experience.all, cohort, version, minimum)
   }
 }
