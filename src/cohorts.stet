@@ -89,8 +89,8 @@ pub fn Cohort.groups(self) -> Groups {
 
   claim every id: Int {
     every band: Experience {
-      result.left_out(id, band).moved_on == @moved_on_from(id, band)
-        and result.left_out(id, band).remedial_elsewhere == @remedial_elsewhere(id, band)
+      result.absentees(id, band).moved_on == @count_moved_on(id, band)
+        and result.absentees(id, band).remedial_elsewhere == @count_remedial_elsewhere(id, band)
     }
   }
 
@@ -109,11 +109,11 @@ pub fn Cohort.groups(self) -> Groups {
 
   prove every id: Int {
     every band: Experience {
-      all.left_out(id, band).moved_on == @moved_on_from(id, band)
-        and all.left_out(id, band).remedial_elsewhere == @remedial_elsewhere(id, band)
+      all.absentees(id, band).moved_on == @count_moved_on(id, band)
+        and all.absentees(id, band).remedial_elsewhere == @count_remedial_elsewhere(id, band)
     }
   } by {
-    outcomes_stand_for_those_left_out(@outcomes, @counted(), @standard, id, band)
+    outcomes_stand_for_absentees(@outcomes, @counted(), @standard, id, band)
   }
 
   all
@@ -175,12 +175,12 @@ pub spec fn Cohort.proficient_in(self, practice: Practice, band: Experience) -> 
   graduates(@counted().filter(each => each.is_in(practice, band)), @standard).size
 }
 
-pub spec fn Cohort.moved_on_from(self, version_id: Int, band: Experience) -> Int {
+pub spec fn Cohort.count_moved_on(self, version_id: Int, band: Experience) -> Int {
   graduates(@counted(), @standard)
     .count(each => band.covers(each.prior_hours) and each.moved_on_from() == some(version_id))
 }
 
-pub spec fn Cohort.remedial_elsewhere(self, version_id: Int, band: Experience) -> Int {
+pub spec fn Cohort.count_remedial_elsewhere(self, version_id: Int, band: Experience) -> Int {
   graduates(@counted(), @standard).count(
     each => band.covers(each.prior_hours) and each.is_remedial_elsewhere(version_id, @standard)
   )

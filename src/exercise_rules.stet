@@ -82,8 +82,8 @@ spec fn has_right_counts(
   bands = Experience.all.filter(band => is_compared(band, cohort, version, experience, minimum))
   saving.students == bands.sum(band => cohort.proficient_in(:one_version(id), band))
     and saving.compared_with == bands.sum(band => cohort.proficient_in(:no_simulator, band))
-    and saving.moved_on == bands.sum(band => cohort.moved_on_from(id, band))
-    and saving.remedial_elsewhere == bands.sum(band => cohort.remedial_elsewhere(id, band))
+    and saving.moved_on == bands.sum(band => cohort.count_moved_on(id, band))
+    and saving.remedial_elsewhere == bands.sum(band => cohort.count_remedial_elsewhere(id, band))
 }
 
 // However the students are grouped, no version is praised on a figure that many of its own students
@@ -111,7 +111,7 @@ spec fn few_moved_on(
 ) -> Bool {
   bands = Experience.all.filter(band => is_compared(band, cohort, version, experience, minimum))
   bands.sum(band => cohort.proficient_in(:one_version(version.id.value), band))
-    > 4 * bands.sum(band => cohort.moved_on_from(version.id.value, band))
+    > 4 * bands.sum(band => cohort.count_moved_on(version.id.value, band))
 }
 
 // Nor is one condemned against a comparison group that many of its strugglers are missing from. In
@@ -140,7 +140,7 @@ spec fn few_remedial_elsewhere(
 ) -> Bool {
   bands = Experience.all.filter(band => is_compared(band, cohort, version, experience, minimum))
   bands.sum(band => cohort.proficient_in(:no_simulator, band))
-    > 4 * bands.sum(band => cohort.remedial_elsewhere(version.id.value, band))
+    > 4 * bands.sum(band => cohort.count_remedial_elsewhere(version.id.value, band))
 }
 
 // Whether the minutes saved per simulator minute may really be this. With no saving, they may be

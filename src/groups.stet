@@ -98,7 +98,7 @@ pub data Group {
 
 // A band's proficient students who are in neither of a version's two groups, and whose absence may
 // tilt its saving.
-pub data LeftOut { moved_on: Int = 0, remedial_elsewhere: Int = 0 }
+pub data Absentees { moved_on: Int = 0, remedial_elsewhere: Int = 0 }
 
 pub type Groups {
   by_kind: Map<(Practice, Experience), Group> = Map(),
@@ -116,28 +116,28 @@ pub fn Groups.get(self, practice: Practice, experience: Experience) -> Group {
   @by_kind.get((practice, experience)) else Group {}
 }
 
-pub fn Groups.left_out(self, version_id: Int, experience: Experience) -> LeftOut {
+pub fn Groups.absentees(self, version_id: Int, experience: Experience) -> Absentees {
   remedial_here = @get(:one_version(version_id), experience).remedial
-  LeftOut {
+  Absentees {
     moved_on: @moved_on.get((version_id, experience)) else 0,
     remedial_elsewhere: (@remedial.get(experience) else 0) - remedial_here,
   }
 }
 
-pub spec fn Groups.same_left_out(self, other: Groups) -> Bool {
+pub spec fn Groups.same_absentees(self, other: Groups) -> Bool {
   every id: Int {
-    every band: Experience { @left_out(id, band) == other.left_out(id, band) }
+    every band: Experience { @absentees(id, band) == other.absentees(id, band) }
   }
 }
 
 pub spec fn Groups.same_as(self, other: Groups) -> Bool {
-  @same_left_out(other) and every practice: Practice {
+  @same_absentees(other) and every practice: Practice {
     every band: Experience { @get(practice, band) == other.get(practice, band) }
   }
 }
 
 pub spec fn Groups.same_but_for_learners(self, other: Groups) -> Bool {
-  @same_left_out(other) and every practice: Practice {
+  @same_absentees(other) and every practice: Practice {
     every band: Experience {
       Group { ..@get(practice, band), still_learning: 0 }
         == Group { ..other.get(practice, band), still_learning: 0 }
@@ -179,14 +179,14 @@ spec fn describes(
       })
 }
 
-spec fn describes_left_out(
-  left_out: LeftOut,
+spec fn describes_absentees(
+  absentees: Absentees,
   outcomes: [Outcome],
   version_id: Int,
   experience: Experience,
 ) -> Bool {
-  left_out.moved_on == outcomes.count(each => each.counts_as_moved_on(version_id, experience))
-    and left_out.remedial_elsewhere
+  absentees.moved_on == outcomes.count(each => each.counts_as_moved_on(version_id, experience))
+    and absentees.remedial_elsewhere
       == outcomes.count(each => each.counts_as_remedial_elsewhere(version_id, experience))
 }
 
@@ -220,7 +220,7 @@ pub fn tally(outcomes: [Outcome]) -> Groups {
 
   claim every id: Int {
     every experience: Experience {
-      describes_left_out(result.left_out(id, experience), outcomes, id, experience)
+      describes_absentees(result.absentees(id, experience), outcomes, id, experience)
     }
   }
 
@@ -234,7 +234,7 @@ pub fn tally(outcomes: [Outcome]) -> Groups {
 
     invariant every id: Int {
       every experience: Experience {
-        describes_left_out(groups.left_out(id, experience), outcomes[..at], id, experience)
+        describes_absentees(groups.absentees(id, experience), outcomes[..at], id, experience)
       }
     }
 

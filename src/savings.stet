@@ -1,6 +1,6 @@
 // Works out how much aircraft time a simulator version saved on one maneuver.
 import json { Json }
-import ./groups { Experience, Group, Groups, LeftOut }
+import ./groups { Experience, Group, Groups, Absentees }
 import ./margins { Spread }
 
 // A group of one would give away that student's minutes.
@@ -23,7 +23,7 @@ pub data Saving {
   remedial_students: Int,
   moved_on: Int,  // They began on this version and also used another, so they aren't in `students`.
   compared_with: Int,  // The proficient students who used no simulator.
-  remedial_elsewhere: Int,  // Remedial practice on another version took them out of that group.
+  remedial_elsewhere: Int,  // Their practice was remedial, on another version alone or on several.
   spread: Spread = Spread.zero(),  // Margins can't be added up, so `combine` adds these.
 } where margin >= 0
 
@@ -53,12 +53,17 @@ spec fn has_right_ratio(saving: Saving) -> Bool {
 
 // Without the simulator, each of its students would be expected to fly the control group's mean.
 // The saving is that, less what they really flew.
-spec fn is_saving_of(saving: Saving, practiced: Group, control: Group, left_out: LeftOut) -> Bool {
+spec fn is_saving_of(
+  saving: Saving,
+  practiced: Group,
+  control: Group,
+  absentees: Absentees,
+) -> Bool {
   saving.students == practiced.proficient
     and saving.remedial_students == practiced.remedial
-    and saving.moved_on == left_out.moved_on
+    and saving.moved_on == absentees.moved_on
     and saving.compared_with == control.proficient
-    and saving.remedial_elsewhere == left_out.remedial_elsewhere
+    and saving.remedial_elsewhere == absentees.remedial_elsewhere
     and saving.simulator_minutes == practiced.simulator_minutes
     and saving.aircraft_minutes == practiced.aircraft_minutes
     and is_nearest(
@@ -70,10 +75,10 @@ spec fn is_saving_of(saving: Saving, practiced: Group, control: Group, left_out:
     and has_right_ratio(saving)
 }
 
-fn compare(practiced: Group, control: Group, left_out: LeftOut, minimum: GroupSize) -> Saving? {
+fn compare(practiced: Group, control: Group, absentees: Absentees, minimum: GroupSize) -> Saving? {
   proved require practiced.simulator_minutes >= practiced.proficient
 
-  claim if result is some(saving) { is_saving_of(saving, practiced, control, left_out) }
+  claim if result is some(saving) { is_saving_of(saving, practiced, control, absentees) }
 
   if practiced.proficient < minimum or control.proficient < minimum { return none }
 
@@ -90,9 +95,9 @@ fn compare(practiced: Group, control: Group, left_out: LeftOut, minimum: GroupSi
     saved_per_simulator_minute: per_simulator_minute(saved, practiced.simulator_minutes),
     margin: Figure.units(spread.margin_in_thousandths(practiced.simulator_minutes)),
     remedial_students: practiced.remedial,
-    moved_on: left_out.moved_on,
+    moved_on: absentees.moved_on,
     compared_with: control.proficient,
-    remedial_elsewhere: left_out.remedial_elsewhere,
+    remedial_elsewhere: absentees.remedial_elsewhere,
     spread,
   }
 }
@@ -106,15 +111,15 @@ pub fn in_band(
 ) -> Saving? {
   spec practiced = all.get(:one_version(version_id), experience)
   spec control = all.get(:no_simulator, experience)
-  spec left_out = all.left_out(version_id, experience)
+  spec absentees = all.absentees(version_id, experience)
   claim (result is not none) == (practiced.proficient >= minimum and control.proficient >= minimum)
-  claim if result is some(saving) { is_saving_of(saving, practiced, control, left_out) }
+  claim if result is some(saving) { is_saving_of(saving, practiced, control, absentees) }
   claim if result is some(saving) { saving.simulator_minutes >= 1 }
 
   compare(
     all.get(:one_version(version_id), experience),
     all.get(:no_simulator, experience),
-    all.left_out(version_id, experience),
+    all.absentees(version_id, experience),
     minimum,
   )
 }
@@ -184,7 +189,7 @@ pub proof fn learners_are_ignored(
   claim in_band(all, version_id, experience, minimum) == compare(
     Group { ..all.get(:one_version(version_id), experience), still_learning: 0 },
     Group { ..all.get(:no_simulator, experience), still_learning: 0 },
-    all.left_out(version_id, experience),
+    all.absentees(version_id, experience),
     minimum,
   )
 }

@@ -8,7 +8,7 @@ fn group(proficient: Int, aircraft_minutes: Int, simulator_minutes: Int = 0) -> 
 }
 
 fn saving_of(practiced: Group, control: Group) -> Saving {
-  compare(practiced, control, LeftOut {}, 2) else panic("both groups are large enough")
+  compare(practiced, control, Absentees {}, 2) else panic("both groups are large enough")
 }
 
 test "flying 70 minutes in place of 100, after 60 in a simulator, saves half a minute for each" {
@@ -34,10 +34,10 @@ test "a simulator that slows students down has a negative saving" {
 }
 
 test "both groups have to reach the minimum, and those still learning don't help" {
-  expect compare(group(5, 50, 50), group(5, 90), LeftOut {}, 5) is not none
-  expect compare(Group { ..group(4, 40, 40), still_learning: 9 }, group(50, 900), LeftOut {}, 5)
+  expect compare(group(5, 50, 50), group(5, 90), Absentees {}, 5) is not none
+  expect compare(Group { ..group(4, 40, 40), still_learning: 9 }, group(50, 900), Absentees {}, 5)
     is none
-  expect compare(group(50, 500, 500), Group { ..group(4, 90), still_learning: 9 }, LeftOut {}, 5)
+  expect compare(group(50, 500, 500), Group { ..group(4, 90), still_learning: 9 }, Absentees {}, 5)
     is none
 }
 

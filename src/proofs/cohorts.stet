@@ -47,7 +47,7 @@ proof fn outcomes_stand_for_attempts(
   prove counted == counted[..n] + [counted[n]]
 }
 
-proof fn outcomes_stand_for_those_left_out(
+proof fn outcomes_stand_for_absentees(
   outcomes: [Outcome],
   counted: [Training],
   standard: Standard,
@@ -66,7 +66,7 @@ proof fn outcomes_stand_for_those_left_out(
 
   if outcomes.is_empty() { return }
   n = outcomes.size - 1
-  outcomes_stand_for_those_left_out(outcomes[..n], counted[..n], standard, id, band)
+  outcomes_stand_for_absentees(outcomes[..n], counted[..n], standard, id, band)
   prove (outcomes[n].experience == band) == band.covers(counted[n].prior_hours)
   prove counted == counted[..n] + [counted[n]]
 }

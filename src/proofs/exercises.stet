@@ -58,8 +58,8 @@ proof fn counts_add_up(
     if reported[i].saving is some(saving) {
       saving.students == cohort.proficient_in(:one_version(id), band)
         and saving.compared_with == cohort.proficient_in(:no_simulator, band)
-        and saving.moved_on == cohort.moved_on_from(id, band)
-        and saving.remedial_elsewhere == cohort.remedial_elsewhere(id, band)
+        and saving.moved_on == cohort.count_moved_on(id, band)
+        and saving.remedial_elsewhere == cohort.count_remedial_elsewhere(id, band)
     }
   }
 
@@ -69,9 +69,9 @@ proof fn counts_add_up(
     == compared.sum(band => cohort.proficient_in(:one_version(id), band))
   claim shown.sum(each => each.compared_with)
     == compared.sum(band => cohort.proficient_in(:no_simulator, band))
-  claim shown.sum(each => each.moved_on) == compared.sum(band => cohort.moved_on_from(id, band))
+  claim shown.sum(each => each.moved_on) == compared.sum(band => cohort.count_moved_on(id, band))
   claim shown.sum(each => each.remedial_elsewhere)
-    == compared.sum(band => cohort.remedial_elsewhere(id, band))
+    == compared.sum(band => cohort.count_remedial_elsewhere(id, band))
 
   if bands.is_empty() { return }
   n = bands.size - 1
