@@ -96,14 +96,27 @@ pub data Group {
   simulator_minutes: Int = 0,
 }
 
+fn Group.add(edit self, outcome: Outcome) {
+  if not outcome.is_proficient {
+    @still_learning += 1
+    return
+  }
+
+  @proficient += 1
+  if outcome.is_remedial { @remedial += 1 }
+  @aircraft_minutes += outcome.aircraft_minutes
+  @squared_aircraft_minutes += i128(outcome.aircraft_minutes) * outcome.aircraft_minutes
+  @simulator_minutes += outcome.simulator_minutes
+}
+
 // A band's proficient students who are in neither of a version's two groups, and whose absence may
 // tilt its saving.
 pub data Absentees { moved_on: Int = 0, remedial_elsewhere: Int = 0 }
 
 pub type Groups {
   by_kind: Map<(Practice, Experience), Group> = Map(),
+  whole_bands: Map<Experience, Group> = Map(),    // Everyone in a band, whatever their practice.
   moved_on: Map<(Int, Experience), Int> = Map(),  // Proficient students, by the version they left.
-  remedial: Map<Experience, Size> = Map(),        // Proficient remedial students, on any versions.
 }
   // Everyone who practiced did so for at least a minute, so a saving never divides by zero.
   claim every kind, group in @by_kind {
@@ -117,10 +130,13 @@ pub fn Groups.get(self, practice: Practice, experience: Experience) -> Group {
 }
 
 pub fn Groups.absentees(self, version_id: Int, experience: Experience) -> Absentees {
-  remedial_here = @get(:one_version(version_id), experience).remedial
+  // Every remedial student practiced, so those who aren't in this version's group did so elsewhere.
+  // Adding up the other versions' groups instead would be slow in a school with many versions.
+  whole_band = @whole_bands.get(experience) else Group {}
+  here = @get(:one_version(version_id), experience)
   Absentees {
     moved_on: @moved_on.get((version_id, experience)) else 0,
-    remedial_elsewhere: (@remedial.get(experience) else 0) - remedial_here,
+    remedial_elsewhere: whole_band.remedial - here.remedial,
   }
 }
 
@@ -238,17 +254,10 @@ pub fn tally(outcomes: [Outcome]) -> Groups {
       }
     }
 
-    edit group = groups.by_kind.get_or_insert((outcome.practice, outcome.experience), Group {})
-    if outcome.is_proficient {
-      group.proficient += 1
-      if outcome.is_remedial { group.remedial += 1 }
-      group.aircraft_minutes += outcome.aircraft_minutes
-      group.squared_aircraft_minutes += i128(outcome.aircraft_minutes) * outcome.aircraft_minutes
-      group.simulator_minutes += outcome.simulator_minutes
-      if outcome.is_remedial { groups.remedial.get_or_insert(outcome.experience, 0) += 1 }
-      if outcome.moved_on_from is some(id) { groups.moved_on.increment((id, outcome.experience)) }
-    } else {
-      group.still_learning += 1
+    groups.by_kind.get_or_insert((outcome.practice, outcome.experience), Group {}).add(outcome)
+    groups.whole_bands.get_or_insert(outcome.experience, Group {}).add(outcome)
+    if outcome.is_proficient and outcome.moved_on_from is some(id) {
+      groups.moved_on.increment((id, outcome.experience))
     }
   }
 
