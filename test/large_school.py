@@ -1,17 +1,9 @@
 #!/usr/bin/env python3
 """Runs the built program on a school far larger than a real one, while instructors log at once."""
-import json
-import os
-import secrets
-import subprocess
-import time
-import urllib.error
-import urllib.request
 from concurrent.futures import ThreadPoolExecutor
 from statistics import variance
 
-TOKEN = secrets.token_hex(16)
-ENV = {**os.environ, "ADMIN_TOKEN": TOKEN}
+from service import call, run_sql, serving, start, timed
 
 # 20,000 students have 50 attempts each at one maneuver. The odd ones begin with 2 x 10 minutes in a
 # simulator, which spares them 1 x 10 in an aircraft. One more student has 50,000 attempts.
@@ -33,33 +25,6 @@ analyze student, attempt;
 """
 
 
-def call(method, path, body=None):
-    request = urllib.request.Request(
-        os.environ["URL"] + path,
-        method=method,
-        data=None if body is None else json.dumps(body).encode(),
-        headers={"Authorization": f"Bearer {TOKEN}", "Content-Type": "application/json"},
-    )
-    with urllib.request.urlopen(request, timeout=60) as reply:
-        return json.load(reply)
-
-
-def timed(method, path, body=None):
-    began = time.monotonic()
-    reply = call(method, path, body)
-    print(f"{method} {path} took {time.monotonic() - began:.2f} s")
-    return reply
-
-
-def wait_until_up():
-    for _ in range(300):
-        try:
-            return call("GET", "/maneuvers")
-        except (urllib.error.URLError, ConnectionError):
-            time.sleep(0.1)
-    raise SystemExit("the server didn't start")
-
-
 def log_attempts(student):
     for day in range(1, 26):
         call("POST", f"/students/{student}/attempts", {
@@ -71,10 +36,7 @@ def log_attempts(student):
 def check_school():
     for name in ["Landing", "Stall"]:
         call("POST", "/maneuvers", {"name": name, "passing_grade": 3, "required_run": 3})
-    subprocess.run(
-        ["psql", "-q", "-v", "ON_ERROR_STOP=1", os.environ["DATABASE_URL"]],
-        input=LOGBOOK, text=True, check=True,
-    )
+    run_sql(LOGBOOK)
 
     with ThreadPoolExecutor(8) as pool:
         logging = pool.map(log_attempts, range(1, 9))
@@ -131,14 +93,15 @@ def check_huge_margin():
     assert [each["saving"] for each in timed("GET", "/exercises")["exercises"]] == [saving]
 
 
-refused = subprocess.run([os.environ["PROGRAM"]], env={**ENV, "MIN_GROUP_SIZE": "1"}, timeout=30)
-assert refused.returncode == 2, "a minimum of one student has to be refused"
+def check_minimum_of_one():
+    server = start(MIN_GROUP_SIZE="1")
+    try:
+        assert server.wait(timeout=30) == 2, "a minimum of one student has to be refused"
+    finally:
+        server.kill()
 
-server = subprocess.Popen([os.environ["PROGRAM"]], env=ENV)
-try:
-    wait_until_up()
+
+check_minimum_of_one()
+with serving():
     check_school()
     check_huge_margin()
-finally:
-    server.terminate()
-    server.wait()

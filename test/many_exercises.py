@@ -1,14 +1,6 @@
 #!/usr/bin/env python3
 """Times the built program's list of exercises, for 30 maneuvers with 2,000 students at each."""
-import json
-import os
-import secrets
-import subprocess
-import time
-import urllib.error
-import urllib.request
-
-TOKEN = secrets.token_hex(16)
+from service import run_sql, serving, timed
 
 # Students 1 to 1,000 begin with an hour on version 1. Everyone then passes on their tenth flight.
 SCHOOL = """
@@ -28,40 +20,10 @@ insert into attempt (student_id, maneuver_id, device, started_at, minutes, grade
 """
 
 
-def exercises(query=""):
-    request = urllib.request.Request(
-        os.environ["URL"] + "/exercises" + query, headers={"Authorization": f"Bearer {TOKEN}"}
-    )
-    with urllib.request.urlopen(request, timeout=60) as reply:
-        return json.load(reply)["exercises"]
-
-
-def wait_until_up():
-    for _ in range(300):
-        try:
-            return exercises()
-        except (urllib.error.URLError, ConnectionError):
-            time.sleep(0.1)
-    raise SystemExit("the server didn't start")
-
-
-def timed_exercises(query=""):
-    began = time.monotonic()
-    listed = exercises(query)
-    took = time.monotonic() - began
-    print(f"GET /exercises{query} took {took:.2f} s")
-    assert took < 10
-    return listed
-
-
 def check_list():
-    subprocess.run(
-        ["psql", "-q", "-v", "ON_ERROR_STOP=1", os.environ["DATABASE_URL"]],
-        input=SCHOOL, text=True, check=True,
-    )
-
-    listed = timed_exercises()
-    assert timed_exercises("?since=2020-01-01") == listed
+    run_sql(SCHOOL)
+    listed = timed("GET", "/exercises", limit=10)["exercises"]
+    assert timed("GET", "/exercises?since=2020-01-01", limit=10)["exercises"] == listed
     assert [each["maneuver"]["id"] for each in listed] == list(range(1, 31))
     for each in listed:
         assert each["verdict"] == "saves_time"
@@ -73,10 +35,5 @@ def check_list():
         }
 
 
-server = subprocess.Popen([os.environ["PROGRAM"]], env={**os.environ, "ADMIN_TOKEN": TOKEN})
-try:
-    wait_until_up()
+with serving():
     check_list()
-finally:
-    server.terminate()
-    server.wait()
