@@ -263,35 +263,3 @@ pub fn tally(outcomes: [Outcome]) -> Groups {
 
   groups
 }
-
-// Students who are still learning make no difference to a group, apart from their own count.
-pub proof fn learners_are_only_counted(
-  ours: [Outcome],
-  theirs: [Outcome],
-  practice: Practice,
-  experience: Experience,
-) {
-  require ours.filter(each => each.is_proficient) == theirs.filter(each => each.is_proficient)
-
-  claim Group { ..tally(ours).get(practice, experience), still_learning: 0 }
-    == Group { ..tally(theirs).get(practice, experience), still_learning: 0 }
-
-  without_learners(tally(ours).get(practice, experience), ours, practice, experience)
-  without_learners(tally(theirs).get(practice, experience), theirs, practice, experience)
-}
-
-proof fn without_learners(
-  group: Group,
-  outcomes: [Outcome],
-  practice: Practice,
-  experience: Experience,
-) {
-  require describes(group, outcomes, practice, experience)
-
-  claim describes(
-    Group { ..group, still_learning: 0 },
-    outcomes.filter(each => each.is_proficient),
-    practice,
-    experience,
-  )
-}

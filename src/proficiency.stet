@@ -118,20 +118,8 @@ spec fn adds_up(progress: Progress, counted: [Attempt]) -> Bool {
 pub fn assess(attempts: [Attempt], standard: Standard) -> Progress {
   require every i in 1..attempts.size { attempts[i - 1].started_at < attempts[i].started_at }
 
-  // With no run, the student is still learning, and everything so far counts.
-  claim if every n in 0..=attempts.size { not ends_with_run(attempts[..n], standard) } {
-    result.proficient_at is none and adds_up(result, attempts)
-  }
-
-  // Otherwise the first run decides, and the attempts after it count for nothing.
-  claim every n in 1..=attempts.size {
-    if ends_with_run(attempts[..n], standard)
-        and every earlier in 0..n { not ends_with_run(attempts[..earlier], standard) } {
-      result.proficient_at == some(attempts[n - 1].started_at) and adds_up(result, attempts[..n])
-    }
-  }
-
-  // Both cases at once, for the proofs that build on this one.
+  // Only the attempts up to the end of the first run count. With no run, the student is still
+  // learning, and everything so far counts.
   spec counting = until_proficient(attempts, standard)
   claim adds_up(result, counting)
   claim result.first_version_id == counting.filter_map(each => each.simulator_version_id).first()

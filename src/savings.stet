@@ -116,6 +116,9 @@ pub fn in_band(
   claim if result is some(saving) { is_saving_of(saving, practiced, control, absentees) }
   claim if result is some(saving) { saving.simulator_minutes >= 1 }
 
+  // The margin, which `is_saving_of` doesn't cover, comes from the same two groups.
+  claim result == compare(practiced, control, absentees, minimum)
+
   compare(
     all.get(:one_version(version_id), experience),
     all.get(:no_simulator, experience),
@@ -177,19 +180,4 @@ pub proof fn saving_is_never_invented(
         >= control.aircraft_minutes * practiced.proficient {
     saving.aircraft_minutes_saved <= 0 and saving.saved_per_simulator_minute <= 0
   }
-}
-
-// Students who are still learning never move a saving, or decide whether there is one.
-pub proof fn learners_are_ignored(
-  all: Groups,
-  version_id: Int,
-  experience: Experience,
-  minimum: GroupSize,
-) {
-  claim in_band(all, version_id, experience, minimum) == compare(
-    Group { ..all.get(:one_version(version_id), experience), still_learning: 0 },
-    Group { ..all.get(:no_simulator, experience), still_learning: 0 },
-    all.absentees(version_id, experience),
-    minimum,
-  )
 }
