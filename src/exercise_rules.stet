@@ -39,7 +39,16 @@ spec fn has_full_groups(
   experience: Experience?,
   minimum: GroupSize,
 ) -> Bool {
-  Experience.all.any(band => is_compared(band, cohort, version, experience, minimum))
+  not compared_bands(cohort, version, experience, minimum).is_empty()
+}
+
+spec fn compared_bands(
+  cohort: Cohort,
+  version: SimulatorVersion,
+  experience: Experience?,
+  minimum: GroupSize,
+) -> [Experience] {
+  Experience.all.filter(band => is_compared(band, cohort, version, experience, minimum))
 }
 
 // Whether the band was asked for, and has enough proficient students on both sides.
@@ -79,7 +88,7 @@ spec fn has_right_counts(
   minimum: GroupSize,
 ) -> Bool {
   id = version.id.value
-  bands = Experience.all.filter(band => is_compared(band, cohort, version, experience, minimum))
+  bands = compared_bands(cohort, version, experience, minimum)
   saving.students == bands.sum(band => cohort.proficient_in(:one_version(id), band))
     and saving.compared_with == bands.sum(band => cohort.proficient_in(:no_simulator, band))
     and saving.moved_on == bands.sum(band => cohort.count_moved_on(id, band))
@@ -109,7 +118,7 @@ spec fn few_moved_on(
   experience: Experience?,
   minimum: GroupSize,
 ) -> Bool {
-  bands = Experience.all.filter(band => is_compared(band, cohort, version, experience, minimum))
+  bands = compared_bands(cohort, version, experience, minimum)
   bands.sum(band => cohort.proficient_in(:one_version(version.id.value), band))
     > 4 * bands.sum(band => cohort.count_moved_on(version.id.value, band))
 }
@@ -138,7 +147,7 @@ spec fn few_remedial_elsewhere(
   experience: Experience?,
   minimum: GroupSize,
 ) -> Bool {
-  bands = Experience.all.filter(band => is_compared(band, cohort, version, experience, minimum))
+  bands = compared_bands(cohort, version, experience, minimum)
   bands.sum(band => cohort.proficient_in(:no_simulator, band))
     > 4 * bands.sum(band => cohort.count_remedial_elsewhere(version.id.value, band))
 }
