@@ -1,31 +1,35 @@
 # Simulator Hours That Transfer
 
-An HTTP service on Postgres that measures how much aircraft time each simulator exercise saves.
-Instructors log minutes and grades for each maneuver. The service finds when each student became
-proficient, and compares similar students with and without simulator practice. Builders get the
-aircraft minutes saved per simulator minute, by maneuver and version, and never a student's name.
-They also get the exercises ranked, with how sure each saving is.
+This is an HTTP service for a flight school. It tells the people who build the school's simulators,
+called builders here, which exercises save time in an aircraft. An exercise is one maneuver on one
+version of a simulator.
+
+Instructors log the minutes and the grade of each attempt at a maneuver. A student is proficient once
+they have the required run of consecutive passes in an aircraft. The service compares the aircraft
+minutes that similar students needed, with and without simulator practice. Builders get the minutes
+saved per simulator minute, with how sure that is, and never see a student's name.
 
 ## Running it
 
-Build it with `stet build`, and give it a database on Postgres 14 or later. It makes its own tables.
-
-    export ADMIN_TOKEN=$(openssl rand -hex 16)
-    DATABASE_URL='postgres://app@localhost/school?sslmode=disable' tmp/main
-
-| Setting | Meaning |
-|-|-|
-| `DATABASE_URL` | The database. Several copies can share one, if their settings are the same |
-| `ADMIN_TOKEN` | The first admin's token, of at least 16 bytes |
-| `MIN_GROUP_SIZE` | How many proficient students each comparison group needs: 5 by default, at least 2 |
-| `HOST`, `PORT` | Where it listens: 127.0.0.1 and 8080 by default |
-| `HOSTS` | The names that it answers to, once it's deployed |
-
-This fills a new school with ten beginners. Five of them practice for an hour, and then need 70
-minutes in an aircraft where the others need 100.
+Run these in the project's folder. They build the service, and start it in the background.
 
 ```sh
-api() { path=$1; shift; curl -s "127.0.0.1:8080$path" -H "Authorization: Bearer $ADMIN_TOKEN" "$@"; echo; }
+stet build
+export ADMIN_TOKEN=$(openssl rand -hex 16)
+kit/bin/with-database tmp/main &
+until curl -s 127.0.0.1:8080/healthz; do sleep 1; done
+```
+
+`with-database` gives it a development database, which is kept between runs. For a real school, set
+`DATABASE_URL` and run `tmp/main` by itself. The service makes its own tables.
+
+Next, in the same shell, the admin fills the empty school with ten beginners. Five of them practice for
+an hour, and then need 70 minutes in an aircraft where the others need 100. Bo, a builder, is given a
+token and asks which exercises help.
+
+```sh
+token=$ADMIN_TOKEN
+api() { route=$1; shift; curl -s "127.0.0.1:8080$route" -H "Authorization: Bearer $token" "$@"; echo; }
 api /maneuvers --json '{"name": "Steep turn", "passing_grade": 3, "required_run": 2}'
 api /simulator-versions --json '{"name": "C172 trainer 2.0"}'
 for n in $(seq 10); do
@@ -41,17 +45,37 @@ for n in $(seq 10); do
       "started_at": "2026-06-'$day'T09:00:00Z", "minutes": '$minutes', "grade": 4}'
   done
 done
-api /students/1/progress
+
 api /accounts --json '{"name": "Bo", "role": "builder"}'
-api /accounts/2/token -X POST
-api /maneuvers/1/savings
+token=$(api /accounts/2/token -X POST | cut -d '"' -f 4)
+api /exercises
 ```
 
-The last reply, which Bo's token also gets, has this under `versions[0].saving`:
+Bo gets this reply, on one line. Each minute in the simulator saved half a minute in an aircraft.
 
-    {"students":5,"simulator_minutes":300,"aircraft_minutes":350,
+```json
+{"minimum_group_size":5,"exercises":[
+  {"maneuver":{"id":1,"name":"Steep turn","passing_grade":3,"required_run":2},
+   "version":{"id":1,"name":"C172 trainer 2.0"},
+   "with_simulator":{"proficient":5,"still_learning":0},
+   "without_simulator":{"proficient":5,"still_learning":0},
+   "saving":{"students":5,"simulator_minutes":300,"aircraft_minutes":350,
      "aircraft_minutes_saved":150.000,"saved_per_simulator_minute":0.500,
-     "margin":0.000,"remedial_students":0,"moved_on":0,"compared_with":5,"remedial_elsewhere":0}
+     "margin":0.000,"remedial_students":0,"moved_on":0,"compared_with":5,"remedial_elsewhere":0},
+   "verdict":"saves_time","students_needed":0}]}
+```
+
+`api /maneuvers/1/savings` gives Bo that maneuver's whole report, and `kill %%` stops the service.
+
+### Settings
+
+| Setting | Meaning |
+|-|-|
+| `DATABASE_URL` | A database on Postgres 14 or later, as in `postgres://app@localhost/school?sslmode=disable`. Several copies can share one, if their settings are the same |
+| `ADMIN_TOKEN` | The first admin's token, of at least 16 bytes. One that ends in a newline, as a secret's file may, starts the server but gets 401 |
+| `MIN_GROUP_SIZE` | How many proficient students each comparison group needs: 5 by default, at least 2 |
+| `HOST`, `PORT` | Where it listens: 127.0.0.1 and 8080 by default |
+| `HOSTS` | The names that it answers to, once it's deployed |
 
 ## Routes
 
@@ -65,9 +89,9 @@ token.
 | none | `GET /healthz` | Says whether the server is up |
 | builder | `GET /maneuvers/:id/savings` | The report, below. It takes `?since=` |
 | builder | `GET /exercises` | The ranked list, below. It isn't paged, and takes `?experience=` and `?since=` |
-| builder | `GET /maneuvers`, `GET /simulator-versions` | Lists |
-| instructor | `POST /students`, `PATCH /students/:id` | `name`, `prior_hours` (whole hours flown before enrolling) |
-| instructor | `GET /students`, `GET /students/:id` | |
+| builder | `GET /maneuvers`, `GET /simulator-versions` | Lists the maneuvers, or the versions |
+| instructor | `POST /students`, `PATCH /students/:id` | `name`, `prior_hours` (whole hours flown before enrolling, 0 to 100,000) |
+| instructor | `GET /students`, `GET /students/:id` | Lists the students, or shows one |
 | instructor | `POST /students/:id/attempts` | `maneuver_id`, `device` (`aircraft` or `simulator`), `simulator_version_id` (for a simulator), `started_at`, `minutes` (1 to 1440), `grade` (0 to 100) |
 | instructor | `GET /students/:id/attempts` | Oldest first. It takes `?maneuver_id=` |
 | instructor | `POST /attempts/:id/void` | Stops a mistaken attempt from counting |
@@ -76,6 +100,11 @@ token.
 | admin | `POST /simulator-versions`, `PATCH /simulator-versions/:id` | `name`. A renamed version keeps its id, attempts and figures. Versions can't be merged |
 | admin | `POST /accounts`, `GET /accounts` | `name`, `role` (`builder`, `instructor` or `admin`) |
 | admin | `POST`, `DELETE /accounts/:id/token` | Replaces or revokes the account's token |
+
+### Standards
+
+A maneuver's passing grade and required run are its standard. Changing it rejudges past students too,
+and can turn them back into learners.
 
 ### Query names
 
@@ -100,15 +129,18 @@ Names are kept as they're typed. Two are alike if they differ only in the case o
 spaces (U+0020) at either end. Adding or renaming a version gets 409 `name_taken` if another
 version's name is alike, and the same goes for maneuvers.
 
-Builders see these names, so the admin has to keep students' names out of them. If one slips in,
-rename the version or the maneuver.
+Names that differ by other white space, such as a tab, or by the case of letters beyond A to Z, such as
+`école` and `École`, aren't alike. So they can split one version's students between two versions.
 
 ### Tokens
 
 Only the current `ADMIN_TOKEN` signs in as account 1, so both token routes answer 409
 `set_by_admin_token` for that account. To end that token, change the setting and restart every copy.
 
-Revoking an admin doesn't end the tokens that they issued. They saw each of those, so replace them.
+Revoking an admin doesn't end the tokens that they issued. They saw each of those, and nothing shows
+which tokens those are, so replace every token.
+
+Restoring a backup brings back the tokens that were revoked since it was made. Revoke them again.
 
 ### Older databases
 
@@ -119,9 +151,10 @@ doesn't check times or names in these ways.
 
 ## Reading the report
 
-For each version, `by_experience` has four bands of prior hours: under 10, 10 to 49, 50 to 249, and 250
-or more. In each, the students who used only that version before they were proficient are compared
-with those who used no simulator. A student who used several versions is in neither group.
+`GET /maneuvers/:id/savings` has an entry for each version. Its `by_experience` has four bands of prior
+hours: under 10, 10 to 49, 50 to 249, and 250 or more. In each, the students who used only that version
+before they were proficient are compared with those who used no simulator. A student who used several
+versions is in neither group.
 
     aircraft_minutes_saved     = students × the other group's mean aircraft minutes − aircraft_minutes
     saved_per_simulator_minute = aircraft_minutes_saved / simulator_minutes
@@ -157,30 +190,12 @@ A student can be in both. A band's saving counts that band's students, and a ver
 bands that have a saving.
 
 Each group also has a count of those `still_learning`, and `several_versions` counts the students who
-used more than one. Look at these before you trust a saving: if one group has many still learning,
-only its quicker students are in the figure. Students aren't assigned to groups at random, so a
-saving doesn't by itself show that the simulator caused it.
-
-**Reports are live, with exact headcounts.** A builder who compares two readings, from before and
-after a student becomes proficient, can work out that one unnamed student's minutes. In very small
-groups, a margin also narrows down what each unnamed student flew. `moved_on` and
-`remedial_elsewhere` are exact too, with no minimum, so they can show what one unnamed student did:
-which version they began on, or that they failed a flight before they practiced.
+used more than one.
 
 ## Reading the list of exercises
 
-An exercise is one maneuver on one version. `GET /exercises` has an entry for each whose
-`with_simulator` group has anyone in it, proficient or still learning. For the ten beginners, it's:
-
-    {"minimum_group_size":5,"exercises":[
-      {"maneuver":{"id":1,"name":"Steep turn","passing_grade":3,"required_run":2},
-       "version":{"id":1,"name":"C172 trainer 2.0"},
-       "with_simulator":{"proficient":5,"still_learning":0},
-       "without_simulator":{"proficient":5,"still_learning":0},
-       "saving":{"students":5,"simulator_minutes":300,"aircraft_minutes":350,
-         "aircraft_minutes_saved":150.000,"saved_per_simulator_minute":0.500,
-         "margin":0.000,"remedial_students":0,"moved_on":0,"compared_with":5,"remedial_elsewhere":0},
-       "verdict":"saves_time","students_needed":0}]}
+`GET /exercises` has an entry for each exercise whose `with_simulator` group has anyone in it,
+proficient or still learning.
 
 An entry's first five fields are as in the maneuver's report. Its `verdict` goes by the rounded
 figures. The low end is `saved_per_simulator_minute` minus `margin`, and the high end is their sum.
@@ -201,18 +216,6 @@ first. Ties go to the lower maneuver id, and then the lower version id.
 With `?experience=` and one of `hours_0_to_9`, `hours_10_to_49`, `hours_50_to_249` and
 `hours_250_and_up`, the whole list is made from that band alone. Any other value gets 400.
 
-### What it can't tell
-
-- The margin is roughly a 95% range, and covers only chance. It says nothing about who was sent to
-  the simulator, or about those who are still learning. They move no verdict, so look at both
-  headcounts: if a group has many, only its quicker students are in the figure.
-- Up to about one useless exercise in twenty will still seem to save or cost time. With only two
-  students in each group, and minutes that come in whole lessons, it can be one in eight.
-- Remedial practice understates a saving, since those students were struggling already. A helpful
-  simulator that goes only to them can look harmful.
-- Fewer than a quarter can still tilt a verdict, whether they moved on, or had remedial practice here
-  or elsewhere. Look at those counts whenever they aren't zero.
-
 ## Comparing only recent training
 
 If the teaching has improved, a new version can get the credit for that, since it's compared with
@@ -229,25 +232,47 @@ is left out of all of that maneuver's groups, headcounts and figures, even if th
 The replies keep their form, and a date after all training gives one with nobody in it. Anything but
 a real date written as YYYY-MM-DD gets 400.
 
-**A very recent date understates a saving,** since only the quicker students have finished by now.
+## What the figures can't tell
 
-**Comparing two dates can reveal one unnamed student's minutes,** as comparing two readings can. It
-can also show on which day that student began the maneuver.
+- Students aren't assigned to groups at random, so a saving doesn't by itself show that the simulator
+  caused it. The margin is roughly a 95% range, and covers only chance. It says nothing about who was
+  sent to the simulator, or about those who are still learning.
+- Learners move no saving or verdict. If a group has many, only its quicker students are in the figure.
+  So look at both headcounts, and at `several_versions`, before you trust a saving.
+- A very recent `since` understates a saving, because only the quicker students have finished by now.
+- Up to about one useless exercise in twenty will still seem to save or cost time. With only two
+  students in each group, and minutes that come in whole lessons, it can be one in eight.
+- Remedial practice understates a saving, since those students were struggling already. A helpful
+  simulator that goes only to them can look harmful.
+- Fewer than a quarter can still tilt a verdict, whether they moved on, or had remedial practice here
+  or elsewhere. Look at those counts whenever they aren't zero.
+
+## What a builder can learn of one student
+
+The service sends a builder no student's name. But builders see maneuvers' and versions' names, and
+nothing stops an admin from typing a student's name into one. If one slips in, rename the maneuver or
+the version.
+
+Reports and lists are live, and their counts are exact, down to one. So they can show what one unnamed
+student did:
+
+- Comparing two readings, from before and after a student becomes proficient, gives their minutes.
+- Comparing two dates for `since` can give those minutes too. It can also show on which day the student
+  began the maneuver, and that they failed a flight.
+- `moved_on` and `remedial_elsewhere` have no minimum. They can show which version a student began on,
+  or that they failed a flight before they practiced.
+- In very small groups, a margin narrows down what each student flew.
 
 ## What's proved, and what's tested
+
+`stet prove --thorough` proves the rules below for every input, and `stet test --thorough --scripts`
+runs the tests. Whatever is only tested is listed at the end.
 
 ### Proved, about the figures
 
 These rules cover the calculation, from the attempts that it's given to the figures that it returns.
-They hold whenever it gives an answer (see "Checked at run time" for when it doesn't). Three things
-around it are only tested:
-
-- Reading the right students, attempts and versions from the database, handing all of them to the
-  calculation, and writing the JSON.
-- That a `margin` follows its formula. The rules below take the margin as it's shown.
-- That the list and the progress page show just what was calculated, and that the list goes by the
-  school's minimum and the band that was asked for. The report is proved to show what was calculated,
-  by the standard and the minimum that it gives.
+They hold whenever it gives an answer (see "Checked at run time" for when it doesn't), and they take a
+margin as it's shown.
 
 **Each student** (src/histories.stet, src/proficiency.stet, src/progress.stet)
 
@@ -257,17 +282,18 @@ around it are only tested:
 - Their minutes and simulator versions are exactly those up to the end of that run, or all so far if
   they're still learning.
 
-**Who is compared** (src/cohorts.stet, src/report.stet, src/exercises.stet)
+**Who is compared** (src/cohorts.stet, src/groups.stet, src/report.stet, src/exercises.stet)
 
 - With `since`, a student is left out of a maneuver if any of their attempts at it started before that
   day, and otherwise they're kept. Without it, everyone is kept. The report and the list both go by
-  the date that was asked for, though reading it from the URL is only tested.
+  the date that was asked for.
 - Each student who is kept is in exactly one group. That goes by their band of prior hours, and by
   whether they used no simulator, one version alone, or several.
 - A group's minutes are those of its proficient students. The rest are counted as still learning.
 
 **The report** (src/savings.stet, src/report.stet, src/report_rules.stet)
 
+- The reply is what was calculated, by the standard and the minimum that it gives.
 - Each version has all four bands, and each headcount and saving comes from its own groups.
 - A band has a saving if both of its groups reach the minimum size, and never otherwise. A version has
   one if any of its bands does, and never otherwise.
@@ -276,6 +302,8 @@ around it are only tested:
   average.
 - A version's minutes saved are the sum of its bands'. Its figure per simulator minute divides that by
   those bands' simulator minutes, which are never zero.
+- A margin starts from each group's exact sums of minutes and of squared minutes, and its square root
+  is rounded to the nearest thousandth.
 - A saving's remedial students are exactly those of its students who failed in an aircraft before
   their first practice.
 - Its `compared_with`, `moved_on` and `remedial_elsewhere` count exactly the proficient students that
@@ -304,49 +332,58 @@ On every route, only a caller who signed in as an instructor or an admin can use
 the function that gives the students' rows with their names (src/main.stet). The compiler also checks
 that only src/access.stet gives out tables.
 
-A proof can't see what SQL returns, so it's only tested that the other functions in that file give
-out no student's name. One of them, `nameless_attempts`, reads the students' table for the prior hours.
-Nothing stops an admin from typing a student's name into a maneuver's or a version's.
-
 ### Checked at run time
 
-- On every call, that no two attempts in a student's history have the same start, and that no total
+- Every call checks that no two attempts in a student's history have the same start, and that no total
   overflows. Otherwise the request fails.
-- By the database, whichever route writes: that no two of a student's unvoided attempts at a maneuver
-  have the same start, that an attempt isn't deleted or rewritten, that a voided one stays void, and
-  that no token is stored for account 1.
+- The database checks, whichever route writes, that no two of a student's unvoided attempts at a
+  maneuver have the same start, that an attempt isn't deleted or rewritten, that a voided one stays
+  void, and that no token is stored for account 1.
 
 ### Only tested
 
-- Reading the right attempts, maneuver and versions, passing each student that's read to the
-  calculation, the `MIN_GROUP_SIZE` setting, and writing the JSON. Whole reports and progress pages
-  are compared exactly with a plain model (src/model.tests), on random schools with all four bands,
-  two maneuvers, various standards and minimums of 2 to 4. They're compared again after attempts are
-  voided, and hours and a standard are corrected.
-- Which exercises are listed, their order, `students_needed`, and reading `?experience=`. The whole
-  list and each band's are compared with the model on those same schools.
-- Reading `?since=`, and that the list agrees with the reports for the same date. Both are compared
-  with the model on those schools, for two dates that fall in the middle of some students' training.
-- The margin's formula, on those schools and on groups with up to a trillion minutes a student. Only
-  the sums that go into it, and the rounding of its square root, are proved. The same test checks that
-  no margin is narrower than the first V alone would make it.
-- How often a useless exercise seems to save or cost time. It's at most 7% of 2,000 made-up exercises,
-  for groups of 5, 20 or 100 on either side, and five ways in which minutes may vary.
-- That a report, the list or a progress page takes its standards, attempts and hours from one moment,
+**Around the calculation.** Whole reports, lists and progress pages are compared exactly with a plain
+model (src/model.tests). That's done on random schools with all four bands, two maneuvers, various
+standards and minimums of 2 to 4, and again after attempts are voided, and hours and a standard are
+corrected. It tests that:
+
+- The right students, attempts, maneuvers and versions are read from the database, all of them are
+  handed to the calculation, and the JSON is written correctly.
+- `MIN_GROUP_SIZE`, `?experience=` and `?since=` are read correctly, and the list agrees with the
+  reports for the same date. Two dates are tried, which fall in the middle of some students' training.
+- The list and the progress page show just what was calculated, and the list goes by the school's
+  minimum and the band that was asked for.
+- The right exercises are listed, in the right order, with the right `students_needed`.
+
+**The figures**
+
+- A margin follows its formula, on those schools and on groups with up to a trillion minutes a student.
+  It's never narrower than the first V alone would make it.
+- A useless exercise seems to save or cost time in at most 7% of 2,000 made-up exercises, for groups of
+  5, 20 or 100 on either side, and five ways in which minutes may vary.
+- A figure that's exactly halfway is rounded as NOTES.md says.
+- A report, the list or a progress page takes its standards, attempts and hours from one moment, even
   while they're being corrected.
-- Which way a figure is rounded when it's exactly halfway.
-- That a token signs in with its account's role, and which roles may use the other routes.
-- That every route refuses a token that ended while the request was arriving, and that a revocation
-  holds when it races with the account's own requests.
-- That nothing a builder is sent depends on a student's name, including an order, a refusal and the
-  reply to a repeated request.
-- That overlapping attempts and alike names are refused, and no others. Random requests are compared
-  with plain models, and a script races requests through two copies of the built program. The routes
-  make these checks, so they don't cover rows that are written to the database by hand.
-- The limits on `started_at`.
-- That the three routes that filter refuse any query name but their own, with drawn names.
-- That a token works until it's replaced or revoked, or for account 1, until `ADMIN_TOKEN` changes.
-- That an older database opens, and that its attempts and names still count and can be corrected.
-- Retries, a crash, and instructors who log or correct attempts at the same time.
-- Size. A script runs the built program on a million attempts. Another gets the list for 30 maneuvers
-  with 2,000 students at each, within 10 seconds. Both also ask with `since`.
+
+**Access**
+
+- Nothing that a builder is sent depends on a student's name, including an order, a refusal and the
+  reply to a repeated request. A proof can't see what SQL returns, so this is what shows that the other
+  functions in src/access.stet give out no name. One of them, `nameless_attempts`, reads the students'
+  table for the prior hours.
+- A token signs in with its account's role, and each route lets in just the roles above.
+- A token works until it's replaced or revoked, or for account 1, until `ADMIN_TOKEN` changes. Every
+  route refuses one that ended while the request was arriving, and a revocation holds when it races
+  with the account's own requests.
+
+**Requests and stored data**
+
+- Overlapping attempts and alike names are refused, and no others. Random requests are compared with
+  plain models, and a script races requests through two copies of the built program. The routes make
+  these checks, so they don't cover rows that are written to the database by hand.
+- `started_at` is held to its limits.
+- The three routes that filter refuse any query name but their own, which is tried with drawn names.
+- An attempt counts once, through retries, a crash, and instructors who log or correct at the same time.
+- An older database opens, and its attempts and names still count and can be corrected.
+- The built program copes with a million attempts. It gets the list for 30 maneuvers with 2,000 students
+  at each within 10 seconds. Both are also asked with `since`.
