@@ -302,8 +302,8 @@ margin as it's shown.
   average.
 - A version's minutes saved are the sum of its bands'. Its figure per simulator minute divides that by
   those bands' simulator minutes, which are never zero.
-- A margin starts from each group's exact sums of minutes and of squared minutes, and its square root
-  is rounded to the nearest thousandth.
+- Each group's sum of squared minutes, which a margin needs, is exact. The function that takes a
+  margin's square root rounds to the nearest.
 - A saving's remedial students are exactly those of its students who failed in an aircraft before
   their first practice.
 - Its `compared_with`, `moved_on` and `remedial_elsewhere` count exactly the proficient students that
